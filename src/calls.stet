@@ -1,0 +1,113 @@
+// The calls that are in progress, how long each caller has waited, and how each call turned out.
+import ./events { CallId, Language }
+
+pub type Stage = waiting(since: Moment) | answered(at: Moment)
+
+// `earlier_wait` is the time spent in queues before this stage. Time spent talking isn't waiting.
+pub data Call { language: Language, earlier_wait: Duration, stage: Stage }
+
+pub data Outcome { at: Moment, language: Language, wait: Duration, is_answered: Bool }
+
+pub data Caller { id: CallId, language: Language, wait: Duration }
+
+pub table CallProblem | message: Str {
+  unknown_call        | "that call isn't in progress"
+  repeated_call       | "that call is already in progress"
+}
+
+pub type Calls { pub readonly live: Map<CallId, Call>, ended: List<Outcome> }
+
+pub fn Call.wait(self, now: Moment) -> Duration {
+  match @stage {
+    // The phone system's clock may be ahead of ours, and that mustn't take away from a wait.
+    :waiting(since) => @earlier_wait + max(now - since, 0s)
+    :answered(_) => @earlier_wait
+  }
+}
+
+// Returns how the call would count if it ended now.
+fn Call.outcome(self, now: Moment) -> Outcome {
+  Outcome {
+    at: if @stage is :answered(at) { at } else { now },
+    language: @language,
+    wait: @wait(now),
+    is_answered: @stage is :answered(_),
+  }
+}
+
+pub fn Calls.new() -> Calls { Calls { live: Map(), ended: [] } }
+
+// A second arrival is refused, since it would start the caller's wait again.
+pub fn Calls.arrive(edit self, id: CallId, language: Language, at: Moment) {
+  if @live.has(id) { fail CallProblem.repeated_call }
+  @live[id] = Call { language, earlier_wait: 0s, stage: :waiting(at) }
+}
+
+pub fn Calls.answer(edit self, id: CallId, at: Moment) {
+  // Answering stops the wait where it is.
+  claim if (old @live).get(id) is some(before) {
+    every later: Moment {
+      @live.get(id) is some(after) and after.wait(later) == before.wait(at)
+    }
+  }
+
+  edit call = @live.get(id) else fail CallProblem.unknown_call
+  call.earlier_wait = call.wait(at)
+  call.stage = :answered(at)
+}
+
+// Puts the caller in the queue for `language`, from another queue or from an agent.
+pub fn Calls.transfer(edit self, id: CallId, language: Language, at: Moment) {
+  claim fails == not (old @live).has(id)
+
+  // The caller is waiting in the new queue, with exactly the wait that they had.
+  claim if (old @live).get(id) is some(before) {
+    @live.get(id) is some(after)
+      and after.language == language
+      and after.stage is :waiting(_)
+      and after.wait(at) == before.wait(at)
+  }
+
+  // Nor does the caller ever show a shorter wait than if they hadn't been transferred.
+  claim if (old @live).get(id) is some(before) {
+    every now: Moment {
+      @live.get(id) is some(after) and after.wait(now) >= before.wait(now)
+    }
+  }
+
+  edit call = @live.get(id) else fail CallProblem.unknown_call
+  call.language = language
+  if call.stage is :answered(_) { call.stage = :waiting(at) }
+}
+
+pub fn Calls.hang_up(edit self, id: CallId, at: Moment) {
+  call = @live.swap_remove(id) else fail CallProblem.unknown_call
+  @ended.push(call.outcome(at))
+}
+
+// Returns the callers who are waiting, with the longest wait first.
+pub fn Calls.waiting(self, now: Moment) -> List<Caller> {
+  var callers = List<Caller>()
+  for id, call in @live {
+    if call.stage is :waiting(_) {
+      callers.push(Caller { id, language: call.language, wait: call.wait(now) })
+    }
+  }
+
+  callers.sort_by(caller => (-caller.wait, caller.id[..]))
+  callers
+}
+
+// Visits each call that was last answered, or was abandoned, at `from` or later. A caller who's
+// back in a queue has no outcome for now, so a transferred call counts once.
+pub fn Calls.each_outcome(self, from: Moment, visit: fn(Outcome)) {
+  for outcome in @ended {
+    if outcome.at >= from { visit(outcome) }
+  }
+
+  for _, call in @live {
+    if call.stage is :answered(at) and at >= from { visit(call.outcome(at)) }
+  }
+}
+
+pub fn Calls.forget_before(edit self, from: Moment) { @ended.retain(outcome => outcome.at >= from) }
