@@ -1,0 +1,56 @@
+// The agents who are signed in, and what each is doing.
+import ./events { CallId, Language, Languages, Name }
+
+pub type Status = ready | wrapping_up | on_break(due_back: Moment)
+
+// `call` is kept apart from `status`, so that a `ready` which arrives early can't free an agent
+// who's still talking.
+pub data Agent { name: Name, languages: Languages, status: Status = :ready, call: CallId? = none }
+
+pub data NotSignedIn { agent: Name }
+
+pub type Roster { by_name: Map<Name, Agent> }
+
+pub fn Agent.speaks(self, language: Language) -> Bool { @languages.has(language) }
+
+// An agent who's late back from a break isn't on duty, whatever time they were due.
+pub fn Agent.is_on_duty(self) -> Bool { @status is not :on_break(_) }
+
+pub fn Agent.is_free(self) -> Bool { @status is :ready and @call is none }
+
+pub fn Roster.new() -> Roster { Roster { by_name: Map() } }
+
+pub fn Roster.get(self, name: Name) -> Agent? { @by_name.get(name) }
+
+// Returns the agents in order of name.
+pub fn Roster.agents(self) -> List<Agent> { @by_name.values().sorted_by(agent => agent.name[..]) }
+
+// Signing in again changes only the agent's languages.
+pub fn Roster.sign_in(edit self, name: Name, languages: Languages) {
+  @by_name.get_or_insert(name, Agent { name, languages }).languages = languages
+}
+
+pub fn Roster.sign_out(edit self, name: Name) {
+  if @by_name.swap_remove(name) is none { fail NotSignedIn { agent: name } }
+}
+
+pub fn Roster.set_status(edit self, name: Name, status: Status) {
+  edit agent = @by_name.get(name) else fail NotSignedIn { agent: name }
+
+  // A break that's reported twice still ends when it was first due to.
+  if agent.is_on_duty() or status is not :on_break(_) { agent.status = status }
+}
+
+// The agent takes the call from whoever had it, and will be wrapping up once it's over.
+pub fn Roster.take_call(edit self, name: Name, id: CallId) {
+  @release_call(id)
+  edit agent = @by_name.get(name) else fail NotSignedIn { agent: name }
+  agent.status = :wrapping_up
+  agent.call = id
+}
+
+pub fn Roster.release_call(edit self, id: CallId) {
+  for _, edit agent in @by_name {
+    if agent.call == id { agent.call = none }
+  }
+}
