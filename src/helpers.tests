@@ -1,0 +1,52 @@
+// Small generated call centers, and a slow, obvious matching to compare the real one with.
+import random
+import ./events { Language }
+import ./roster { Agent }
+
+pub const languages: List<Language> = ["English", "Somali", "Spanish", "Tagalog"]
+
+// Makes a free agent from words such as "Ana Spanish English".
+pub fn agent(words: Str) -> Agent {
+  list: List<Language> = words.words().map(word => copy word)
+  Agent { name: list[0], languages: copy list[1..] }
+}
+
+// Makes up to six agents in every kind of state. Some of those on a break are late at `now`.
+pub fn any_agents(edit rng: random.Rng, now: Moment) -> List<Agent> {
+  List.filled_by(rng.below(7), i => {
+    spoken: List<Language> = [languages[rng.below(4)], languages[rng.below(4)]]
+    free = Agent { name: "agent {i}", languages: spoken }
+    match rng.below(9) {
+      5 => Agent { ..free, call: "call {i}" }
+      6 => Agent { ..free, status: :wrapping_up }
+      7 | 8 => Agent { ..free, status: :on_break(now + 5m * (rng.below(5) - 1)) }
+      else => free
+    }
+  })
+}
+
+pub fn any_callers(edit rng: random.Rng) -> List<Language> { List.filled_by(rng.below(7), _ => languages[rng.below(4)]) }
+
+// Tries every way to give each caller a free agent of their own.
+pub fn can_answer_all(agents: [Agent], callers: [Language]) -> Bool {
+  first = callers.first() else return true
+  for i, candidate in agents {
+    if candidate.status is :ready and candidate.call is none and candidate.languages.has(first) {
+      var others = copy agents
+      _ = others.remove(i)
+      if can_answer_all(others, callers[1..]) { return true }
+    }
+  }
+
+  false
+}
+
+// Takes each caller in turn, if they can be answered together with those already taken.
+pub fn answerable(agents: [Agent], callers: [Language]) -> List<Language> {
+  var taken = List<Language>()
+  for caller in callers {
+    if can_answer_all(agents, taken + [caller]) { taken.push(caller) }
+  }
+
+  taken
+}
