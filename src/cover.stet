@@ -68,7 +68,7 @@ pub fn Cover.without(self, agent: Size) -> Cover? {
       }
   }
 
-  var duties = @duties, searched = Set<Language>()
+  var duties = copy @duties, searched = Set<Language>()
   if replace(edit duties[agent], :unavailable) is :covers(language) {
     if not cover_one_more(@agents, edit duties, language, edit searched) { return none }
   }

@@ -25,7 +25,9 @@ pub fn any_agents(edit rng: random.Rng, now: Moment) -> List<Agent> {
   })
 }
 
-pub fn any_callers(edit rng: random.Rng) -> List<Language> { List.filled_by(rng.below(7), _ => languages[rng.below(4)]) }
+pub fn any_callers(edit rng: random.Rng) -> List<Language> {
+  List.filled_by(rng.below(7), _ => languages[rng.below(4)])
+}
 
 // Tries every way to give each caller a free agent of their own.
 pub fn can_answer_all(agents: [Agent], callers: [Language]) -> Bool {

@@ -1,0 +1,191 @@
+// Works out when each requested break can begin. Requests are booked in the order of the queue,
+// and each is fitted around the breaks that are under way and those booked before it.
+import ./cover { Cover, covering }
+import ./events { Language }
+import ./roster { Agent }
+
+pub type Advice =
+  | go_now
+  | after_call               // Nothing else is in the way.
+  | callers_first(Language)  // A waiting caller needs the agent.
+  | from(Moment, Language)   // Until then, the language would be left without a speaker.
+  | awaits_return(Language)  // The language's cover is late back from a break.
+  | only_speaker(Language)
+  | already_on_break
+  | feed_is_down
+
+// The time from `start` up to, but not including, `end`.
+data Span { start: Moment, end: Moment }
+
+// `cover` is the matching as things stand, and `remaining` is one without those who are told to go.
+// `advice` and `absences` have an entry for each of the cover's agents.
+pub type Plan {
+  pub readonly cover: Cover,
+  pub readonly advice: List<Advice?>,
+  remaining: Cover,
+  absences: List<Span?>,
+  waiting: List<Language>,
+  now: Moment,
+  is_feed_up: Bool,
+}
+  claim @advice.size == @cover.agents.size and @absences.size == @cover.agents.size
+  claim @remaining.agents == @cover.agents
+  claim keeps_speakers(@cover.agents, @advice)
+
+  // If all who are told to go do so, each language that has a speaker on duty still has one.
+  claim every agent in @cover.agents {
+    every language in agent.languages {
+      agent.status is :on_break(_) or any i, other in @cover.agents {
+        other.languages.has(language) and other.status is not :on_break(_) and @advice[i] != :go_now
+      }
+    }
+  }
+
+  // And as many callers are covered in each language as before, by the agents who stay.
+  claim every language: Language {
+    covering(@remaining.duties, language) == covering(@cover.duties, language)
+  }
+  claim every i, given in @advice {
+    if given == :go_now { @remaining.duties[i] is :unavailable and @is_feed_up }
+  }
+
+spec fn keeps_speakers(agents: [Agent], advice: [Advice?]) -> Bool {
+  every agent in agents {
+    every language in agent.languages {
+      not agent.is_on_duty()
+        or any i in 0..agents.size { stays_for(language, agents[i], advice.get(i) else none) }
+    }
+  }
+}
+
+// An agent who may be told to go at any moment keeps their turn, so nobody can count on them.
+fn is_leaving(advice: Advice?) -> Bool { advice is some(:go_now | :after_call | :callers_first(_)) }
+
+fn stays_for(language: Language, agent: Agent, advice: Advice?) -> Bool {
+  agent.speaks(language) and agent.is_on_duty() and not is_leaving(advice)
+}
+
+// `waiting` has each caller's language, with the longest wait first.
+pub fn Plan.new(
+  take agents: List<Agent>,
+  take waiting: List<Language>,
+  now: Moment,
+  is_feed_up: Bool,
+) -> Plan {
+  claim result.cover.agents == agents
+
+  absences: List<Span?> = agents.map(agent => {
+    if agent.status is :on_break(due_back) { Span { start: now, end: due_back } } else { none }
+  })
+
+  advice: List<Advice?> = List.filled(agents.size, none)
+  cover = Cover.new(agents, waiting)
+  Plan { cover, advice, remaining: cover, absences, waiting, now, is_feed_up }
+}
+
+// Books a break for an agent who hasn't got one booked.
+pub fn Plan.book(edit self, agent: Size, length: Duration) {
+  require agent < @cover.agents.size
+  claim @cover == old @cover
+
+  advice = @advise(agent, length)
+  if advice is :go_now {
+    @remaining = @remaining.without(agent) else panic("an agent who's told to go isn't needed")
+  }
+
+  start = match advice {
+    :go_now | :after_call | :callers_first(_) | :awaits_return(_) => some(@now)
+    :from(time, _) => time
+    :only_speaker(_) | :already_on_break | :feed_is_down => none
+  }
+
+  if start is some(time) { @absences[agent] = Span { start: time, end: time + length } }
+  @advice[agent] = advice
+}
+
+// Returns what the agent would be told, if theirs were the next break to be booked.
+pub fn Plan.advise(self, agent: Size, length: Duration) -> Advice {
+  require agent < @cover.agents.size
+  claim if result is :go_now { @is_feed_up }
+  claim if is_leaving(result) {
+    every language in @cover.agents[agent].languages { @has_other_speaker(agent, language) }
+  }
+
+  asking = @cover.agents[agent]
+  if not @is_feed_up { return :feed_is_down }
+  if not asking.is_on_duty() { return :already_on_break }
+  if @delay(agent, length) is some(advice) { return advice }
+
+  // The forecast takes everyone to be back on time. Only those who really are here count now.
+  for language in asking.languages {
+    if not @has_other_speaker(agent, language) { return :awaits_return(language) }
+  }
+
+  if @remaining.duties[agent] is :covers(language) and @remaining.without(agent) is none {
+    return :callers_first(language)
+  }
+
+  if asking.is_free() { return :go_now }
+  if asking.languages.first_where(language => @is_short(language)) is some(language) {
+    return :callers_first(language)
+  }
+
+  :after_call
+}
+
+fn Plan.is_short(self, language: Language) -> Bool {
+  @cover.count(language) < @waiting.count(each => each == language)
+}
+
+fn Plan.has_other_speaker(self, agent: Size, language: Language) -> Bool {
+  for i, other in @cover.agents {
+    if i != agent and stays_for(language, other, @advice[i]) { return true }
+  }
+
+  false
+}
+
+// Returns why the break can't start now, if other breaks or the lack of a second speaker rule it
+// out.
+fn Plan.delay(self, agent: Size, length: Duration) -> Advice? {
+  require agent < @cover.agents.size
+  claim not is_leaving(result)
+
+  var gaps = List<(Span, Language)>()
+  for language in @cover.agents[agent].languages {
+    others = @absences_of_others(agent, language)
+    if others.is_empty() { return :only_speaker(language) }
+    if overlap(others) is some(gap) { gaps.push((gap, language)) }
+  }
+
+  gaps.sort_by(((gap, _)) => gap.start)
+  var start = @now, advice: Advice? = none
+  for (gap, language) in gaps {
+    if gap.start < start + length and start < gap.end {
+      start = gap.end
+      advice = :from(start, language)
+    }
+  }
+
+  advice
+}
+
+fn Plan.absences_of_others(self, agent: Size, language: Language) -> List<Span?> {
+  var absences = List<Span?>()
+  for i, other in @cover.agents {
+    if i != agent and other.speaks(language) { absences.push(@absences[i]) }
+  }
+
+  absences
+}
+
+// Returns the time when all are away at once. Each is away at most once, so it's a single span.
+fn overlap(absences: [Span?]) -> Span? {
+  var common = try try absences.first()
+  for absence in absences {
+    span = try absence
+    common = Span { start: max(common.start, span.start), end: min(common.end, span.end) }
+  }
+
+  if common.start < common.end { common } else { none }
+}

@@ -1,0 +1,132 @@
+import random
+import ./helpers { agent, answerable, any_agents, any_callers, can_answer_all }
+
+const now = Moment.from_seconds(36_000)
+
+fn away(words: Str, back_in: Duration) -> Agent {
+  Agent { ..agent(words), status: :on_break(now + back_in) }
+}
+
+fn talking(words: Str) -> Agent { Agent { ..agent(words), call: "7" } }
+
+// Books 15 minutes for each of the first `count` agents, in order.
+fn advice_for(count: Size, agents: List<Agent>, waiting: List<Language> = []) -> List<Advice> {
+  var plan = Plan.new(agents, waiting, now, is_feed_up: true)
+  for i in 0..count { plan.book(i, 15m) }
+  plan.advice.filter_map(advice => advice)
+}
+
+test "two speakers of a language take turns, and others needn't wait for them" {
+  expect advice_for(3, [
+    agent("A Somali"),
+    agent("B Somali"),
+    agent("C English"),
+    talking("D English"),
+  ]) == [:go_now, :from(now + 15m, "Somali"), :go_now]
+}
+
+test "the only speaker is never sent, and holds nobody up" {
+  expect advice_for(2, [agent("A English Somali"), agent("B English")])
+    == [:only_speaker("Somali"), :go_now]
+}
+
+test "a break waits until every one of the agent's languages has cover" {
+  expect advice_for(1, [agent("A Somali Spanish"), away("B Somali", 9m), away("C Spanish", 4m)])
+    == [:from(now + 9m, "Somali")]
+}
+
+test "someone who's late back isn't counted on" {
+  expect advice_for(1, [agent("A Somali"), away("B Somali", each(0s, -1h))])
+    == [:awaits_return("Somali")]
+}
+
+test "an agent who's finishing a call keeps their turn" {
+  expect advice_for(2, [talking("A Somali"), agent("B Somali")])
+    == [:after_call, :from(now + 15m, "Somali")]
+  expect advice_for(2, [talking("A Somali"), agent("B Somali"), away("C Somali", -1m)])
+    == [:after_call, :awaits_return("Somali")]
+}
+
+test "a later request may go first only if it's over before it's needed as cover" {
+  back_in = each(14m, 15m)
+  agents = [agent("A Somali English"), agent("B English"), away("C Somali", back_in)]
+  expect advice_for(2, agents) == [
+    :from(now + back_in, "Somali"),
+    if back_in == 15m { :go_now } else { :from(now + 29m, "English") },
+  ]
+}
+
+test "a caller holds back an agent, even by way of a multilingual colleague" {
+  agents = [agent("A English"), agent("B English Somali"), talking("C English Somali")]
+  expect advice_for(1, agents, ["English"]) == [:go_now]
+  expect advice_for(1, agents, ["English", "Somali"]) == [:callers_first("English")]
+}
+
+test "two agents can't both leave the same caller to each other" {
+  expect advice_for(2, [agent("A Somali"), agent("B Somali"), talking("C Somali")], ["Somali"])
+    == [:go_now, :callers_first("Somali")]
+}
+
+test "a busy agent is told if a caller will need them next" {
+  expect advice_for(1, [talking("A Somali"), talking("B Somali")], ["Somali"])
+    == [:callers_first("Somali")]
+}
+
+test "there's no advice without a feed" {
+  plan = Plan.new([agent("A Somali"), agent("B Somali")], [], now, is_feed_up: false)
+  expect plan.advise(0, 15m) == :feed_is_down
+}
+
+// A model of the forecast, which tries each minute. `breaks` has the agent, start and end of each.
+fn fits(agents: [Agent], breaks: [(Int, Int, Int)], asking: Int, start: Int, minutes: Int) -> Bool {
+  for minute in start..start + minutes {
+    var spoken = List<Language>()
+    for i, other in agents {
+      is_away = breaks.any(((who, from, to)) => who == i and from <= minute < to)
+        or (other.status is :on_break(due_back) and now + 1m * minute < due_back)
+      if i != asking and not is_away { spoken.extend(other.languages) }
+    }
+
+    if not agents[asking].languages.all(language => spoken.has(language)) { return false }
+  }
+
+  true
+}
+
+test "each break is booked at the first minute that it fits, and nobody is kept back needlessly" {
+  var rng = random.new(each(0..2000))
+  agents = any_agents(edit rng, now)
+  callers = any_callers(edit rng)
+  covered = answerable(agents, callers)
+  var plan = Plan.new(agents, callers, now, is_feed_up: true)
+  var breaks = List<(Int, Int, Int)>(), staying = agents
+  for i, asking in agents {
+    if asking.status is :on_break(_) or rng.chance(0.2) { continue }
+    minutes = rng.between(1, 20)
+    plan.book(i, 1m * minutes)
+    advice = plan.advice[i] else panic("it was just booked")
+
+    start = List.filled_by(200, n => n).find_where(n => fits(agents, breaks, i, n, minutes))
+    expect (advice is :only_speaker(_)) == (start is none)
+    if start is some(minute) {
+      breaks.push((i, minute, minute + minutes))
+      expect (if advice is :from(time, _) { time } else { now }) == now + 1m * minute
+    }
+
+    others = staying.filter(other => other.name != asking.name)
+    is_free = asking.status is :ready and asking.call is none
+    match advice {
+      :go_now => {
+        expect is_free and can_answer_all(others, covered)
+        staying = others
+      }
+      :callers_first(_) => expect not is_free or not can_answer_all(others, covered)
+      :after_call => expect not is_free
+      :awaits_return(language) => expect agents.any(other => {
+        other.languages.has(language) and other.status is :on_break(due_back) and due_back <= now
+      })
+      :from(_, _) | :only_speaker(_) => {}
+      :already_on_break | :feed_is_down => panic("neither is so")
+    }
+  }
+}
