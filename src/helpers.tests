@@ -1,5 +1,8 @@
-// Small generated call centers, and a slow, obvious matching to compare the real one with.
+// Short ways to write events, small generated call centers, and a slow, obvious matching to compare
+// the real one with.
 import random
+import time
+import ./board { Board }
 import ./events { Language }
 import ./roster { Agent }
 
@@ -51,4 +54,36 @@ pub fn answerable(agents: [Agent], callers: [Language]) -> List<Language> {
   }
 
   taken
+}
+
+// Turns a script into a feed. Each line of the script is a number of seconds after `start`, an
+// event, and that event's values, as in "20 answer call7 Ana".
+pub fn feed_text(start: Moment, script: Str) -> Text {
+  var feed = ""
+  for line in script.lines() {
+    words = line.words().list()
+    at = start + 1s * (words[0].to_int() else panic("a line begins with its time"))
+    fields = match words[1] {
+      "sign_in" => "\"agent\":\"{words[2]}\",\"languages\":[\"{words[3..].join(`","`)}\"]"
+      "call" | "transfer" => "\"call\":\"{words[2]}\",\"language\":\"{words[3]}\""
+      "answer" => "\"call\":\"{words[2]}\",\"agent\":\"{words[3]}\""
+      "hang_up" => "\"call\":\"{words[2]}\""
+      else => "\"agent\":\"{words[2]}\""
+    }
+
+    feed.add("\{\"at\":\"{time.format(at)}\",\"event\":\"{words[1]}\",{fields}}\n")
+  }
+
+  feed
+}
+
+// The script's times count from the epoch.
+pub fn play(edit board: Board, script: Str) {
+  for line in feed_text(Moment.epoch(), script).lines() { board.apply(events.parse(line)) }
+}
+
+pub fn board_after(script: Str) -> Board {
+  var board = Board.new(usual_break: 15m)
+  play(edit board, script)
+  board
 }

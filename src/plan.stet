@@ -1,7 +1,7 @@
 // Works out when each requested break can begin. Requests are booked in the order of the queue,
 // and each is fitted around the breaks that are under way and those booked before it.
 import ./cover { Cover, covering }
-import ./events { Language }
+import ./events { Language, Name }
 import ./roster { Agent }
 
 pub type Advice =
@@ -82,6 +82,13 @@ pub fn Plan.new(
   cover = Cover.new(agents, waiting)
   Plan { cover, advice, remaining: cover, absences, waiting, now, is_feed_up }
 }
+
+pub fn Plan.position_of(self, name: Name) -> Size? {
+  @cover.agents.find_where(agent => agent.name == name)
+}
+
+// Returns none if the agent has no break booked.
+pub fn Plan.advice_for(self, name: Name) -> Advice? { @advice[try @position_of(name)] }
 
 // Books a break for an agent who hasn't got one booked.
 pub fn Plan.book(edit self, agent: Size, length: Duration) {

@@ -1,0 +1,115 @@
+// All that the board knows: what the feed has reported, and the supervisor's queue of breaks.
+import ./calls { Calls }
+import ./events { Event, Name }
+import ./plan { Plan }
+import ./roster { Roster }
+
+pub data Request { agent: Name, length: Duration }
+
+pub table Refusal  | message: Str {
+  not_signed_in    | "isn't signed in"
+  already_on_break | "is already on a break"
+  already_queued   | "is already in the queue"
+}
+
+// Each request is from a different agent, who's on duty.
+pub type Board {
+  pub readonly calls: Calls,
+  pub readonly roster: Roster,
+  pub readonly requests: List<Request>,
+  pub readonly usual_break: Duration,
+  pub readonly last_event: Moment? = none,
+}
+
+const length_step = 5m
+
+pub fn Board.new(usual_break: Duration) -> Board {
+  Board { calls: Calls.new(), roster: Roster.new(), requests: [], usual_break }
+}
+
+// Fails if the event names a call or an agent that isn't known. An answer still takes effect on the
+// one that is, or else a busy agent would look free, or an answered caller would wait for ever.
+pub fn Board.apply(edit self, event: Event) {
+  at = event.at
+  @last_event = at
+  match event.change {
+    :sign_in(change) => @roster.sign_in(change.agent, change.languages)
+    :ready(change) => @roster.set_status(change.agent, :ready)
+    :wrap_up(change) => @roster.set_status(change.agent, :wrapping_up)
+    :start_break(change) => {
+      due_back = at + @break_length(change.agent)
+      @cancel_break(change.agent)
+      @roster.set_status(change.agent, :on_break(due_back))
+    }
+    :sign_out(change) => {
+      @cancel_break(change.agent)
+      @roster.sign_out(change.agent)
+    }
+    :call(change) => @calls.arrive(change.call, change.language, at)
+    :answer(change) => {
+      @roster.take_call(change.agent, change.call) catch unknown_agent {
+        @calls.answer(change.call, at)
+        fail unknown_agent
+      }
+
+      @calls.answer(change.call, at)
+    }
+    :transfer(change) => {
+      @roster.release_call(change.call)
+      @calls.transfer(change.call, change.language, at)
+    }
+    :hang_up(change) => {
+      @roster.release_call(change.call)
+      @calls.hang_up(change.call, at)
+    }
+  }
+}
+
+pub fn Board.forget_before(edit self, from: Moment) { @calls.forget_before(from) }
+
+pub fn Board.place_in_queue(self, name: Name) -> Size? {
+  @requests.find_where(request => request.agent == name)
+}
+
+pub fn Board.break_length(self, name: Name) -> Duration {
+  if @place_in_queue(name) is some(place) { @requests[place].length } else { @usual_break }
+}
+
+pub fn Board.request_break(edit self, name: Name) {
+  agent = @roster.get(name) else fail Refusal.not_signed_in
+  if not agent.is_on_duty() { fail Refusal.already_on_break }
+  if @place_in_queue(name) is not none { fail Refusal.already_queued }
+  @requests.push(Request { agent: name, length: @usual_break })
+}
+
+pub fn Board.cancel_break(edit self, name: Name) {
+  @requests.retain(request => request.agent != name)
+}
+
+pub fn Board.move_to_front(edit self, name: Name) {
+  place = @place_in_queue(name) else return
+  request = @requests.remove(place)
+  @requests.insert(0, request)
+}
+
+pub fn Board.lengthen_break(edit self, name: Name) {
+  place = @place_in_queue(name) else return
+  @requests[place].length += length_step
+}
+
+pub fn Board.shorten_break(edit self, name: Name) {
+  place = @place_in_queue(name) else return
+  if @requests[place].length > length_step { @requests[place].length -= length_step }
+}
+
+// Makes the plan from scratch, so no advice outlasts the facts that it was based on.
+pub fn Board.plan(self, now: Moment, is_feed_up: Bool) -> Plan {
+  waiting = @calls.waiting(now).map(caller => caller.language)
+  var plan = Plan.new(@roster.agents(), waiting, now, is_feed_up)
+  for request in @requests {
+    agent = plan.position_of(request.agent) else panic("a request is dropped at sign-out")
+    plan.book(agent, request.length)
+  }
+
+  plan
+}

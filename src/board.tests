@@ -1,0 +1,79 @@
+import ./helpers { board_after, play }
+
+fn second(n: Int) -> Moment { Moment.from_seconds(n) }
+
+// Ana and Ben are the two Somali speakers, and both have asked for a break.
+fn both_queued() -> Board {
+  var board = board_after("0 sign_in Ana Somali\n0 sign_in Ben Somali")
+  board.request_break("Ana")
+  board.request_break("Ben")
+  board
+}
+
+fn Board.advice(self, name: Name, at: Int) -> plan.Advice? {
+  @plan(second(at), is_feed_up: true).advice_for(name)
+}
+
+test "the second speaker goes when the first is really back" {
+  var board = both_queued()
+  board.lengthen_break("Ana")
+  expect board.advice("Ana", at: 0) == :go_now
+
+  play(edit board, "60 break Ana")
+  expect board.advice("Ana", at: 60) is none
+  expect board.advice("Ben", at: 60) == :from(second(60) + 20m, "Somali")
+  expect board.advice("Ben", at: 1300) == :awaits_return("Somali")
+
+  play(edit board, "1310 ready Ana")
+  expect board.advice("Ben", at: 1310) == :go_now
+}
+
+test "advice is taken back when a caller arrives or the cover leaves" {
+  var board = both_queued()
+  play(edit board, "1 call a Somali\n2 call b Somali")
+  expect board.advice("Ana", at: 2) == :callers_first("Somali")
+
+  play(edit board, "3 sign_out Ben")
+  expect board.advice("Ana", at: 3) == :only_speaker("Somali") and board.requests.size == 1
+}
+
+test "the supervisor can reorder, shorten and cancel requests" {
+  var board = both_queued()
+  board.move_to_front("Ben")
+  for _ in 0..5 { board.shorten_break("Ben") }
+  expect board.advice("Ana", at: 0) == :from(second(0) + 5m, "Somali")
+
+  board.cancel_break("Ben")
+  expect board.advice("Ana", at: 0) == :go_now
+}
+
+test "only an agent on duty can be queued, and only once" {
+  var board = both_queued()
+  play(edit board, "5 break Ben")
+  expect board.request_break("Ana") fails Refusal.already_queued
+  expect board.request_break("Ben") fails Refusal.already_on_break
+  expect board.request_break("Cy") fails Refusal.not_signed_in
+}
+
+test "an answer takes effect on whichever of its call and its agent is known" {
+  var board = board_after("0 sign_in Ana Somali\n1 call a Somali")
+  expect play(edit board, "2 answer a Cy") fails roster.NotSignedIn { agent: "Cy" }
+  expect board.calls.waiting(second(2)).is_empty()
+
+  expect play(edit board, "3 answer b Ana") fails calls.CallProblem.unknown_call
+  expect board.roster.get("Ana")?.call == "b"
+  expect play(edit board, "4 hang_up b") fails calls.CallProblem.unknown_call
+  expect board.roster.get("Ana")?.call is none
+}
+
+test "a transfer frees its agent, and the caller's wait puts them first for cover" {
+  board = board_after("""
+    0 sign_in Ana English Somali
+    0 call a English
+    50 answer a Ana
+    60 call b English
+    70 transfer a Somali
+    80 ready Ana
+    """)
+  expect board.plan(second(80), is_feed_up: true).cover.duties == [:covers("Somali")]
+}
