@@ -1,0 +1,80 @@
+import system { FakeDisk }
+import ./helpers { board_after, feed_text }
+
+with Fs, Disk = FakeDisk.new()
+
+const script = "0 sign_in Zoë Somali\n1 call a Somali\n2 call b Somali\n9 answer a Zoë"
+
+fn lines(steps: Str) -> Text { feed_text(Moment.epoch(), steps) }
+
+fn write(contents: [u8]) { Fs.files["feed"] = copy contents }
+
+test "it makes no difference where the phone system's writes are split" {
+  whole = lines(script).into_bytes()
+  var feed = Feed.new("feed"), board = Board.new(15m)
+  for size in [each(0..whole.size), whole.size, whole.size] {
+    write(whole[..size])
+    expect feed.catch_up(edit board) == :continued
+  }
+
+  expect board == board_after(script) and feed.bad_lines == 0 and feed.is_up()
+}
+
+test "a byte-order mark, CR LF and blank lines are accepted" {
+  write("\u{feff}" + lines(script).replace("\n", "\r\n\r\n"))
+  var feed = Feed.new("feed"), board = Board.new(15m)
+  _ = feed.catch_up(edit board)
+  expect board == board_after(script) and feed.bad_lines == 0
+}
+
+test "bad lines are counted and explained, and the rest still apply" {
+  (bad, complaint) = each(
+    ("oops\n", "must be JSON, but has a syntax error at byte 0"),
+    (lines("0 ready Cy"), "Cy isn't signed in"),
+    (lines("0 hang_up z"), "that call isn't in progress"),
+  )
+  write(bad + "\n" + bad + lines(script))
+  var feed = Feed.new("feed"), board = Board.new(15m)
+  _ = feed.catch_up(edit board)
+  expect board == board_after(script)
+  expect feed.bad_lines == 2 and feed.last_complaint == "line 3: {complaint}"
+}
+
+test "a file that's cut, rewritten or replaced is read from its start" {
+  write(lines(script))
+  var feed = Feed.new("feed"), board = Board.new(15m)
+  _ = feed.catch_up(edit board)
+
+  next = each("", "0 sign_in Cy Hmong", "{script.replace("Somali", "Arabic")}\n10 hang_up a")
+  if each(true, false) { write(lines(next)) } else { io.save("feed", lines(next)) }
+  expect feed.catch_up(edit board) == :started_again
+  expect board == board_after(next) and feed.bad_lines == 0
+}
+
+test "the feed is down while the file is away, and then carries on" {
+  write(lines(script))
+  var feed = Feed.new("feed"), board = Board.new(15m)
+  expect not feed.is_up()
+  _ = feed.catch_up(edit board)
+
+  io.rename("feed", "away")
+  _ = feed.catch_up(edit board)
+  expect not feed.is_up() and feed.problem == `"feed": no such file or folder`
+
+  io.rename("away", "feed")
+  expect feed.catch_up(edit board) == :continued
+  expect feed.is_up() and board == board_after(script)
+}
+
+test "a failing disk never makes it lose or repeat a line" {
+  whole = lines(script).into_bytes()
+  var feed = Feed.new("feed"), board = Board.new(15m)
+  for size in [40, 150, whole.size] {
+    write(whole[..size])
+    simulate(() => _ = feed.catch_up(edit board))
+  }
+
+  expect not feed.is_up() or board == board_after(script)
+  _ = feed.catch_up(edit board)
+  expect feed.is_up() and board == board_after(script) and feed.bad_lines == 0
+}
