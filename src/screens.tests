@@ -1,0 +1,72 @@
+// Runs the view on a feed, with no terminal. Each test that uses this provides a fake disk.
+import io
+import zone { Zone }
+import extra/term_ui as ui
+import ./app { App }
+import ./board { Board }
+import ./feed { Feed }
+import ./helpers { feed_text }
+import ./view
+
+// 09:00 UTC. A script's times count from here, and the screen starts ten minutes later.
+const opening = Moment.from_seconds(1_799_312_400)
+
+// Three agents are free and three callers are waiting, but only Ana can help any of them.
+pub const morning = """
+  0 sign_in Ana Spanish Somali
+  0 sign_in Ben English
+  0 sign_in Cy English
+  0 sign_in Dee English Spanish
+  0 sign_in Eve English Somali
+  100 call a English
+  110 answer a Dee
+  200 call b English
+  290 hang_up b
+  300 break Eve
+  505 call c Somali
+  560 call d Spanish
+  590 call e Somali
+  """
+
+pub data Screen { app: App, session: ui.Session }
+
+pub fn Screen.new(script: Str, size: (Int, Int) = (80, 24)) -> Screen {
+  app = App {
+    board: Board.new(15m),
+    feed: Feed.new("feed"),
+    zone: Zone.new_utc(),
+    target: 30s,
+    now: opening + 10m,
+  }
+
+  var screen = Screen { app, session: ui.Session.new(size) }
+  io.save("feed", "")
+  screen.add(script)
+  screen
+}
+
+// Appends to the feed, and lets the board read it.
+pub fn Screen.add(edit self, script: Str) {
+  io.open_to_write("feed").add(feed_text(opening, script))
+  @wait(0s)
+}
+
+pub fn Screen.wait(edit self, time: Duration) {
+  @session.advance(time)
+  @app.refresh(@app.now + time)
+  _ = @text()
+}
+
+pub fn Screen.press(edit self, keys: Str) {
+  @session.send_keys(keys)
+  _ = @text()
+}
+
+pub fn Screen.text(edit self) -> Text {
+  @session.render((edit provider) => with ui.View = edit provider { view.show(edit @app) }).text()
+}
+
+// Runs of spaces count as one.
+pub fn Screen.shows(edit self, text: Str) -> Bool {
+  @text().words().list().join(" ").contains(text)
+}
