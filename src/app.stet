@@ -1,6 +1,7 @@
 // The state of the interface: the board, where its events come from, and the supervisor's choices.
 import zone { Zone }
 import ./board { Board }
+import ./events { Name }
 import ./feed { Feed }
 import ./figures { Period }
 
@@ -12,6 +13,9 @@ pub data App {
   // The time of the latest `refresh`, which is the time that the whole screen is drawn for.
   now: Moment,
   period: Period = :hour,
+  // These are names and not rows, so that a key acts on the same agent when a list shifts.
+  selected_agent: Name? = none,
+  selected_request: Name? = none,
   notice: Text = "",
 }
 
@@ -22,4 +26,8 @@ pub fn App.refresh(edit self, now: Moment) {
   }
 
   @board.forget_before(now - Period.day.length)
+}
+
+pub fn App.request_break(edit self, name: Name) {
+  @board.request_break(name) catch refusal { @notice = "{name} {refusal.message}." }
 }

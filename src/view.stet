@@ -2,6 +2,7 @@
 import extra/term_ui as ui
 import extra/tui { Style }
 import ./app { App }
+import ./breaks_view
 import ./figures { Figures, Row, Tally }
 import ./numerals
 import ./styles { alarm, caution, good, muted, plain }
@@ -14,16 +15,19 @@ const long_silence = 5m
 
 const rows_for_large_numerals = 30
 
-table Column | title: Str  | width: ui.Length {
-  language   | "Language"  | :fill
-  waiting    | "Waiting"   | :fixed(7)
-  longest    | "Longest"   | :fixed(8)
-  uncovered  | "Uncovered" | :fixed(9)
-  on_duty    | "On duty"   | :fixed(7)
-  answered   | "Answered"  | :fixed(8)
-  abandoned  | "Abandoned" | :fixed(9)
-  prompt     | "Prompt"    | :fixed(6)
+table Column | title: Str  | min_width: Size {
+  language   | "Language"  | 14
+  waiting    | "Waiting"   | 8
+  longest    | "Longest"   | 9
+  uncovered  | "Uncovered" | 10
+  on_duty    | "On duty"   | 8
+  answered   | "Answered"  | 9
+  abandoned  | "Abandoned" | 10
+  prompt     | "Prompt"    | 7
 }
+
+// The panel's border and padding, and room for a scrollbar.
+const table_margins = 5
 
 // This runs again after every key or timer, so it changes the state only inside a handler.
 pub fn show(edit app: App) {
@@ -35,10 +39,13 @@ pub fn show(edit app: App) {
     totals(app, measured.total, columns, is_large: rows >= rows_for_large_numerals)
     is_short = measured.total.uncovered() > 0
     ui.label(wording.headline(measured), style: if is_short { alarm } else { good }, align: :center)
-    languages(app, measured.rows, max_rows: rows * 2 / 5)
-    ui.spacer()
+    languages(app, measured.rows, columns, max_rows: rows * 2 / 5)
+    breaks_view.show(edit app, plan)
     warnings(edit app)
-    ui.key_help()
+    ui.row(gap: 2, () => {
+      ui.label("↑↓ tab move", style: muted)
+      ui.key_help()
+    })
   })
 
   if ui.is_pressed(:char('p'), help: "period") { app.period = app.period.next }
@@ -89,25 +96,26 @@ fn totals(app: App, total: Tally, columns: Size, is_large: Bool) {
   )
 }
 
-fn languages(app: App, rows: [Row], max_rows: Size) {
+fn languages(app: App, rows: [Row], columns: Size, max_rows: Size) {
+  spare = max(columns - table_margins - Column.all.sum(column => column.min_width), 0)
+  extra_width = spare / Column.all.size
   title = "Languages · answered and abandoned in the last {app.period.title}"
   ui.panel(title, height: :fixed(min(rows.size + 3, max_rows)), padding: (1, 0), () => {
-    table_row(column => (column.title, Style { bold: true }))
+    table_row(extra_width, column => (column.title, Style { bold: true }))
     ui.scroll_list("languages", rows.size, i => {
       row = rows[i]
-      table_row(column => cell(row, column, app.target))
+      table_row(extra_width, column => cell(row, column, app.target))
     })
   })
 }
 
-fn table_row(content: fn(Column) -> (Text, Style)) {
+fn table_row(extra_width: Size, content: fn(Column) -> (Text, Style)) {
   ui.row(
-    gap: 1,
     () => for column in Column.all {
       (text, style) = content(column)
       align: ui.Align = if column is :language { :left } else { :right }
-      ui.label(text, style, align, column.width)
-    },
+      ui.label(text, style, align, :fixed(column.min_width + extra_width))
+    }
   )
 }
 

@@ -1,6 +1,7 @@
-// How times and figures are put into words.
+// How times, figures and advice are put into words.
 import zone { Zone }
 import ./figures { Figures, Tally }
+import ./plan { Advice }
 
 pub const no_value = "–"
 
@@ -16,6 +17,11 @@ pub fn clock(zone: Zone, at: Moment) -> Text {
   time = zone.to_local(at).time
   "{time.hour.zero_pad(2)}:{time.minute.zero_pad(2)}:{time.second.zero_pad(2)}"
 }
+
+// It's rounded up, so that a break is never shown as starting before it's safe.
+pub fn minute(zone: Zone, at: Moment) -> Text { clock(zone, at.round_up(1m))[..5] }
+
+pub fn length(time: Duration) -> Text { "{time.round_up(1m) / 1m}m" }
 
 pub fn longest_wait(tally: Tally) -> Text { stopwatch(tally.longest_wait else return no_value) }
 
@@ -33,4 +39,42 @@ pub fn headline(figures: Figures) -> Text {
     .map(row => "{row.language} {row.tally.uncovered()}")
   link = if figures.free_agents == 0 { "and" } else { "but" }
   "{free} free, {link} {total.uncovered().with_noun("caller", "callers")} uncovered: {shortages.join(", ")}"
+}
+
+// When a break that's in the queue can begin.
+pub fn verdict(advice: Advice, zone: Zone) -> Text {
+  match advice {
+    :go_now => "GO NOW"
+    :after_call => "after call"
+    :callers_first(_) | :awaits_return(_) | :feed_is_down => "wait"
+    :from(time, _) => "from {minute(zone, time)}"
+    :only_speaker(_) => "no cover"
+    :already_on_break => no_value
+  }
+}
+
+// When a break could begin if it were asked for. This never says "go", since any two of these
+// breaks may rule each other out.
+pub fn outlook(advice: Advice, zone: Zone) -> Text {
+  match advice {
+    :go_now => "ok"
+    :after_call => "soon"
+    :callers_first(_) | :awaits_return(_) | :feed_is_down => "wait"
+    :from(time, _) => minute(zone, time)
+    :only_speaker(_) => "no"
+    :already_on_break => no_value
+  }
+}
+
+pub fn reason(advice: Advice) -> Text {
+  match advice {
+    :go_now => "Others can cover"
+    :after_call => "Once the call is done"
+    :callers_first(language) => "Needed for {language} callers"
+    :from(_, language) => "Once {language} has cover"
+    :awaits_return(language) => "{language} cover is late back"
+    :only_speaker(language) => "The only {language} speaker"
+    :already_on_break => "Already on one"
+    :feed_is_down => "The feed can't be read"
+  }
 }

@@ -37,6 +37,10 @@ fn main() {
   wait_for(terminal, edit screen, "2 agents free, and nobody is waiting")
   report(`"event":"call","call":"1","language":"Spanish"`)
   wait_for(terminal, edit screen, "2 agents free, but 1 caller uncovered: Spanish 1")
+  terminal.add("b".bytes)
+  wait_for(terminal, edit screen, "GO NOW")
+  report(`"event":"break","agent":"Ben"`)
+  wait_for(terminal, edit screen, "Once Somali has cover")
   terminal.add("q".bytes)
 
   // Read to the end, since it can't end while the terminal's buffer is full.

@@ -1,0 +1,112 @@
+// The agents and the break queue, and the keys that act on the selected agent.
+import extra/term_ui as ui
+import extra/tui { Style }
+import ./app { App }
+import ./board { Request }
+import ./events { Name }
+import ./plan { Advice, Plan }
+import ./roster { Agent }
+import ./styles { alarm, caution, good, muted, plain }
+import ./wording
+
+const agent_columns = [
+  ui.TableColumn { title: "Agent", width: :weighted(2) },
+  ui.TableColumn { title: "State", width: :fixed(11) },
+  ui.TableColumn { title: "Speaks", width: :weighted(5) },
+  ui.TableColumn { title: "Break", width: :fixed(6) },
+]
+
+pub fn show(edit app: App, plan: Plan) {
+  // A key can change the queue partway through a pass. These are the requests that `plan` has
+  // booked.
+  requests = copy app.board.requests
+
+  ui.autofocus("agents")
+  ui.row(height: :fill, () => {
+    ui.panel("Agents", width: :weighted(5), () => agents(edit app, plan))
+    ui.panel("Break queue", width: :weighted(3), () => queue(edit app, plan, requests))
+  })
+}
+
+fn agents(edit app: App, plan: Plan) {
+  everyone = plan.cover.agents
+  before = everyone.find_where(agent => agent.name == app.selected_agent) else 0
+  selected = ui.table_list("agents", agent_columns, everyone.size, before, (row, column) => {
+    agent = everyone[row]
+    match column {
+      0 => ui.label(agent.name)
+      1 => state_label(app, agent)
+      2 => ui.label(agent.languages.join(", "))
+      else => break_label(app, plan, row)
+    }
+  })
+
+  agent = everyone.get(selected) else return ui.label("Nobody is signed in.", style: muted)
+  app.selected_agent = agent.name
+  if plan.advice[selected] is some(advice) {
+    ui.label("{agent.name} is queued: {wording.reason(advice)}", style: muted)
+  } else {
+    advice = plan.advise(selected, app.board.usual_break)
+    ui.label("A break for {agent.name}? {wording.reason(advice)}", style: muted)
+  }
+
+  if ui.is_pressed(:char('b'), help: "queue") { app.request_break(agent.name) }
+  if plan.advice[selected] is not none { request_keys(edit app, agent.name) }
+}
+
+fn state_label(app: App, agent: Agent) {
+  match agent.status {
+    :on_break(due_back) if due_back <= app.now => ui.label("late back", style: alarm)
+    :on_break(due_back) => ui.label("back {wording.minute(app.zone, due_back)}", style: caution)
+    _ if agent.call is not none => ui.label("on a call")
+    :wrapping_up => ui.label("wrapping up")
+    :ready => ui.label("free", style: Style { color: :green })
+  }
+}
+
+// Shows the agent's place in the queue, or else what they'd be told if they joined it.
+fn break_label(app: App, plan: Plan, agent: Size) {
+  if app.board.place_in_queue(plan.cover.agents[agent].name) is some(place) {
+    return ui.label("#{place + 1}", style: Style { bold: true })
+  }
+
+  advice = plan.advise(agent, app.board.usual_break)
+  ui.label(wording.outlook(advice, app.zone), style: Style { ..advice_style(advice), bold: false })
+}
+
+fn queue(edit app: App, plan: Plan, requests: [Request]) {
+  if requests.is_empty() {
+    return ui.text("Select an agent, and press b to queue their break.", style: muted)
+  }
+
+  before = requests.find_where(request => request.agent == app.selected_request) else 0
+  selected = ui.list("queue", requests.size, before, i => request_item(app, plan, i, requests[i]))
+  app.selected_request = requests[selected].agent
+  request_keys(edit app, requests[selected].agent)
+}
+
+fn request_item(app: App, plan: Plan, place: Size, request: Request) {
+  advice = plan.advice_for(request.agent) else panic("each request is booked")
+  ui.row(gap: 1, () => {
+    ui.label("{place + 1} {request.agent}", width: :fill)
+    ui.label(wording.length(request.length))
+    ui.label(wording.verdict(advice, app.zone), advice_style(advice), :right, :fixed(11))
+  })
+
+  ui.row(padding: (1, 0), () => ui.text(wording.reason(advice), style: muted, width: :fill))
+}
+
+fn request_keys(edit app: App, name: Name) {
+  if ui.is_pressed(:char('x'), help: "cancel") { app.board.cancel_break(name) }
+  if ui.is_pressed(:char('f'), help: "first") { app.board.move_to_front(name) }
+  if ui.is_pressed(:char('+'), help: "longer") { app.board.lengthen_break(name) }
+  if ui.is_pressed(:char('-'), help: "shorter") { app.board.shorten_break(name) }
+}
+
+table advice_style(advice: Advice) -> Style {
+  :go_now                           => good
+  :after_call                       => plain
+  :callers_first(_) or :from(_, _) or :awaits_return(_) => caution
+  :only_speaker(_) or :feed_is_down => alarm
+  :already_on_break                 => muted
+}

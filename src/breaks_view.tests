@@ -1,0 +1,89 @@
+import io
+import system { FakeDisk }
+import ./screens { Screen, morning }
+
+with Fs, Disk = FakeDisk.new()
+
+const down = "\x1b[B"
+
+test "each agent shows whether they could take a break" {
+  var screen = Screen.new(morning)
+  expect screen.shows("Ana free Spanish, Somali 09:20") and screen.shows("Ben free English ok")
+  expect screen.shows("Dee on a call English, Spanish wait")
+  expect screen.shows("Eve back 09:20 English, Somali –")
+  expect screen.shows("A break for Ana? Once Somali has cover")
+}
+
+test "the queue shows when each break can begin, and why" {
+  var screen = Screen.new(morning)
+  screen.press("b{down}b{down}{down}b")
+  expect screen.shows("1 Ana 15m from 09:20") and screen.shows("│ Once Somali has cover")
+  expect screen.shows("2 Ben 15m GO NOW") and screen.shows("Ben free English #2")
+  expect screen.shows("3 Dee 15m from 09:35") and screen.shows("│ Once Spanish has cover")
+
+  screen.add("600 break Ben")
+  screen.wait(11m)
+  expect screen.shows("Ben back 09:25") and screen.shows("Eve late back")
+  expect screen.shows("1 Ana 15m wait") and screen.shows("│ Somali cover is late back")
+}
+
+test "a request can be changed from either list" {
+  var screen = Screen.new("0 sign_in Ana Somali\n0 sign_in Ben Somali")
+  screen.press("b{down}b" + each("", "\t{down}"))
+  screen.press("++-f")
+  expect screen.shows("1 Ben 20m GO NOW") and screen.shows("2 Ana 15m from 09:30")
+  screen.press("x")
+  expect screen.shows("1 Ana 15m GO NOW") and not screen.shows("2 Ben")
+}
+
+test "the selection stays on its agent when another signs in" {
+  var screen = Screen.new(morning)
+  screen.press(down)
+  screen.add("600 sign_in Abe English")
+  screen.press("b")
+  expect screen.shows("1 Ben 15m")
+}
+
+test "a request that's refused says why" {
+  var screen = Screen.new(morning)
+  screen.press("bb")
+  expect screen.shows("Ana is already in the queue.")
+  screen.press(down.repeat(4) + "b")
+  expect screen.shows("Eve is already on a break.")
+}
+
+test "advice is withdrawn while the feed can't be read" {
+  var screen = Screen.new(morning)
+  screen.press("{down}b")
+  io.rename("feed", "away")
+  screen.wait(1s)
+  expect screen.shows("1 Ben 15m wait") and not screen.shows("GO NOW") and not screen.shows(" ok ")
+
+  io.rename("away", "feed")
+  screen.wait(1s)
+  expect screen.shows("1 Ben 15m GO NOW")
+}
+
+type Somali = ana | eve
+type Step = key(u8) | starts_break(Somali) | returns(Somali) | signs_out(Somali) | resize(u8, u8)
+
+test "whatever is pressed, at any size, the two Somali speakers are never both sent" (
+  steps: List<Step>,
+) {
+  var screen = Screen.new("0 sign_in ana Somali\n0 sign_in eve Somali")
+  for step in steps.first_items(25) {
+    match step {
+      :key(choice) => {
+        events = screen.session.active_events()
+        if not events.is_empty() { screen.session.send_event(events[choice % events.size]) }
+      }
+      :starts_break(agent) => screen.add("600 break {agent.name}")
+      :returns(agent) => screen.add("600 sign_in {agent.name} Somali\n600 ready {agent.name}")
+      :signs_out(agent) => screen.add("600 sign_out {agent.name}")
+      :resize(columns, rows) => screen.session.resize((Int(columns / 2), Int(rows / 6)))
+    }
+
+    on_duty = screen.app.board.roster.agents().count(agent => agent.is_on_duty())
+    expect screen.text().count("GO NOW") <= max(on_duty - 1, 0)
+  }
+}
