@@ -1,13 +1,22 @@
 // The state of the interface: the board, where its events come from, and the supervisor's choices.
 import zone { Zone }
 import ./board { Board }
+import ./demo { Demo }
 import ./events { Name }
 import ./feed { Feed }
 import ./figures { Period }
+import ./plan { Plan }
+
+pub const refresh_interval = 500ms
+
+// The demo's clock runs this many times too fast, so that there's a break to watch.
+pub const demo_speed = 10
+
+pub type Source = feed(Feed) | demo(Demo)
 
 pub data App {
   board: Board,
-  feed: Feed,
+  source: Source,
   zone: Zone,
   target: Duration,
   // The time of the latest `refresh`, which is the time that the whole screen is drawn for.
@@ -19,13 +28,31 @@ pub data App {
   notice: Text = "",
 }
 
-pub fn App.refresh(edit self, now: Moment) {
-  @now = now
-  if @feed.catch_up(edit @board) is :started_again {
-    @notice = "The feed was replaced, so the board and the break queue have started again."
+// Call this once in each `refresh_interval`.
+pub fn App.refresh(edit self, clock: Moment) {
+  match edit @source {
+    :feed(feed) => {
+      @now = clock
+      if feed.catch_up(edit @board) is :started_again {
+        @notice = "The feed was replaced, so the board and the break queue have started again."
+      }
+    }
+    :demo(demo) => {
+      demo.advance(edit @board, refresh_interval * demo_speed)
+      @now = demo.now
+    }
   }
 
-  @board.forget_before(now - Period.day.length)
+  @board.forget_before(@now - Period.day.length)
+}
+
+pub fn App.plan(self) -> Plan {
+  is_feed_up = match @source {
+    :feed(feed) => feed.is_up()
+    :demo(_) => true
+  }
+
+  @board.plan(@now, is_feed_up)
 }
 
 pub fn App.request_break(edit self, name: Name) {

@@ -1,4 +1,5 @@
 // wallboard FEED
+// wallboard --demo
 //
 // Shows a hotline's waiting callers by language, and when each requested break can begin.
 import cli
@@ -8,23 +9,23 @@ import system
 import terminal
 import zone
 import extra/term_ui as ui
-import ./app { App }
+import ./app { App, Source, refresh_interval }
 import ./board { Board }
+import ./demo { Demo }
 import ./feed { Feed }
 import ./view
 
 // Shows a hotline's waiting callers by language, and when each requested break can begin.
 data Options {
-  feed: cli.File,                   // the file that the phone system appends its events to
+  feed: cli.File?,                  // the file that the phone system appends its events to
+  demo: Bool,                       // show a made-up hotline instead
   target: PositiveTime = 30s,       // the longest wait that counts as prompt
   usual_break: PositiveTime = 15m,  // how long a break lasts, unless you change it in the queue
-}
+} where demo == (feed is none), "give either a FEED or --demo"
 
 type PositiveTime = Duration where it > 0s, "must be longer than 0s"
 
 Options is cli.Cli { feed as "FEED", usual_break as "--break" }
-
-const refresh_interval = 500ms
 
 // How long the program has to finish after a signal such as SIGTERM.
 const time_to_stop = 5s
@@ -45,16 +46,17 @@ fn run_on_screen(edit app: App) -> ui.Ending {
 
 fn main() -> u8 {
   options = cli.read<Options>("wallboard") catch e { return cli.report(e) }
-  var app = App {
-    board: Board.new(options.usual_break),
-    feed: Feed.new(options.feed.path()),
-    zone: zone.local(system.time_zone()) catch e { return io.report(2, "wallboard: {e}") },
-    target: options.target,
-    now: Clock.now(),
+  local_zone = zone.local(system.time_zone()) catch e { return io.report(2, "wallboard: {e}") }
+  now = Clock.now()
+  var board = Board.new(options.usual_break)
+  source: Source = match options.feed {
+    some(file) => :feed(Feed.new(file.path()))
+    none => :demo(Demo.start(edit board, now, seed: Random.below(Int.max_value())))
   }
 
-  app.refresh(Clock.now())
-  if app.feed.problem is some(problem) {
+  var app = App { board, source, zone: local_zone, target: options.target, now }
+  app.refresh(now)
+  if app.source is :feed(feed) and feed.problem is some(problem) {
     return io.report(1, "wallboard: can't read the feed: {system.unquoted_line(problem)}")
   }
 

@@ -28,6 +28,15 @@ test "the board follows the feed until q is pressed" with scenarios {
   })
 }
 
+test "the demo needs no feed" with scenarios {
+  scenarios.run(main, autostart: false, () => {
+    program = start_command("--demo", has_terminal: true)
+    expect comes_to_show(program, "DEMO") and comes_to_show(program, "Once Somali has cover")
+    program.type_text("q")
+    expect program.wait_for_exit(1s) == 0
+  })
+}
+
 test "Ctrl-C isn't a success" with scenarios {
   scenarios.run(main, autostart: false, () => {
     write_file("feed", "")
@@ -44,6 +53,8 @@ test "it says why it can't start" with scenarios {
     (arguments, exit_code, reason) = each(
       ("missing", 1, `can't read the feed: "missing": no such file or folder`),
       ("feed", 1, "can't use the terminal"),
+      ("", 2, "give either a FEED or --demo"),
+      ("feed --demo", 2, "give either a FEED or --demo"),
       ("feed --break 0s", 2, "must be longer than 0s"),
     )
     ended = run_command(arguments)

@@ -33,7 +33,7 @@ pub data Screen { app: App, session: ui.Session }
 pub fn Screen.new(script: Str, size: (Int, Int) = (80, 24)) -> Screen {
   app = App {
     board: Board.new(15m),
-    feed: Feed.new("feed"),
+    source: :feed(Feed.new("feed")),
     zone: Zone.new_utc(),
     target: 30s,
     now: opening + 10m,

@@ -1,8 +1,9 @@
 // The whole screen, and the keys that work anywhere on it.
 import extra/term_ui as ui
 import extra/tui { Style }
-import ./app { App }
+import ./app { App, demo_speed }
 import ./breaks_view
+import ./feed { Feed }
 import ./figures { Figures, Row, Tally }
 import ./numerals
 import ./styles { alarm, caution, good, muted, plain }
@@ -12,6 +13,8 @@ const notice_time = 8s
 
 // A silent feed may only mean a quiet hotline, so it's marked, but advice is still given.
 const long_silence = 5m
+
+const usual_clock_error = 1m
 
 const rows_for_large_numerals = 30
 
@@ -31,7 +34,7 @@ const table_margins = 5
 
 // This runs again after every key or timer, so it changes the state only inside a handler.
 pub fn show(edit app: App) {
-  plan = app.board.plan(app.now, app.feed.is_up())
+  plan = app.plan()
   measured = figures.measure(app.board.calls, plan.cover, app.now, app.period, app.target)
 
   ui.with_size((columns, rows) => {
@@ -41,7 +44,8 @@ pub fn show(edit app: App) {
     ui.label(wording.headline(measured), style: if is_short { alarm } else { good }, align: :center)
     languages(app, measured.rows, columns, max_rows: rows * 2 / 5)
     breaks_view.show(edit app, plan)
-    warnings(edit app)
+    if app.source is :feed(feed) { feed_warnings(feed) }
+    notice(edit app)
     ui.row(gap: 2, () => {
       ui.label("↑↓ tab move", style: muted)
       ui.key_help()
@@ -56,21 +60,24 @@ fn title_bar(app: App) {
   ui.row(gap: 2, padding: (1, 0), () => {
     ui.label("Hotline wallboard", style: Style { bold: true })
     ui.spacer()
-    if app.board.last_event is some(at) {
-      age = app.now - at
-      text = if age > -1m {
-        "last event {wording.stopwatch(max(age, 0s))} ago"
-      } else {
-        "last event is dated in the future"
-      }
-
-      ui.label(text, style: if -1m < age < long_silence { muted } else { caution })
-    } else {
-      ui.label("no events yet", style: caution)
+    match app.source {
+      :feed(_) => feed_age(app)
+      :demo(_) => ui.label("DEMO: made-up calls, at {demo_speed}× speed", style: caution)
     }
 
     ui.label(wording.clock(app.zone, app.now), style: Style { bold: true })
   })
+}
+
+fn feed_age(app: App) {
+  latest = app.board.last_event else return ui.label("no events yet", style: caution)
+  age = app.now - latest
+  if age < -usual_clock_error {
+    return ui.label("last event is dated in the future", style: caution)
+  }
+
+  style = if age < long_silence { muted } else { caution }
+  ui.label("last event {wording.stopwatch(max(age, 0s))} ago", style)
 }
 
 fn totals(app: App, total: Tally, columns: Size, is_large: Bool) {
@@ -147,15 +154,16 @@ fn count(number: Int, style: Style) -> (Text, Style) {
   ("{number}", if number == 0 { muted } else { style })
 }
 
-fn warnings(edit app: App) {
-  if app.feed.problem is some(problem) { ui.label("Can't read the feed: {problem}", style: alarm) }
-  if app.feed.bad_lines > 0 {
-    lines = app.feed.bad_lines.with_noun("bad line", "bad lines")
-    ui.label("{lines} in the feed, last at {app.feed.last_complaint}", style: caution)
+fn feed_warnings(feed: Feed) {
+  if feed.problem is some(problem) { ui.label("Can't read the feed: {problem}", style: alarm) }
+  if feed.bad_lines > 0 {
+    lines = feed.bad_lines.with_noun("bad line", "bad lines")
+    ui.label("{lines} in the feed, last at {feed.last_complaint}", style: caution)
   }
+}
 
-  if not app.notice.is_empty() {
-    ui.label(app.notice, style: caution)
-    if ui.after(app.notice, notice_time) { app.notice.clear() }
-  }
+fn notice(edit app: App) {
+  if app.notice.is_empty() { return }
+  ui.label(app.notice, style: caution)
+  if ui.after(app.notice, notice_time) { app.notice.clear() }
 }

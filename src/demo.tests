@@ -1,0 +1,34 @@
+import ./figures
+
+test "over a shift of constant requests, every language always has a speaker on duty" {
+  set_time_limit(120s)
+  seed = each(1, 2)
+  var board = Board.new(15m), rng = random.new(seed), rested = Set<Name>()
+  var demo = Demo.start(edit board, Moment.epoch(), seed)
+  for _ in 0..8 * 3600 {
+    if rng.below(120) == 0 {
+      name = staff[rng.below(staff.size)].agent
+      board.request_break(name) catch _ { board.move_to_front(name) }
+    }
+
+    demo.advance(edit board, 1s)
+    var spoken = Set<Language>()
+    for agent in board.roster.agents() {
+      if agent.status is :on_break(_) {
+        rested.add(agent.name)
+      } else {
+        spoken.extend(agent.languages)
+      }
+    }
+
+    expect demand.all(((language, _)) => spoken.has(language))
+  }
+
+  // Mei alone speaks Mandarin. Everyone else gets a turn.
+  expect rested.size == staff.size - 1 and not rested.has("Mei")
+
+  // Each call is counted once, though some were transferred.
+  cover = board.plan(demo.now, is_feed_up: true).cover
+  total = figures.measure(board.calls, cover, demo.now, :day, target: 30s).total
+  expect total.waiting + total.answered + total.abandoned == demo.call_count
+}
