@@ -27,8 +27,8 @@ pub fn Board.new(usual_break: Duration) -> Board {
   Board { calls: Calls.new(), roster: Roster.new(), requests: [], usual_break }
 }
 
-// Fails if the event names a call or an agent that isn't known. An answer still takes effect on the
-// one that is, or else a busy agent would look free, or an answered caller would wait for ever.
+// Fails if the event names a call or an agent that isn't known. What it says about the rest still
+// takes effect, or else a busy agent could look free, or a waiting caller be left off the board.
 pub fn Board.apply(edit self, event: Event) {
   at = event.at
   @last_event = at
@@ -56,7 +56,10 @@ pub fn Board.apply(edit self, event: Event) {
     }
     :transfer(change) => {
       @roster.release_call(change.call)
-      @calls.transfer(change.call, change.language, at)
+      @calls.transfer(change.call, change.language, at) catch problem {
+        @calls.arrive(change.call, change.language, at)
+        fail problem
+      }
     }
     :hang_up(change) => {
       @roster.release_call(change.call)

@@ -66,6 +66,12 @@ test "an answer takes effect on whichever of its call and its agent is known" {
   expect board.roster.get("Ana")?.call is none
 }
 
+test "a caller who's first heard of in a transfer is still shown as waiting" {
+  var board = board_after("")
+  expect play(edit board, "5 transfer a Somali") fails calls.CallProblem.unknown_call
+  expect board.calls.waiting(second(8)) == [calls.Caller { id: "a", language: "Somali", wait: 3s }]
+}
+
 test "a transfer frees its agent, and the caller's wait puts them first for cover" {
   board = board_after("""
     0 sign_in Ana English Somali
