@@ -1,49 +1,19 @@
-// Types into the built program, PROGRAM, on a terminal of its own, and checks what it draws.
-import exec
+// Appends to a real feed while the built program follows it, and queues a break.
 import io
-import net
-import settings
-import tasks
-import time
-import extra/tui
+import ./driver { Wallboard, event, feed }
 
-// Plays the program's output on `screen`, which is a terminal emulator, until that shows `text`.
-fn wait_for(terminal: net.Conn, edit screen: tui.Pane, text: Str) {
-  while not screen.frame(0).text().contains(text) {
-    output = tasks.limit_waits(10s, () => terminal.next()) catch _ { none }
-    _ = screen.push(output else panic("it didn't show {text}, but {screen.frame(0).text()}"))
-  }
-}
-
-fn report(fields: Str) {
-  io.append_lines("feed.jsonl", "\{\"at\":\"{time.format(Clock.now())}\",{fields}}\n")
-}
+fn report(fields: Str) { io.append_lines(feed, event(Clock.now(), fields)) }
 
 fn main() {
-  program = settings.program("PROGRAM") else panic("PROGRAM isn't set")
-  options = exec.Start {
-    input: :terminal,
-    output: :terminal,
-    rows: 24,
-    columns: 80,
-    input_permit: exec.any_input(),
-  }
-
   report(`"event":"sign_in","agent":"Ana","languages":["Somali"]`)
   report(`"event":"sign_in","agent":"Ben","languages":["Somali"]`)
-  :started(child) = exec.start("{program} feed.jsonl", options) else panic("it didn't start")
-  terminal = Exec.stream(child, :input) else panic("it has no terminal")
-  var screen = tui.Pane.new(80, 24, 0)
-  wait_for(terminal, edit screen, "2 agents free, and nobody is waiting")
+  var board = Wallboard.start()
+  board.wait_for("2 agents free, and nobody is waiting")
   report(`"event":"call","call":"1","language":"Spanish"`)
-  wait_for(terminal, edit screen, "2 agents free, but 1 caller uncovered: Spanish 1")
-  terminal.add("b".bytes)
-  wait_for(terminal, edit screen, "GO NOW")
+  board.wait_for("2 agents free, but 1 caller uncovered: Spanish 1")
+  board.press("b")
+  board.wait_for("GO NOW")
   report(`"event":"break","agent":"Ben"`)
-  wait_for(terminal, edit screen, "Once Somali has cover")
-  terminal.add("q".bytes)
-
-  // Read to the end, since it can't end while the terminal's buffer is full.
-  while tasks.limit_waits(10s, () => terminal.next()) is not none {}
-  if not exec.wait_for_end(child) is :exited(0) { panic("it didn't end cleanly") }
+  board.wait_for("Once Somali has cover")
+  board.quit()
 }

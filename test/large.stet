@@ -1,0 +1,46 @@
+// Opens the built program on a very large hotline's day, with a long queue at the end of it.
+import io
+import ./driver { Wallboard, event, feed }
+
+const agents = 500
+const languages = 40
+const finished_calls = 100_000
+const waiting_calls = 2000
+
+fn language(n: Int) -> Text { "\"L{n % languages}\"" }
+
+fn a_large_day(now: Moment) -> Text {
+  opening = now - 22h
+  var lines = ""
+  for n in 0..agents {
+    spoken = "{language(n)},{language(n + 1)},{language(n * 7)}"
+    lines.add(event(opening, "\"event\":\"sign_in\",\"agent\":\"A{n}\",\"languages\":[{spoken}]"))
+  }
+
+  // Every fourth caller waits too long.
+  for n in 0..finished_calls {
+    (call, agent) = ("\"call\":\"{n}\"", "\"agent\":\"A{n % agents}\"")
+    arrival = opening + 700ms * n
+    answer = arrival + if n % 4 == 0 { 45s } else { 5s }
+    lines.add(event(arrival, "\"event\":\"call\",{call},\"language\":{language(n)}"))
+    lines.add(event(answer, "\"event\":\"answer\",{call},{agent}"))
+    lines.add(event(answer + 3m, "\"event\":\"hang_up\",{call}"))
+    lines.add(event(answer + 4m, "\"event\":\"ready\",{agent}"))
+  }
+
+  for n in 0..waiting_calls {
+    lines.add(event(now, "\"event\":\"call\",\"call\":\"w{n}\",\"language\":{language(n)}"))
+  }
+
+  lines
+}
+
+fn main() {
+  io.save(feed, a_large_day(Clock.now()), durable: false)
+  var board = Wallboard.start()
+  board.wait_for("500 agents free, but 1,500 callers uncovered")
+  board.press("pb")
+  board.wait_for("1500 0 75%")
+  board.wait_for("1 A0 15m wait")
+  board.quit()
+}
