@@ -7,6 +7,7 @@ SPEC.md is a brief, so these were decided without the owner.
 - **What is "promptly"?** Within 30 seconds of waiting, unless `--target` says otherwise. An abandoned call counts against the share, however short its wait.
 - **Is a speaker who's on a call "on duty"?** Yes: on duty means signed in and not on a break. One agent may be the speaker on duty for several languages.
 - **May the only speaker of a language ever take a break?** The board never recommends it. It says why, and leaves the decision to the supervisor.
+- **Should a silent or faulty feed stop the advice?** Only a file that can't be read does. Silence may be a quiet hotline, so its length is shown, in yellow after five minutes. Bad lines are counted on the screen, though one of them could have been an agent leaving.
 - **Should the break queue survive a restart?** It doesn't. The board writes no file, so the supervisor queues the requests again.
 
 ## Rules that must always hold
@@ -17,3 +18,24 @@ SPEC.md is a brief, so these were decided without the owner.
 5. Nobody is told to go if that would leave a waiting caller uncovered.
 6. Each call counts once in the figures, however often it's transferred.
 7. Nobody is told to go while the feed can't be read.
+
+## Other rules
+Calls and figures
+- A wait is all of a caller's time in queues. Time spent talking before a transfer isn't part of it.
+- A call counts in its last language, at the time that it was last answered or was abandoned. While a transferred caller waits again, they count only as waiting.
+- The prompt share is rounded down. A wait of exactly the target is prompt.
+- Languages with uncovered callers are listed first.
+
+Breaks
+- Requests are booked in order. A later one goes first only if it doesn't delay an earlier one, and an agent who's held by a call or by callers keeps their turn.
+- A break is due to end after the length that was requested, or the usual length if there was no request or the board has been restarted since.
+- Someone who's late back doesn't count as cover until the feed reports them back.
+- Signing out cancels a request.
+
+The feed
+- Events apply in the file's order, whatever their times. A line counts once its newline is written.
+- Names of agents and languages are compared exactly, so "spanish" isn't "Spanish".
+- Signing in again changes only an agent's languages. Answering a call that another agent has takes it over.
+- An agent on a call isn't free until it ends or is transferred, even if they report `ready`.
+- An event about an unknown call or agent is a bad line, but the rest of it applies: the agent who answered is busy, the caller who was answered stops waiting, and a transferred caller starts waiting. A second `call` for one in progress is ignored.
+- If the file is replaced, cut or rewritten, the board starts again from its first line, with an empty break queue. So a new file has to begin by signing everyone in.
