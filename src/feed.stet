@@ -41,6 +41,7 @@ pub fn Feed.catch_up(edit self, edit board: Board) -> Reading {
   {
     file = io.open(@path)
     stat = file.stat()
+    if stat.kind is :folder { fail file.error(:is_folder) }
     if stat.kind is not :file { fail file.error(:not_file) }
     if not @progress.continues_in(file, stat) {
       self = Feed.new(@path)

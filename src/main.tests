@@ -52,6 +52,7 @@ test "it says why it can't start" with scenarios {
     write_file("feed", "")
     (arguments, exit_code, reason) = each(
       ("missing", 1, `can't read the feed: "missing": no such file or folder`),
+      (".", 1, "it's a folder"),
       ("feed", 1, "can't use the terminal"),
       ("", 2, "give either a FEED or --demo"),
       ("feed --demo", 2, "give either a FEED or --demo"),
