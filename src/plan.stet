@@ -72,7 +72,7 @@ pub fn Plan.new(
   now: Moment,
   is_feed_up: Bool,
 ) -> Plan {
-  claim result.cover.agents == agents
+  claim result.cover.agents == agents and result.is_feed_up == is_feed_up
 
   absences: List<Span?> = agents.map(agent => {
     if agent.status is :on_break(due_back) { Span { start: now, end: due_back } } else { none }
@@ -93,7 +93,7 @@ pub fn Plan.advice_for(self, name: Name) -> Advice? { @advice[try @position_of(n
 // Books a break for an agent who hasn't got one booked.
 pub fn Plan.book(edit self, agent: Size, length: Duration) {
   require agent < @cover.agents.size
-  claim @cover == old @cover
+  claim @cover == old @cover and @is_feed_up == old @is_feed_up
 
   advice = @advise(agent, length)
   if advice is :go_now {
@@ -113,7 +113,7 @@ pub fn Plan.book(edit self, agent: Size, length: Duration) {
 // Returns what the agent would be told, if theirs were the next break to be booked.
 pub fn Plan.advise(self, agent: Size, length: Duration) -> Advice {
   require agent < @cover.agents.size
-  claim if result is :go_now { @is_feed_up }
+  claim if result is :go_now { @is_feed_up and @remaining.without(agent) is not none }
   claim if is_leaving(result) {
     every language in @cover.agents[agent].languages { @has_other_speaker(agent, language) }
   }
