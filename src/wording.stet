@@ -43,6 +43,8 @@ pub fn headline(figures: Figures) -> Text {
 
 // When a break that's in the queue can begin.
 pub fn verdict(advice: Advice, zone: Zone) -> Text {
+  claim (result == "GO NOW") == (advice is :go_now)
+
   match advice {
     :go_now => "GO NOW"
     :after_call => "after call"
