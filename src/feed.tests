@@ -51,6 +51,17 @@ test "a file that's cut, rewritten or replaced is read from its start" {
   expect board == board_after(next) and feed.bad_lines == 0
 }
 
+test "starting again empties the break queue, but keeps the usual length of a break" {
+  write(lines(script))
+  var feed = Feed.new("feed"), board = Board.new(7m)
+  _ = feed.catch_up(edit board)
+  board.request_break("Zoë")
+
+  io.save("feed", lines(script))
+  expect feed.catch_up(edit board) == :started_again
+  expect board.requests.is_empty() and board.usual_break == 7m
+}
+
 test "the feed is down while the file is away, and then carries on" {
   write(lines(script))
   var feed = Feed.new("feed"), board = Board.new(15m)

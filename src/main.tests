@@ -28,6 +28,38 @@ test "the board follows the feed until q is pressed" with scenarios {
   })
 }
 
+test "--break sets the length of a request, even after the feed is replaced" with scenarios {
+  scenarios.run(main, autostart: false, () => {
+    (option, length) = each(("", "15m"), ("--break 7m", "7m"))
+    write_file("feed", feed_text(Clock.now(), "0 sign_in Ana Somali\n0 sign_in Ben Somali"))
+    program = start_command("feed {option}", has_terminal: true)
+    expect comes_to_show(program, "Within 30s")
+    program.type_text("b")
+    expect comes_to_show(program, "1 Ana {length} GO NOW")
+
+    write_file("feed", feed_text(Clock.now(), "0 sign_in Cy Hmong\n0 sign_in Dee Hmong"))
+    expect comes_to_show(program, "The feed was replaced") and not screen(program).contains("Ana")
+    program.type_text("b")
+    expect comes_to_show(program, "1 Cy {length} GO NOW")
+  })
+}
+
+test "--break sets the length of the demo's requests" with scenarios {
+  scenarios.run(main, autostart: false, () => {
+    program = start_command("--demo --break 7m", has_terminal: true)
+    expect comes_to_show(program, "1 Hodan 7m")
+  })
+}
+
+// The simulated clock starts just after 09:00 UTC.
+test "times are shown in the local zone" with scenarios {
+  scenarios.run(main, autostart: false, settings: ["TZ=EST5"], () => {
+    write_file("feed", feed_text(Clock.now().round_down(1h), "0 sign_in Ana Somali\n0 break Ana"))
+    program = start_command("feed --break 40m", has_terminal: true)
+    expect comes_to_show(program, "ago 04:0") and comes_to_show(program, "Ana back 04:40")
+  })
+}
+
 test "the demo needs no feed" with scenarios {
   scenarios.run(main, autostart: false, () => {
     program = start_command("--demo", has_terminal: true)
