@@ -8,6 +8,7 @@ SPEC.md is a brief, so these were decided without the owner.
 - **Is a speaker who's on a call "on duty"?** Yes: on duty means signed in and not on a break. One agent may be the speaker on duty for several languages.
 - **May the only speaker of a language ever take a break?** The board never recommends it. It says why, and leaves the decision to the supervisor.
 - **Should a silent or faulty feed stop the advice?** Only a file that can't be read does. Silence may be a quiet hotline, so its length is shown, in yellow after five minutes. Bad lines are counted on the screen, though one of them could have been an agent leaving.
+- **What if an agent answers a call while they have another?** They have both, as if the first were on hold. So if the feed loses a `hang_up`, the agent shows as on a call until they sign out. That errs toward keeping them from a break.
 - **Should the break queue survive a restart?** It doesn't. The board writes no file, so the supervisor queues the requests again.
 
 ## Rules that must always hold
@@ -36,6 +37,6 @@ The feed
 - Events apply in the file's order, whatever their times. A line counts once its newline is written.
 - Names of agents and languages are compared exactly, so "spanish" isn't "Spanish".
 - Signing in again changes only an agent's languages. Answering a call that another agent has takes it over.
-- An agent on a call isn't free until it ends or is transferred, even if they report `ready`.
+- An agent on a call isn't free until it ends, is transferred or is taken over, even if they report `ready`. If they've answered several, that goes for each. Signing out clears an agent's calls.
 - An event about an unknown call or agent is a bad line, but the rest of it applies: the agent who answered is busy, the caller who was answered stops waiting, and a transferred caller starts waiting. A second `call` for one in progress is ignored.
 - If the file is replaced, cut or rewritten, the board starts again from its first line, with an empty break queue. So a new file has to begin by signing everyone in.

@@ -61,9 +61,9 @@ test "an answer takes effect on whichever of its call and its agent is known" {
   expect board.calls.waiting(second(2)).is_empty()
 
   expect play(edit board, "3 answer b Ana") fails calls.CallProblem.unknown_call
-  expect board.roster.get("Ana")?.call == "b"
+  expect board.roster.get("Ana")?.calls == ["b"]
   expect play(edit board, "4 hang_up b") fails calls.CallProblem.unknown_call
-  expect board.roster.get("Ana")?.call is none
+  expect board.roster.get("Ana")?.calls == []
 }
 
 test "a caller who's first heard of in a transfer is still shown as waiting" {
@@ -82,4 +82,23 @@ test "a transfer frees its agent, and the caller's wait puts them first for cove
     80 ready Ana
     """)
   expect board.plan(second(80), is_feed_up: true).cover.duties == [:covers("Somali")]
+}
+
+test "an agent who has answered two calls isn't free until both are over" {
+  (first_over, last_over) = each(("a", "b"), ("b", "a"))
+  var board = board_after("""
+    0 sign_in Ana Somali
+    0 sign_in Ben Somali
+    1 call a Somali
+    2 answer a Ana
+    3 call b Somali
+    4 answer b Ana
+    5 hang_up {first_over}
+    6 ready Ana
+    """)
+  board.request_break("Ana")
+  expect board.advice("Ana", at: 6) == :after_call
+
+  play(edit board, "7 hang_up {last_over}")
+  expect board.advice("Ana", at: 7) == :go_now
 }

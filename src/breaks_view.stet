@@ -58,7 +58,7 @@ fn state_label(app: App, agent: Agent) {
   match agent.status {
     :on_break(due_back) if due_back <= app.now => ui.label("late back", style: alarm)
     :on_break(due_back) => ui.label("back {wording.minute(app.zone, due_back)}", style: caution)
-    _ if agent.call is not none => ui.label("on a call")
+    _ if not agent.calls.is_empty() => ui.label("on a call")
     :wrapping_up => ui.label("wrapping up")
     :ready => ui.label("free", style: Style { color: :green })
   }

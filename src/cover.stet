@@ -12,9 +12,9 @@ pub type Cover { pub readonly agents: Frozen<List<Agent>>, pub readonly duties: 
 spec fn is_possible(agent: Agent, duty: Duty) -> Bool {
   match duty {
     :unavailable => true
-    :spare => agent.status is :ready and agent.call is none
+    :spare => agent.status is :ready and agent.calls.is_empty()
     :covers(language) =>
-      agent.status is :ready and agent.call is none and agent.languages.has(language)
+      agent.status is :ready and agent.calls.is_empty() and agent.languages.has(language)
   }
 }
 

@@ -20,7 +20,7 @@ pub fn any_agents(edit rng: random.Rng, now: Moment) -> List<Agent> {
     spoken: List<Language> = [languages[rng.below(4)], languages[rng.below(4)]]
     free = Agent { name: "agent {i}", languages: spoken }
     match rng.below(9) {
-      5 => Agent { ..free, call: "call {i}" }
+      5 => Agent { ..free, calls: ["call {i}"] }
       6 => Agent { ..free, status: :wrapping_up }
       7 | 8 => Agent { ..free, status: :on_break(now + 5m * (rng.below(5) - 1)) }
       else => free
@@ -36,7 +36,9 @@ pub fn any_callers(edit rng: random.Rng) -> List<Language> {
 pub fn can_answer_all(agents: [Agent], callers: [Language]) -> Bool {
   first = callers.first() else return true
   for i, candidate in agents {
-    if candidate.status is :ready and candidate.call is none and candidate.languages.has(first) {
+    if candidate.status is :ready
+        and candidate.calls.is_empty()
+        and candidate.languages.has(first) {
       var others = copy agents
       _ = others.remove(i)
       if can_answer_all(others, callers[1..]) { return true }

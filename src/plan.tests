@@ -7,7 +7,7 @@ fn away(words: Str, back_in: Duration) -> Agent {
   Agent { ..agent(words), status: :on_break(now + back_in) }
 }
 
-fn talking(words: Str) -> Agent { Agent { ..agent(words), call: "7" } }
+fn talking(words: Str) -> Agent { Agent { ..agent(words), calls: ["7"] } }
 
 // Books 15 minutes for each of the first `count` agents, in order.
 fn advice_for(count: Size, agents: List<Agent>, waiting: List<Language> = []) -> List<Advice> {
@@ -114,7 +114,7 @@ test "each break is booked at the first minute that it fits, and nobody is kept 
     }
 
     others = staying.filter(other => other.name != asking.name)
-    is_free = asking.status is :ready and asking.call is none
+    is_free = asking.status is :ready and asking.calls.is_empty()
     match advice {
       :go_now => {
         expect is_free and can_answer_all(others, covered)

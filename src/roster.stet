@@ -3,9 +3,14 @@ import ./events { CallId, Language, Languages, Name }
 
 pub type Status = ready | wrapping_up | on_break(due_back: Moment)
 
-// `call` is kept apart from `status`, so that a `ready` which arrives early can't free an agent
-// who's still talking.
-pub data Agent { name: Name, languages: Languages, status: Status = :ready, call: CallId? = none }
+// `calls` is kept apart from `status`, so that a `ready` which arrives early can't free an agent
+// who's still talking. There can be several, as when a caller is put on hold.
+pub data Agent {
+  name: Name,
+  languages: Languages,
+  status: Status = :ready,
+  calls: List<CallId> = [],
+}
 
 pub data NotSignedIn { agent: Name }
 
@@ -16,7 +21,7 @@ pub fn Agent.speaks(self, language: Language) -> Bool { @languages.has(language)
 // An agent who's late back from a break isn't on duty, whatever time they were due.
 pub fn Agent.is_on_duty(self) -> Bool { @status is not :on_break(_) }
 
-pub fn Agent.is_free(self) -> Bool { @status is :ready and @call is none }
+pub fn Agent.is_free(self) -> Bool { @status is :ready and @calls.is_empty() }
 
 pub fn Roster.new() -> Roster { Roster { by_name: Map() } }
 
@@ -46,11 +51,9 @@ pub fn Roster.take_call(edit self, name: Name, id: CallId) {
   @release_call(id)
   edit agent = @by_name.get(name) else fail NotSignedIn { agent: name }
   agent.status = :wrapping_up
-  agent.call = id
+  agent.calls.push(id)
 }
 
 pub fn Roster.release_call(edit self, id: CallId) {
-  for _, edit agent in @by_name {
-    if agent.call == id { agent.call = none }
-  }
+  for _, edit agent in @by_name { agent.calls.retain(call => call != id) }
 }
