@@ -1,0 +1,120 @@
+// Draws feeds, with bad lines, wrong clocks and the supervisor's keys among them, and after each
+// step compares all that the screen is drawn from with the model's.
+import io
+import random
+import system { FakeDisk }
+import ./figures
+import ./helpers { can_answer_all, feed_text, languages }
+import ./model { Model }
+import ./roster { Agent }
+
+with Fs, Disk = FakeDisk.new()
+
+// There are few of each, so that events often name the same one.
+const names: List<Name> = ["Ana", "Ben", "Cy", "Dee", "Eve"]
+const call_ids = ["a", "b", "c", "d"]
+
+// In seconds. Sums of these often fall exactly on the target, or at the edge of a period.
+const pauses = [0, 0, 0, 0, 0, 1, 1, 10, 10, 20, 20, 30, 900, 3600, 86_400]
+const clock_errors = [0, 0, 0, 0, 0, 0, 0, 0, 0, 0, 0, 0, 0, 0, -10, 10, -90_000, 90_000]
+const periods = [(Period.quarter_hour, 900), (Period.hour, 3600), (Period.day, 86_400)]
+
+fn any_event(edit rng: random.Rng) -> Text {
+  (name, call) = (names[rng.below(names.size)], call_ids[rng.below(call_ids.size)])
+  (language, second_language) = (languages[rng.below(4)], languages[rng.below(3)])
+  match rng.below(24) {
+    0..=3 => "sign_in {name} {language} {second_language}"
+    4..=7 => "ready {name}"
+    8 => "wrap_up {name}"
+    9 | 10 => "break {name}"
+    11 => "sign_out {name}"
+    12..=15 => "call {call} {language}"
+    16..=18 => "answer {call} {name}"
+    19 | 20 => "transfer {call} {language}"
+    else => "hang_up {call}"
+  }
+}
+
+// The real board and the model, which are given the same steps.
+data Pair { app: App, model: Model }
+
+fn Pair.new(usual_break: Duration) -> Pair {
+  io.save("feed", "", durable: false)
+  app = App {
+    board: Board.new(usual_break),
+    source: :feed(Feed.new("feed")),
+    zone: Zone.new_utc(),
+    target: 30s,
+    now: Moment.epoch(),
+  }
+
+  Pair { app, model: Model { usual_break } }
+}
+
+fn Pair.report(edit self, line: Str) {
+  io.open_to_write("feed").add(feed_text(Moment.epoch(), line))
+  @model.take_line(line)
+}
+
+fn Pair.press(edit self, key: Char, name: Name) {
+  @model.press(key, name)
+  match key {
+    'b' => @app.request_break(name)
+    'x' => @app.board.cancel_break(name)
+    'f' => @app.board.move_to_front(name)
+    '+' => @app.board.lengthen_break(name)
+    else => @app.board.shorten_break(name)
+  }
+}
+
+fn Pair.expect_same_state(self) {
+  agents = @app.plan().cover.agents.map(agent => Agent { ..agent, calls: agent.calls.sorted() })
+  expect agents == @model.agents() and @app.board.requests == @model.requests
+  expect @app.source is :feed(feed) and feed.bad_lines == @model.bad_lines
+}
+
+fn Pair.expect_same_figures(self, period: Period, seconds: Int) {
+  expect figures.measure(@app.board.calls, @app.plan().cover, @app.now, period, @app.target)
+    == @model.figures(@app.now.seconds(), seconds, target: 30)
+}
+
+// Judges the advice by what would happen in the model if all who are told to go did so.
+fn Pair.expect_safe_advice(self) {
+  plan = @app.plan()
+  on_duty = @model.agents().filter(agent => agent.status is not :on_break(_))
+  staying = on_duty.filter(agent => plan.advice_for(agent.name) != :go_now)
+  expect can_answer_all(staying, @model.covered(@app.now.seconds()))
+  for language in on_duty.flat_map(agent => agent.languages) {
+    expect staying.any(agent => agent.languages.has(language))
+  }
+
+  for agent in @model.agents() {
+    advice = plan.advice_for(agent.name)
+    expect (advice is not none) == @model.requests.any(request => request.agent == agent.name)
+    if advice == :go_now { expect agent.status is :ready and agent.calls.is_empty() }
+  }
+}
+
+test "the board agrees with a plain model of the hotline" {
+  set_time_limit(120s)
+  var rng = random.new(each(0..500)), now = 0
+  var pair = Pair.new(usual_break: 1m * rng.between(1, 20))
+  for name in names[..rng.below(names.size + 1)] {
+    pair.report("0 sign_in {name} {languages[rng.below(2)]}")
+  }
+
+  pair.app.refresh(Moment.epoch())
+  for _ in 0..60 {
+    now += pauses[rng.below(pauses.size)]
+    if rng.chance(0.3) {
+      pair.press("bbbbxf+-".char_list()[rng.below(8)], names[rng.below(names.size)])
+    } else {
+      pair.report("{now + clock_errors[rng.below(clock_errors.size)]} {any_event(edit rng)}")
+    }
+
+    pair.app.refresh(Moment.from_seconds(now))
+    pair.expect_same_state()
+    for (period, seconds) in periods { pair.expect_same_figures(period, seconds) }
+    pair.expect_safe_advice()
+  }
+}

@@ -1,0 +1,183 @@
+// A slow, plain hotline, written from README.md and NOTES.md, to compare the real board with. It
+// shares only types with the program. It keeps every call for ever, with each spell in a queue, and
+// works out the figures from those. Times are seconds after the epoch.
+import ./board { Request }
+import ./events { CallId, Language, Name }
+import ./figures { Figures, Row, Tally }
+import ./helpers { answerable }
+import ./roster { Agent, Status }
+
+data Spell { from: Int, to: Int? = none }
+
+data Record { id: CallId, language: Language, spells: List<Spell>, end: End? = none }
+
+type End = abandoned | finished
+
+data Person { name: Name, languages: events.Languages, status: Status = :ready }
+
+// `holders` has the agent who has each call.
+pub data Model {
+  usual_break: Duration,
+  records: List<Record> = [],
+  people: List<Person> = [],
+  holders: Map<CallId, Name> = Map(),
+  requests: List<Request> = [],
+  bad_lines: Int = 0,
+}
+
+// Takes one line of a script, as `feed_text` does.
+pub fn Model.take_line(edit self, line: Str) {
+  words: List<Name> = line.words().map(word => copy word)
+  at = words[0].to_int() else panic("a line begins with its time")
+  is_good = match words[1] {
+    "call" | "answer" | "transfer" | "hang_up" => @call_event(at, words[1], words[2], words.get(3))
+    else => @agent_event(at, words[1], words[2], words[3..])
+  }
+
+  if not is_good { @bad_lines += 1 }
+}
+
+fn Model.agent_event(edit self, at: Int, event: Str, name: Name, languages: [Language]) -> Bool {
+  place = @people.find_where(person => person.name == name) else {
+    if event == "sign_in" { @people.push(Person { name, languages: copy languages }) }
+    return event == "sign_in"
+  }
+
+  length = @requests.first_where(request => request.agent == name)?.length else @usual_break
+  match event {
+    "sign_in" => @people[place].languages = copy languages
+    "ready" => @people[place].status = :ready
+    "wrap_up" => @people[place].status = :wrapping_up
+    "break" => if @people[place].status is not :on_break(_) {
+      @people[place].status = :on_break(Moment.from_seconds(at) + length)
+    }
+    else => {
+      _ = @people.remove(place)
+      @holders.retain((_, holder) => holder != name)
+    }
+  }
+
+  if event == "break" or event == "sign_out" { @requests.retain(request => request.agent != name) }
+  true
+}
+
+// `other` is the event's language or agent.
+fn Model.call_event(edit self, at: Int, event: Str, id: CallId, other: Name?) -> Bool {
+  if event != "call" { _ = @holders.swap_remove(id) }
+  var is_agent_known = true
+  if event == "answer" {
+    if edit @people.first_where(person => person.name == other) is some(person) {
+      person.status = :wrapping_up
+      @holders[id] = person.name
+    } else {
+      is_agent_known = false
+    }
+  }
+
+  place = @records.find_where(record => record.id == id and record.end is none) else {
+    if event != "answer" and other is some(language) {
+      @records.push(Record { id, language, spells: [Spell { from: at }] })
+    }
+
+    return event == "call"
+  }
+
+  edit record = @records[place]
+  last = record.spells.size - 1
+  is_waiting = record.spells[last].to is none
+  match event {
+    "call" => return false
+    "transfer" => {
+      record.language = other else panic("a transfer has a language")
+      if not is_waiting { record.spells.push(Spell { from: at }) }
+    }
+    "answer" => if is_waiting {
+      record.spells[last].to = at
+    } else {
+      record.spells.push(Spell { from: at, to: at })
+    }
+    else => {
+      record.end = if is_waiting { :abandoned } else { :finished }
+      if is_waiting { record.spells[last].to = at }
+    }
+  }
+
+  is_agent_known
+}
+
+// Does what the supervisor's key does, with this agent selected.
+pub fn Model.press(edit self, key: Char, name: Name) {
+  place = @requests.find_where(request => request.agent == name) else {
+    is_on_duty = @people.any(person => person.name == name and person.status is not :on_break(_))
+    if key == 'b' and is_on_duty {
+      @requests.push(Request { agent: name, length: @usual_break })
+    }
+
+    return
+  }
+
+  match key {
+    'x' => _ = @requests.remove(place)
+    'f' => @requests = [@requests[place]] + @requests[..place] + @requests[place + 1..]
+    '+' => @requests[place].length += 5m
+    '-' if @requests[place].length > 5m => @requests[place].length -= 5m
+    else => {}
+  }
+}
+
+// In order of name, and each one's calls are in order too.
+pub fn Model.agents(self) -> List<Agent> {
+  @people.sorted_by(person => person.name[..]).map(person => Agent {
+    name: person.name,
+    languages: person.languages,
+    status: person.status,
+    calls: @holders.keys().filter(id => @holders[id] == person.name).sorted(),
+  })
+}
+
+// Returns when the caller last left a queue, or none if they're in one.
+fn Record.left_queue(self) -> Int? { @spells[@spells.size - 1].to }
+
+fn Record.wait(self, now: Int) -> Int {
+  @spells.sum(spell => max((spell.to else now) - spell.from, 0))
+}
+
+// Returns the languages of the waiting callers who can be covered, longest wait first.
+pub fn Model.covered(self, now: Int) -> List<Language> {
+  waiting = @records.filter(record => record.left_queue() is none)
+  in_order = waiting.sorted_by(record => (-record.wait(now), record.id[..]))
+  answerable(@agents(), in_order.map(record => record.language))
+}
+
+// Counts one language, or all of them.
+fn Model.tally(self, only: Language?, now: Int, period: Int, target: Int) -> Tally {
+  records = @records.filter(record => only is none or record.language == only)
+  waits = records.filter(record => record.left_queue() is none).map(record => record.wait(now))
+  counted = records.filter(record => record.left_queue() is some(at) and at >= now - period)
+  answered = counted.filter(record => record.end != :abandoned)
+  Tally {
+    waiting: waits.size,
+    covered: @covered(now).count(language => only is none or language == only),
+    longest_wait: waits.max().map(seconds => 1s * seconds),
+    on_duty: @people.count(person => {
+      person.status is not :on_break(_)
+        and person.languages.any(each => only is none or each == only)
+    }),
+    answered: answered.size,
+    answered_promptly: answered.count(record => record.wait(now) <= target),
+    abandoned: counted.size - answered.size,
+  }
+}
+
+// A language has a row if someone who's signed in speaks it, or it has anything to count.
+pub fn Model.figures(self, now: Int, period: Int, target: Int) -> Figures {
+  rows = helpers.languages
+    .map(language => Row { language, tally: @tally(language, now, period, target) })
+    .filter(row => row.tally != Tally {} or @people.any(each => each.languages.has(row.language)))
+  Figures {
+    rows: rows.filter(row => row.tally.covered < row.tally.waiting)
+      + rows.filter(row => row.tally.covered >= row.tally.waiting),
+    total: @tally(none, now, period, target),
+    free_agents: @agents().count(agent => agent.status is :ready and agent.calls.is_empty()),
+  }
+}
