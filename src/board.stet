@@ -12,7 +12,6 @@ pub table Refusal  | message: Str {
   already_queued   | "is already in the queue"
 }
 
-// Each request is from a different agent, who's on duty.
 pub type Board {
   pub readonly calls: Calls,
   pub readonly roster: Roster,
@@ -20,6 +19,11 @@ pub type Board {
   pub readonly usual_break: Duration,
   pub readonly last_event: Moment? = none,
 }
+  // Each request is from a different agent, who's signed in and not on a break.
+  claim @requests.all_distinct(request => request.agent)
+  claim every request in @requests {
+    @roster.get(request.agent) is some(agent) and agent.status is not :on_break(_)
+  }
 
 const length_step = 5m
 

@@ -15,6 +15,7 @@ pub data Agent {
 pub data NotSignedIn { agent: Name }
 
 pub type Roster { by_name: Map<Name, Agent> }
+  claim every name, agent in @by_name { agent.name == name }
 
 pub fn Agent.speaks(self, language: Language) -> Bool { @languages.has(language) }
 
@@ -28,7 +29,20 @@ pub fn Roster.new() -> Roster { Roster { by_name: Map() } }
 pub fn Roster.get(self, name: Name) -> Agent? { @by_name.get(name) }
 
 // Returns the agents in order of name.
-pub fn Roster.agents(self) -> List<Agent> { @by_name.values().sorted_by(agent => agent.name[..]) }
+pub fn Roster.agents(self) -> List<Agent> {
+  claim @is_listed_by(result)
+
+  @by_name.values().sorted_by(agent => agent.name[..])
+}
+
+// The list has everyone who's signed in, as they are now, once each, and nobody else.
+pub spec fn Roster.is_listed_by(self, agents: [Agent]) -> Bool {
+  agents.all_distinct(agent => agent.name)
+    and every agent in agents { @get(agent.name) == agent }
+    and every name: Name {
+      if @get(name) is some(agent) { agents.has(agent) }
+    }
+}
 
 // Signing in again changes only the agent's languages.
 pub fn Roster.sign_in(edit self, name: Name, languages: Languages) {
