@@ -47,6 +47,13 @@ pub fn App.refresh(edit self, clock: Moment) {
 }
 
 pub fn App.plan(self) -> Plan {
+  claim @board.roster.is_listed_by(result.cover.agents)
+
+  // Nobody is told to go after a read of the feed has failed.
+  claim if @source is :feed(feed) and feed.problem is not none {
+    every name: Name { result.advice_for(name) != :go_now }
+  }
+
   is_feed_up = match @source {
     :feed(feed) => feed.is_up()
     :demo(_) => true

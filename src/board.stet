@@ -111,6 +111,40 @@ pub fn Board.shorten_break(edit self, name: Name) {
 
 // Makes the plan from scratch, so no advice outlasts the facts that it was based on.
 pub fn Board.plan(self, now: Moment, is_feed_up: Bool) -> Plan {
+  claim never panics except ["deep recursion"]
+
+  // It's about the agents who are really signed in, so Plan's claims are about them too.
+  claim @roster.is_listed_by(result.cover.agents)
+
+  // Each request is given advice, and nobody else is.
+  claim every request in @requests { result.advice_for(request.agent) is not none }
+  claim every i, agent in result.cover.agents {
+    result.advice[i] is none or @requests.any(request => request.agent == agent.name)
+  }
+
+  // Whoever is told to go has no call, and the feed is up.
+  claim every name: Name {
+    if result.advice_for(name) == :go_now {
+      is_feed_up
+        and @roster.get(name) is some(agent)
+        and agent.status is :ready
+        and agent.calls.is_empty()
+    }
+  }
+
+  // If they all go, each language that has a speaker on duty still has one.
+  claim every name: Name {
+    if @roster.get(name) is some(agent) and agent.status is not :on_break(_) {
+      every language in agent.languages {
+        any other in result.cover.agents {
+          other.languages.has(language)
+            and other.status is not :on_break(_)
+            and result.advice_for(other.name) != :go_now
+        }
+      }
+    }
+  }
+
   waiting = @calls.waiting(now).map(caller => caller.language)
   var plan = Plan.new(@roster.agents(), waiting, now, is_feed_up)
   for request in @requests {

@@ -38,6 +38,9 @@ pub fn Feed.is_up(self) -> Bool { @progress.file is not none and @problem is non
 pub fn Feed.catch_up(edit self, edit board: Board) -> Reading {
   claim board.usual_break == old board.usual_break
 
+  // A problem is recorded unless the file was opened and read to its end.
+  claim if @problem is none { io.open returned _ and io.File.read_with returned _ }
+
   var reading = Reading.continued
   @problem = none
   {

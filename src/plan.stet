@@ -49,6 +49,11 @@ pub type Plan {
     if given == :go_now { @remaining.duties[i] is :unavailable and @is_feed_up }
   }
 
+  // Nobody is sent away from a call.
+  claim every i, agent in @cover.agents {
+    if @advice[i] == :go_now { agent.status is :ready and agent.calls.is_empty() }
+  }
+
 spec fn keeps_speakers(agents: [Agent], advice: [Advice?]) -> Bool {
   every agent in agents {
     every language in agent.languages {
@@ -73,6 +78,7 @@ pub fn Plan.new(
   is_feed_up: Bool,
 ) -> Plan {
   claim result.cover.agents == agents and result.is_feed_up == is_feed_up
+  claim every given in result.advice { given is none }
 
   absences: List<Span?> = agents.map(agent => {
     if agent.status is :on_break(due_back) { Span { start: now, end: due_back } } else { none }
@@ -94,6 +100,8 @@ pub fn Plan.advice_for(self, name: Name) -> Advice? { @advice[try @position_of(n
 pub fn Plan.book(edit self, agent: Size, length: Duration) {
   require agent < @cover.agents.size
   claim @cover == old @cover and @is_feed_up == old @is_feed_up
+  claim @advice[agent] is not none
+  claim every i, given in @advice { i == agent or given == (old @advice)[i] }
 
   advice = @advise(agent, length)
   if advice is :go_now {
@@ -114,6 +122,7 @@ pub fn Plan.book(edit self, agent: Size, length: Duration) {
 pub fn Plan.advise(self, agent: Size, length: Duration) -> Advice {
   require agent < @cover.agents.size
   claim if result is :go_now { @is_feed_up and @remaining.without(agent) is not none }
+  claim if result is :go_now { @cover.agents[agent].is_free() }
   claim if is_leaving(result) {
     every language in @cover.agents[agent].languages { @has_other_speaker(agent, language) }
   }
