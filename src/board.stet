@@ -1,6 +1,6 @@
 // All that the board knows: what the feed has reported, and the supervisor's queue of breaks.
-import ./calls { Calls }
-import ./events { Event, Name }
+import ./calls { Call, Calls }
+import ./events { CallId, Event, Name }
 import ./plan { Plan }
 import ./roster { Roster }
 
@@ -25,6 +25,10 @@ pub type Board {
     @roster.get(request.agent) is some(agent) and agent.status is not :on_break(_)
   }
 
+spec fn Board.is_on_duty(self, name: Name) -> Bool {
+  @roster.get(name) is some(agent) and agent.status is not :on_break(_)
+}
+
 const length_step = 5m
 
 pub fn Board.new(usual_break: Duration) -> Board {
@@ -34,6 +38,56 @@ pub fn Board.new(usual_break: Duration) -> Board {
 // Fails if the event names a call or an agent that isn't known. What it says about the rest still
 // takes effect, or else a busy agent could look free, or a waiting caller be left off the board.
 pub fn Board.apply(edit self, event: Event) {
+  // A new caller starts waiting, from nothing.
+  claim if event.change is :call(change) and not (old @calls).live.has(change.call) {
+    @calls.live.get(change.call)
+      == Call { language: change.language, earlier_wait: 0s, stage: :waiting(event.at) }
+  }
+
+  // A transfer puts the caller in the new queue at once, and never sets their wait back.
+  claim if event.change is :transfer(change) {
+    @calls.live.get(change.call) is some(after)
+      and after.language == change.language
+      and after.stage is :waiting(_)
+      and if (old @calls).live.get(change.call) is some(before) {
+        (before.stage is :waiting(_) or after.stage == :waiting(event.at))
+          and every now: Moment { after.wait(now) >= before.wait(now) }
+      }
+  }
+
+  // Only their own hang-up takes a caller off the board, and no event changes the wait so far.
+  claim if event.change is :hang_up(change) { not @calls.live.has(change.call) }
+  claim every id: CallId {
+    if event.change is not :hang_up(_) and (old @calls).live.get(id) is some(before) {
+      @calls.live.get(id) is some(after) and after.wait(event.at) == before.wait(event.at)
+    }
+  }
+
+  // An event leaves all other calls as they were.
+  claim every id: CallId {
+    event.change.call_id() == id or @calls.live.get(id) == (old @calls).live.get(id)
+  }
+
+  // An agent who answers has the call, until an event about that call or their own sign-out.
+  claim if event.change is :answer(change) and @roster.get(change.agent) is some(agent) {
+    agent.calls.has(change.call)
+  }
+
+  claim every name: Name {
+    if (old @roster).get(name) is some(before) and @roster.get(name) is some(after) {
+      every id in before.calls { event.change.call_id() == id or after.calls.has(id) }
+    }
+  }
+
+  // Someone who has gone is off duty, and stays so until an event about them.
+  claim if event.change is :start_break(change) | :sign_out(change) {
+    not @is_on_duty(change.agent)
+  }
+
+  claim every name: Name {
+    event.change.agent_name() == name or @is_on_duty(name) == (old self).is_on_duty(name)
+  }
+
   at = event.at
   @last_event = at
   match event.change {

@@ -18,6 +18,13 @@ pub table CallProblem | message: Str {
 pub type Calls { pub readonly live: Map<CallId, Call>, ended: List<Outcome> }
 
 pub fn Call.wait(self, now: Moment) -> Duration {
+  // A wait keeps pace with the clock while the caller is in a queue, and otherwise stands still.
+  claim if @stage is :waiting(since) and since < now {
+    result == @earlier_wait + (now - since)
+  } else {
+    result == @earlier_wait
+  }
+
   match @stage {
     // The phone system's clock may be ahead of ours, and that mustn't take away from a wait.
     :waiting(since) => @earlier_wait + max(now - since, 0s)
@@ -44,6 +51,8 @@ pub fn Calls.arrive(edit self, id: CallId, language: Language, at: Moment) {
 }
 
 pub fn Calls.answer(edit self, id: CallId, at: Moment) {
+  claim every other: CallId { other == id or @live.get(other) == (old @live).get(other) }
+
   // Answering stops the wait where it is.
   claim if (old @live).get(id) is some(before) {
     every later: Moment {
@@ -59,6 +68,7 @@ pub fn Calls.answer(edit self, id: CallId, at: Moment) {
 // Puts the caller in the queue for `language`, from another queue or from an agent.
 pub fn Calls.transfer(edit self, id: CallId, language: Language, at: Moment) {
   claim fails == not (old @live).has(id)
+  claim every other: CallId { other == id or @live.get(other) == (old @live).get(other) }
 
   // The caller is waiting in the new queue, with exactly the wait that they had.
   claim if (old @live).get(id) is some(before) {

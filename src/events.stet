@@ -34,6 +34,25 @@ pub Change is Json {
   start_break as "break"
 }
 
+pub spec fn Change.call_id(self) -> CallId? {
+  match self {
+    :call(change) => change.call
+    :answer(change) => change.call
+    :transfer(change) => change.call
+    :hang_up(change) => change.call
+    :sign_in(_) | :ready(_) | :wrap_up(_) | :start_break(_) | :sign_out(_) => none
+  }
+}
+
+pub spec fn Change.agent_name(self) -> Name? {
+  match self {
+    :sign_in(change) => change.agent
+    :answer(change) => change.agent
+    :ready(change) | :wrap_up(change) | :start_break(change) | :sign_out(change) => change.agent
+    :call(_) | :transfer(_) | :hang_up(_) => none
+  }
+}
+
 data Line is Json { at: Moment, change: format.Flat<Change> }
 
 // Fields that the board has no use for, such as a caller's number, are dropped here.

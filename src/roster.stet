@@ -69,5 +69,16 @@ pub fn Roster.take_call(edit self, name: Name, id: CallId) {
 }
 
 pub fn Roster.release_call(edit self, id: CallId) {
+  claim every name: Name {
+    if (old self).get(name) is some(before) {
+      @get(name) is some(after)
+        and after.status == before.status
+        and not after.calls.has(id)
+        and every call in before.calls { call == id or after.calls.has(call) }
+    } else {
+      @get(name) is none
+    }
+  }
+
   for _, edit agent in @by_name { agent.calls.retain(call => call != id) }
 }
