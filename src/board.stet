@@ -1,5 +1,5 @@
 // All that the board knows: what the feed has reported, and the supervisor's queue of breaks.
-import ./calls { Call, Calls }
+import ./calls { Call, Calls, Outcome }
 import ./events { CallId, Event, Name }
 import ./plan { Plan }
 import ./roster { Roster }
@@ -66,6 +66,26 @@ pub fn Board.apply(edit self, event: Event) {
   // An event leaves all other calls as they were.
   claim every id: CallId {
     event.change.call_id() == id or @calls.live.get(id) == (old @calls).live.get(id)
+  }
+
+  // Each call is held once: it's added when it's first heard of, and moves to `ended` at its
+  // hang-up, with its whole wait.
+  spec is_new = event.change is :call(_) | :transfer(_)
+    and event.change.call_id() is some(id)
+    and not (old @calls).live.has(id)
+  claim @calls.total() == (old @calls).total() + if is_new { 1 } else { 0 }
+  claim if event.change is :hang_up(change) and (old @calls).live.get(change.call) is some(call) {
+    @calls.ended
+      == (old @calls).ended + [
+        Outcome {
+          at: if call.stage is :answered(at) { at } else { event.at },
+          language: call.language,
+          wait: call.wait(event.at),
+          is_answered: call.stage is :answered(_),
+        },
+      ]
+  } else {
+    @calls.ended == (old @calls).ended
   }
 
   // An agent who answers has the call, until an event about that call or their own sign-out.

@@ -15,7 +15,9 @@ pub table CallProblem | message: Str {
   repeated_call       | "that call is already in progress"
 }
 
-pub type Calls { pub readonly live: Map<CallId, Call>, ended: List<Outcome> }
+pub type Calls { pub readonly live: Map<CallId, Call>, pub readonly ended: List<Outcome> }
+
+pub spec fn Calls.total(self) -> Int { @live.size + @ended.size }
 
 pub fn Call.wait(self, now: Moment) -> Duration {
   // A wait keeps pace with the clock while the caller is in a queue, and otherwise stands still.
@@ -95,10 +97,24 @@ pub fn Calls.hang_up(edit self, id: CallId, at: Moment) {
   @ended.push(call.outcome(at))
 }
 
+spec fn Calls.is_waiting(self, caller: Caller, now: Moment) -> Bool {
+  @live.get(caller.id) is some(call)
+    and call.stage is :waiting(_)
+    and caller.language == call.language
+    and caller.wait == call.wait(now)
+}
+
 // Returns the callers who are waiting, with the longest wait first.
 pub fn Calls.waiting(self, now: Moment) -> List<Caller> {
+  claim result.size == @live.values().count(call => call.stage is :waiting(_))
+  claim every caller in result { @is_waiting(caller, now) }
+  claim result.all_distinct(caller => caller.id)
+  claim every i in 1..result.size { result[i - 1].wait >= result[i].wait }
+
   var callers = List<Caller>()
   for id, call in @live {
+    invariant every caller in callers { @is_waiting(caller, now) and not _rest.has(caller.id) }
+
     if call.stage is :waiting(_) {
       callers.push(Caller { id, language: call.language, wait: call.wait(now) })
     }
