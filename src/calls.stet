@@ -124,6 +124,12 @@ pub fn Calls.waiting(self, now: Moment) -> List<Caller> {
   callers
 }
 
+// What `each_outcome` visits. It's never built, since a day's calls are too many to copy for each
+// draw.
+pub spec fn Calls.outcomes_since(self, from: Moment) -> [Outcome] {
+  @ended.filter(outcome => outcome.at >= from) + @answered_since(from)
+}
+
 // Visits each call that was last answered, or was abandoned, at `from` or later. A caller who's
 // back in a queue has no outcome for now, so a transferred call counts once.
 pub fn Calls.each_outcome(self, from: Moment, visit: fn(Outcome)) {
@@ -131,9 +137,21 @@ pub fn Calls.each_outcome(self, from: Moment, visit: fn(Outcome)) {
     if outcome.at >= from { visit(outcome) }
   }
 
+  for outcome in @answered_since(from) { visit(outcome) }
+}
+
+// Returns the outcomes so far of the calls that are still with an agent.
+pub fn Calls.answered_since(self, from: Moment) -> List<Outcome> {
+  claim result == @live.values()
+    .filter(call => call.stage is :answered(at) and at >= from)
+    .map(call => call.outcome(from))
+
+  var outcomes = List<Outcome>()
   for _, call in @live {
-    if call.stage is :answered(at) and at >= from { visit(call.outcome(at)) }
+    if call.stage is :answered(at) and at >= from { outcomes.push(call.outcome(from)) }
   }
+
+  outcomes
 }
 
 pub fn Calls.forget_before(edit self, from: Moment) { @ended.retain(outcome => outcome.at >= from) }

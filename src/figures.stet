@@ -1,5 +1,5 @@
 // The numbers on the board, for each language and for the whole hotline.
-import ./calls { Calls, Outcome }
+import ./calls { Caller, Calls, Outcome }
 import ./cover { Cover }
 import ./events { Language }
 
@@ -44,6 +44,38 @@ fn Tally.add_outcome(edit self, outcome: Outcome, target: Duration) {
   if outcome.is_answered and outcome.wait <= target { @answered_promptly += 1 }
 }
 
+// The tally counts each of the language's callers and outcomes once. If `only` is none, it's the
+// tally of all languages together.
+spec fn counts(
+  tally: Tally,
+  only: Language?,
+  callers: [Caller],
+  outcomes: [Outcome],
+  target: Duration,
+) -> Bool {
+  tally.waiting == callers.count(each => is_in(each.language, only))
+    and tally.abandoned
+      == outcomes.count(each => is_in(each.language, only) and not each.is_answered)
+    and tally.answered == outcomes.count(each => is_in(each.language, only) and each.is_answered)
+    and tally.answered_promptly == outcomes.count(
+      each => is_in(each.language, only) and each.is_answered and each.wait <= target
+    )
+}
+
+spec fn is_in(language: Language, only: Language?) -> Bool { only is none or only == language }
+
+spec fn all_count(
+  tallies: Map<Language, Tally>,
+  total: Tally,
+  callers: [Caller],
+  outcomes: [Outcome],
+  target: Duration,
+) -> Bool {
+  counts(total, none, callers, outcomes, target) and every language: Language {
+    counts(tallies.get(language) else Tally {}, language, callers, outcomes, target)
+  }
+}
+
 // A call is answered promptly if its whole wait is at most `target`.
 pub fn measure(
   calls: Calls,
@@ -52,24 +84,51 @@ pub fn measure(
   period: Period,
   target: Duration,
 ) -> Figures {
+  spec callers = calls.waiting(now)
+  spec outcomes = calls.outcomes_since(now - period.length)
+  claim counts(result.total, none, callers, outcomes, target)
+  claim every row in result.rows { counts(row.tally, row.language, callers, outcomes, target) }
+
+  // No language has two rows, and one with no row has nothing to count.
+  claim result.rows.all_distinct(row => row.language)
+  claim every language: Language {
+    result.rows.any(row => row.language == language)
+      or counts(Tally {}, language, callers, outcomes, target)
+  }
+
+  claim every row in result.rows { row.tally.covered == cover.count(row.language) }
+
   var tallies = Map<Language, Tally>(), total = Tally {}
   for agent in cover.agents {
+    invariant all_count(tallies, total, [], [], target)
+
     if agent.is_on_duty() { total.on_duty += 1 }
     for language in Set.of(agent.languages) {
+      invariant all_count(tallies, total, [], [], target)
+
       edit tally = tallies.get_or_insert(language, Tally {})
       if agent.is_on_duty() { tally.on_duty += 1 }
     }
   }
 
-  for caller in calls.waiting(now) {
+  for at, caller in calls.waiting(now) {
+    invariant all_count(tallies, total, callers[..at], [], target)
+
     tallies.get_or_insert(caller.language, Tally {}).add_caller(caller.wait)
     total.add_caller(caller.wait)
   }
 
-  calls.each_outcome(now - period.length, outcome => {
+  from = now - period.length
+  spec var seen: [Outcome] = []
+  calls.each_outcome(from, outcome => {
+    invariant all_count(tallies, total, callers, seen, target)
+
+    spec seen = seen + [outcome]
     tallies.get_or_insert(outcome.language, Tally {}).add_outcome(outcome, target)
     total.add_outcome(outcome, target)
   })
+
+  prove seen == calls.ended.filter(outcome => outcome.at >= from) + calls.answered_since(from)
 
   var rows = tallies.map((language, tally) => Row {
     language,
