@@ -48,6 +48,7 @@ pub fn App.refresh(edit self, clock: Moment) {
 
 pub fn App.plan(self) -> Plan {
   claim @board.roster.is_listed_by(result.cover.agents)
+  claim result.waiting == @board.calls.waiting(@now).map(caller => caller.language)
 
   // Nobody is told to go after a read of the feed has failed.
   claim if @source is :feed(feed) and feed.problem is not none {

@@ -187,8 +187,9 @@ pub fn Board.shorten_break(edit self, name: Name) {
 pub fn Board.plan(self, now: Moment, is_feed_up: Bool) -> Plan {
   claim never panics except ["deep recursion"]
 
-  // It's about the agents who are really signed in, so Plan's claims are about them too.
+  // It's made from the real agents and callers, so Plan's claims are about them too.
   claim @roster.is_listed_by(result.cover.agents)
+  claim result.waiting == @calls.waiting(now).map(caller => caller.language)
 
   // Each request is given advice, and nobody else is.
   claim every request in @requests { result.advice_for(request.agent) is not none }

@@ -1,5 +1,7 @@
 // Matches free agents to waiting callers. A head count can say that there are enough agents while
 // the matching leaves a caller with nobody who speaks their language.
+part cover_proofs
+
 import ./events { Language }
 import ./roster { Agent }
 
@@ -26,6 +28,36 @@ pub spec fn covering(duties: [Duty], language: Language) -> Int {
   duties.count(duty => duty == :covers(language))
 }
 
+spec fn callers_in(waiting: [Language], language: Language) -> Int {
+  waiting.count(each => each == language)
+}
+
+// `other` covers all of the callers in `ahead` that `duties` does. Within a language, the callers
+// who are covered are the first in line.
+spec fn keeps_covered(other: [Duty], duties: [Duty], ahead: [Language]) -> Bool {
+  every language: Language {
+    covering(other, language) >= min(covering(duties, language), callers_in(ahead, language))
+  }
+}
+
+// No matching covers more of `language`, unless it uncovers one of the callers in `ahead`.
+spec fn is_full(agents: [Agent], duties: [Duty], ahead: [Language], language: Language) -> Bool {
+  opaque
+  every other: List<Duty> {
+    if are_possible(agents, other) and keeps_covered(other, duties, ahead) {
+      covering(other, language) <= covering(duties, language)
+    }
+  }
+}
+
+// Each caller is covered, or else can't be without uncovering someone who's ahead of them.
+pub spec fn is_best(agents: [Agent], duties: [Duty], waiting: [Language]) -> Bool {
+  every at, language in waiting {
+    covering(duties, language) > callers_in(waiting[..at], language)
+      or is_full(agents, duties, waiting[..at], language)
+  }
+}
+
 // `waiting` has each caller's language, with the longest wait first. Covers as many callers as can
 // be covered at once, and where there's a choice, those who have waited longest.
 pub fn Cover.new(take agents: List<Agent>, waiting: [Language]) -> Cover {
@@ -34,14 +66,47 @@ pub fn Cover.new(take agents: List<Agent>, waiting: [Language]) -> Cover {
     covering(result.duties, language) <= waiting.count(each => each == language)
   }
 
+  claim is_best(agents, result.duties, waiting)
+
   var duties = agents.map(agent => if agent.is_free() { Duty.spare } else { Duty.unavailable })
 
   // Covering one caller never frees an agent for another, so a language that's short stays short.
   var short = Set<Language>()
-  for language in waiting {
-    if short.has(language) { continue }
-    var searched = Set<Language>()
-    if not cover_one_more(agents, edit duties, language, edit searched) { short.add(language) }
+  for at, language in waiting {
+    invariant are_possible(agents, duties) and uses_everyone(agents, duties)
+    invariant every each: Language {
+      covering(duties, each) <= callers_in(waiting[..at], each)
+        and if short.has(each) {
+          is_full(agents, duties, waiting[..at], each)
+        } else {
+          covering(duties, each) == callers_in(waiting[..at], each)
+        }
+    }
+
+    invariant is_best(agents, duties, waiting[..at])
+
+    spec before = duties
+    if not short.has(language) {
+      var searched = Set<Language>()
+      if not cover_one_more(agents, edit duties, language, edit searched) {
+        proof failed_search_is_full(agents, duties, waiting[..at], language, searched)
+        short.add(language)
+      }
+    }
+
+    prove every each: Language {
+      if short.has(each) { is_full(agents, duties, waiting[..at + 1], each) }
+    } by {
+      stays_full(agents, before, duties, waiting[..at], waiting[..at + 1], each)
+    }
+
+    prove every i in 0..at {
+      if is_full(agents, before, waiting[..i], waiting[i]) {
+        is_full(agents, duties, waiting[..i], waiting[i])
+      }
+    } by {
+      stays_full(agents, before, duties, waiting[..i], waiting[..i], waiting[i])
+    }
   }
 
   Cover { agents: Frozen.of(agents), duties }
@@ -88,12 +153,22 @@ fn cover_one_more(
   claim are_possible(agents, duties)
   claim if not result { duties == old duties }
   claim every i in 0..duties.size {
-    if (old duties)[i] is :unavailable { duties[i] is :unavailable }
+    ((old duties)[i] is :unavailable) == (duties[i] is :unavailable)
   }
 
   claim if result {
     every other: Language {
       covering(duties, other) == covering(old duties, other) + if other == language { 1 } else { 0 }
+    }
+  }
+
+  // A search that fails has tried every speaker of each language that it reached.
+  claim searched.has(language) and searched.has_all(old searched)
+  claim if not result {
+    every each: Language {
+      if searched.has(each) and not (old searched).has(each) {
+        is_exhausted(agents, duties, each, searched)
+      }
     }
   }
 
@@ -106,6 +181,17 @@ fn cover_one_more(
   }
 
   for i, agent in agents {
+    invariant duties == old duties and searched.has(language) and searched.has_all(old searched)
+    invariant every j in 0..i {
+      not agents[j].languages.has(language) or is_stuck(duties[j], searched)
+    }
+
+    invariant every each: Language {
+      if searched.has(each) and not (old searched).has(each) and each != language {
+        is_exhausted(agents, duties, each, searched)
+      }
+    }
+
     :covers(covered) = duties[i] else continue
     if not agent.speaks(language) or searched.has(covered) { continue }
 

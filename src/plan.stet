@@ -1,6 +1,6 @@
 // Works out when each requested break can begin. Requests are booked in the order of the queue,
 // and each is fitted around the breaks that are under way and those booked before it.
-import ./cover { Cover, covering }
+import ./cover { Cover, covering, is_best }
 import ./events { Language, Name }
 import ./roster { Agent }
 
@@ -22,15 +22,21 @@ data Span { start: Moment, end: Moment }
 pub type Plan {
   pub readonly cover: Cover,
   pub readonly advice: List<Advice?>,
+  pub readonly waiting: List<Language>,
   remaining: Cover,
   absences: List<Span?>,
-  waiting: List<Language>,
   now: Moment,
   is_feed_up: Bool,
 }
   claim @advice.size == @cover.agents.size and @absences.size == @cover.agents.size
   claim @remaining.agents == @cover.agents
   claim keeps_speakers(@cover.agents, @advice)
+
+  // The cover is for these callers, and leaves none of them out needlessly.
+  claim is_best(@cover.agents, @cover.duties, @waiting)
+  claim every language: Language {
+    covering(@cover.duties, language) <= @waiting.count(each => each == language)
+  }
 
   // If all who are told to go do so, each language that has a speaker on duty still has one.
   claim every agent in @cover.agents {
@@ -77,7 +83,9 @@ pub fn Plan.new(
   now: Moment,
   is_feed_up: Bool,
 ) -> Plan {
-  claim result.cover.agents == agents and result.is_feed_up == is_feed_up
+  claim result.cover.agents == agents
+    and result.waiting == waiting
+    and result.is_feed_up == is_feed_up
   claim every given in result.advice { given is none }
 
   absences: List<Span?> = agents.map(agent => {
@@ -99,7 +107,7 @@ pub fn Plan.advice_for(self, name: Name) -> Advice? { @advice[try @position_of(n
 // Books a break for an agent who hasn't got one booked.
 pub fn Plan.book(edit self, agent: Size, length: Duration) {
   require agent < @cover.agents.size
-  claim @cover == old @cover and @is_feed_up == old @is_feed_up
+  claim @cover == old @cover and @waiting == old @waiting and @is_feed_up == old @is_feed_up
   claim @advice[agent] is not none
   claim every i, given in @advice { i == agent or given == (old @advice)[i] }
 
