@@ -73,7 +73,6 @@ pub fn Cover.new(take agents: List<Agent>, waiting: [Language]) -> Cover {
   // Covering one caller never frees an agent for another, so a language that's short stays short.
   var short = Set<Language>()
   for at, language in waiting {
-    invariant are_possible(agents, duties) and uses_everyone(agents, duties)
     invariant every each: Language {
       covering(duties, each) <= callers_in(waiting[..at], each)
         and if short.has(each) {

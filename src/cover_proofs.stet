@@ -96,6 +96,8 @@ proof fn gain_in_one_is_gain_in_all(
 
   if languages.size > 0 {
     gain_in_one_is_gain_in_all(other, duties, languages[..languages.size - 1], language)
+
+    // The last language adds to both sides, and no less to `other`'s.
     last_language_adds(other, languages)
     last_language_adds(duties, languages)
   }
