@@ -118,3 +118,25 @@ test "the board agrees with a plain model of the hotline" {
     pair.expect_safe_advice()
   }
 }
+
+test "a finished call is forgotten after a day, so memory doesn't grow for ever" {
+  var pair = Pair.new(usual_break: 15m)
+  pair.report("0 call a Somali")
+  pair.report("10 hang_up a")
+  pair.app.refresh(Moment.from_seconds(10) + 24h)
+  expect pair.app.board.calls.ended.size == 1
+  pair.app.refresh(Moment.from_seconds(11) + 24h)
+  expect pair.app.board.calls.ended.is_empty()
+}
+
+test "neither a bad line nor a long silence withdraws advice, but a failed read does" {
+  var pair = Pair.new(usual_break: 15m)
+  for line in ["0 sign_in Ana Somali", "0 sign_in Ben Somali", "0 ready Zed"] { pair.report(line) }
+  pair.app.refresh(Moment.epoch() + 5h)
+  pair.press('b', "Ana")
+  expect pair.app.plan().advice_for("Ana") == :go_now
+
+  io.remove("feed")
+  pair.app.refresh(Moment.epoch() + 6h)
+  expect pair.app.plan().advice_for("Ana") == :feed_is_down
+}

@@ -28,6 +28,15 @@ test "the board follows the feed until q is pressed" with scenarios {
   })
 }
 
+test "a wait grows while the feed is silent" with scenarios {
+  scenarios.run(main, autostart: false, () => {
+    write_file("feed", feed_text(Clock.now(), "0 call a Somali"))
+    program = start_command("feed", has_terminal: true)
+    expect comes_to_show(program, "Somali 1 0:01")
+    expect becomes_true(5s, () => screen(program).contains("Somali 1 0:05"))
+  })
+}
+
 test "--break sets the length of a request, even after the feed is replaced" with scenarios {
   scenarios.run(main, autostart: false, () => {
     (option, length) = each(("", "15m"), ("--break 7m", "7m"))
@@ -79,12 +88,23 @@ test "Ctrl-C isn't a success" with scenarios {
   })
 }
 
+test "a signal ends it as that signal would" with scenarios {
+  scenarios.run(main, autostart: false, () => {
+    write_file("feed", "")
+    program = start_command("feed", has_terminal: true)
+    expect comes_to_show(program, "no events yet")
+    program.signal(:term)
+    expect program.wait_for_exit(1s) == 143
+  })
+}
+
 test "it says why it can't start" with scenarios {
   scenarios.run(main, autostart: false, () => {
     write_file("feed", "")
     (arguments, exit_code, reason) = each(
       ("missing", 1, `can't read the feed: "missing": no such file or folder`),
       (".", 1, "it's a folder"),
+      ("/dev/null", 1, "it's a pipe, a socket or a device"),
       ("feed", 1, "can't use the terminal"),
       ("", 2, "give either a FEED or --demo"),
       ("feed --demo", 2, "give either a FEED or --demo"),

@@ -72,6 +72,15 @@ test "a busy agent is told if a caller will need them next" {
     == [:callers_first("Somali")]
 }
 
+test "a busy agent isn't held for a caller who's already covered" {
+  expect advice_for(1, [talking("A Somali"), agent("B Somali")], ["Somali"]) == [:after_call]
+}
+
+test "an agent who's held by callers keeps their turn" {
+  agents = [talking("A Somali"), talking("B Somali"), away("C Somali", -1m)]
+  expect advice_for(2, agents, ["Somali"]) == [:callers_first("Somali"), :awaits_return("Somali")]
+}
+
 test "there's no advice without a feed" {
   plan = Plan.new([agent("A Somali"), agent("B Somali")], [], now, is_feed_up: false)
   expect plan.advise(0, 15m) == :feed_is_down
