@@ -110,3 +110,8 @@ table advice_style(advice: Advice) -> Style {
   :only_speaker(_) or :feed_is_down => alarm
   :already_on_break                 => muted
 }
+
+// From across the room, green means go.
+claim every advice: Advice {
+  (advice_style(advice).color == good.color) == (advice is :go_now)
+}

@@ -14,6 +14,30 @@ test "each agent shows whether they could take a break" {
   expect screen.shows("A break for Ana? Once Somali has cover")
 }
 
+test "an agent is shown as wrapping up, and as late from the moment that they're due" {
+  var screen = Screen.new("0 sign_in Ana Somali\n0 sign_in Ben Somali\n0 wrap_up Ana\n0 break Ben")
+  screen.wait(5m - 1s)
+  expect screen.shows("Ana wrapping up Somali 09:15") and screen.shows("Ben back 09:15")
+  screen.wait(1s)
+  expect screen.shows("Ana wrapping up Somali wait") and screen.shows("Ben late back")
+}
+
+// Ana goes when Cy is back, so Ben is only ok if he'd be back by then to cover English.
+test "an agent's outlook is for a break of the usual length" {
+  (cy_left, outlook, reason) =
+    each((300, "09:35", "Once English has cover"), (600, "ok", "Others can cover"))
+  var screen = Screen.new("""
+    0 sign_in Ana English Somali
+    0 sign_in Ben English
+    0 sign_in Cy Somali
+    {cy_left} break Cy
+    """)
+  screen.press("b")
+  expect screen.shows("Ana is queued: Once Somali has cover")
+  screen.press(down)
+  expect screen.shows("Ben free English {outlook}") and screen.shows("A break for Ben? {reason}")
+}
+
 test "the queue shows when each break can begin, and why" {
   var screen = Screen.new(morning)
   screen.press("b{down}b{down}{down}b")

@@ -27,4 +27,8 @@ pub fn rows(text: Str, columns: Size) -> List<Text> {
 }
 
 expect rows("1:07", 10) == ["╺┓  ┏━┓╺━┓", " ┃ :┃ ┃  ┃", "╺┻╸ ┗━┛  ╹"]
+
+expect rows("2345689", 21)
+  == ["╺━┓╺━┓╻ ╻┏━╸┏━╸┏━┓┏━┓", "┏━┛ ━┫┗━┫┗━┓┣━┓┣━┫┗━┫", "┗━╸╺━┛  ╹╺━┛┗━┛┗━┛╺━┛"]
+
 expect rows("1:07", 9) == ["", "1:07", ""]

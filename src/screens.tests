@@ -2,6 +2,7 @@
 import io
 import zone { Zone }
 import extra/term_ui as ui
+import extra/tui
 import ./app { App }
 import ./board { Board }
 import ./feed { Feed }
@@ -62,8 +63,15 @@ pub fn Screen.press(edit self, keys: Str) {
   _ = @text()
 }
 
-pub fn Screen.text(edit self) -> Text {
-  @session.render((edit provider) => with ui.View = edit provider { view.show(edit @app) }).text()
+fn Screen.frame(edit self) -> tui.Frame {
+  @session.render((edit provider) => with ui.View = edit provider { view.show(edit @app) })
+}
+
+pub fn Screen.text(edit self) -> Text { @frame().text() }
+
+// Returns the style of the first place where the text is shown.
+pub fn Screen.style_of(edit self, text: Str) -> tui.Style? {
+  @frame().runs().flat_map(row => row).first_where(run => run.text.contains(text))?.style
 }
 
 // Runs of spaces count as one.

@@ -27,6 +27,65 @@ test "p changes the period" {
   expect screen.shows("last hour") and screen.shows("English 0 – 0 3 0 0 –")
   screen.press("p")
   expect screen.shows("last 24 hours") and screen.shows("English 0 – 0 3 1 1 50%")
+  screen.press("p")
+  expect screen.shows("last 15 minutes")
+  screen.press("p")
+  expect screen.shows("last hour")
+}
+
+test "each figure is in its own column" {
+  var script = "0 sign_in Ana Somali\n"
+  for n in 0..6 {
+    script.add("0 call {n} Somali\n{20 * n} answer {n} Ana\n200 hang_up {n}\n")
+  }
+
+  for n in 0..3 { script.add("200 call {n} Somali\n210 hang_up {n}\n") }
+  for n in 0..5 { script.add("{500 + n} call {n} Somali\n") }
+  var screen = Screen.new(script + "590 ready Ana")
+  expect screen.shows("Waiting Longest wait Uncovered Abandoned Within 30s 5 1:40 4 3 22%")
+  expect screen.shows(
+    "Language Waiting Longest Uncovered On duty Answered Abandoned Prompt │ │ Somali 5 1:40 4 1 6 3 22% │"
+  )
+}
+
+test "a shortage is red, and a wait is yellow once it's over the target" {
+  var screen = Screen.new("0 sign_in Ana Somali\n570 call a Somali\n595 wrap_up Ana")
+  expect screen.style_of("uncovered: Somali") == alarm
+  expect screen.style_of("0:30") == Style { bold: true }
+
+  screen.add("600 ready Ana")
+  screen.wait(1s)
+  expect screen.style_of("every caller is covered") == good
+  expect screen.style_of("0:31") == Style { ..caution, bold: true }
+}
+
+test "the feed's age is marked after five minutes, or if its clock is over a minute ahead" {
+  (at, text, style) = each(
+    (301, "last event 4:59 ago", muted),
+    (300, "last event 5:00 ago", caution),
+    (660, "last event 0:00 ago", muted),
+    (661, "last event is dated in the future", caution),
+  )
+  var screen = Screen.new("{at} sign_in Ana Somali")
+  expect screen.style_of(text) == style
+}
+
+test "the earliest and latest times, and names with control codes, can be shown" {
+  var screen = Screen.new("", size: (80, each(24, 30)))
+  at = each("0000-01-01T00:00:00+23:59", "9999-12-31T23:59:59-23:59")
+  for fields in [
+    `"event":"sign_in","agent":"A\u001b[2J\nna","languages":["\u009bSomali"]`,
+    `"event":"sign_in","agent":"Ben","languages":["\u009bSomali"]`,
+    `"event":"break","agent":"Ben"`,
+    `"event":"call","call":"a","language":"\u009bSomali"`,
+  ] {
+    io.open_to_write("feed").add("\{\"at\":\"{at}\",{fields}}\n")
+  }
+
+  screen.wait(1s)
+  screen.press("b")
+  expect screen.shows("1 agent free, and every caller is covered") and not screen.shows("GO NOW")
+  expect not screen.text().contains("\x1b") and not screen.text().contains("\u{9b}")
 }
 
 test "a tall screen has large numerals" {
