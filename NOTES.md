@@ -19,6 +19,7 @@ SPEC.md is a brief, so these were decided without the owner.
 5. Nobody is told to go if that would leave a waiting caller uncovered.
 6. Each call counts once in the figures, however often it's transferred.
 7. Nobody is told to go while the feed can't be read.
+8. Each request in the queue is from a different agent, who's on duty.
 
 ## Other rules
 Calls and figures
@@ -26,6 +27,7 @@ Calls and figures
 - A call counts in its last language, at the time that it was last answered or was abandoned. While a transferred caller waits again, they count only as waiting.
 - The prompt share is rounded down. A wait of exactly the target is prompt.
 - Languages with uncovered callers are listed first.
+- Callers with equal waits are covered in order of their calls' labels.
 
 Breaks
 - Requests are booked in order. A later one goes first only if it doesn't delay an earlier one, and an agent who's held by a call or by callers keeps their turn.
@@ -39,4 +41,4 @@ The feed
 - Signing in again changes only an agent's languages. Answering a call that another agent has takes it over.
 - An agent on a call isn't free until it ends, is transferred or is taken over, even if they report `ready`. If they've answered several, that goes for each. Signing out clears an agent's calls.
 - An event about an unknown call or agent is a bad line, but the rest of it applies: the agent who answered is busy, the caller who was answered stops waiting, and a transferred caller starts waiting. A second `call` for one in progress is ignored.
-- If the file is replaced, cut or rewritten, the board starts again from its first line, with an empty break queue. So a new file has to begin by signing everyone in.
+- If the file is replaced, cut or rewritten, the board starts again from its first line, with an empty break queue. So a new file has to begin by signing everyone in. A rewrite in place is noticed only if it changes or removes some of the last 256 bytes that were read.
