@@ -76,6 +76,16 @@ test "a busy agent isn't held for a caller who's already covered" {
   expect advice_for(1, [talking("A Somali"), agent("B Somali")], ["Somali"]) == [:after_call]
 }
 
+test "a busy agent is held if they'd free a multilingual colleague for an uncovered caller" {
+  agents = [talking("A English"), agent("B English Somali")]
+  expect advice_for(1, agents, ["English", "Somali"]) == [:callers_first("English")]
+}
+
+test "a busy agent is held if they'd take a caller over from someone ahead of them" {
+  expect advice_for(2, [agent("A Somali"), talking("B Somali"), talking("C Somali")], ["Somali"])
+    == [:callers_first("Somali"), :callers_first("Somali")]
+}
+
 test "an agent who's held by callers keeps their turn" {
   agents = [talking("A Somali"), talking("B Somali"), away("C Somali", -1m)]
   expect advice_for(2, agents, ["Somali"]) == [:callers_first("Somali"), :awaits_return("Somali")]
