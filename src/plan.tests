@@ -149,3 +149,31 @@ test "each break is booked at the first minute that it fits, and nobody is kept 
     }
   }
 }
+
+// Books 15 minutes for each agent in the queue, and returns what the last of them is told.
+fn last_advice(agents: List<Agent>, callers: List<Language>, queue: [Size]) -> Advice? {
+  var plan = Plan.new(agents, callers, now, is_feed_up: true)
+  for i in queue { plan.book(i, 15m) }
+  plan.advice[try queue.last()]
+}
+
+test "a busy agent is told \"after call\" just when they'd be told to go if it ended now" {
+  var rng = random.new(each(0..2000))
+  agents = any_agents(edit rng, now)
+  callers = any_callers(edit rng)
+  var queue = List<Size>()
+  for i, asking in agents {
+    if asking.status is :on_break(_) or rng.chance(0.2) { continue }
+    queue.push(i)
+    if asking.status is :ready and asking.calls.is_empty() { continue }
+
+    var afterward = copy agents
+    afterward[i] = Agent { ..asking, status: :ready, calls: [] }
+    advice = last_advice(agents, callers, queue)
+    match last_advice(afterward, callers, queue) {
+      some(:go_now) => expect advice == :after_call
+      some(:callers_first(_)) => expect advice is some(:callers_first(_))
+      other => expect advice == other
+    }
+  }
+}
