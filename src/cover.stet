@@ -140,6 +140,18 @@ pub fn Cover.without(self, agent: Size) -> Cover? {
   Cover { agents: @agents, duties }
 }
 
+// Adds the languages in which one more free speaker would help with `language`'s callers: that one,
+// and any from which its speakers could then be moved, directly or through other agents.
+pub fn Cover.add_relief(self, language: Language, edit relief: Set<Language>) {
+  if relief.has(language) { return }
+  relief.add(language)
+  for i, agent in @agents {
+    if @duties[i] is :covers(covered) and agent.speaks(language) {
+      @add_relief(covered, edit relief)
+    }
+  }
+}
+
 // Looks for an augmenting path: a spare speaker of `language`, or else a speaker who can be moved
 // from another language because that one can be covered again in the same way.
 fn cover_one_more(

@@ -18,13 +18,15 @@ pub type Advice =
 data Span { start: Moment, end: Moment }
 
 // `cover` is the matching as things stand, and `remaining` is one without those who are told to go.
-// `advice` and `absences` have an entry for each of the cover's agents.
+// `advice` and `absences` have an entry for each of the cover's agents. A speaker of a `needed`
+// language who came free would go to cover an uncovered caller, or to let an earlier request go.
 pub type Plan {
   pub readonly cover: Cover,
   pub readonly advice: List<Advice?>,
   pub readonly waiting: List<Language>,
   remaining: Cover,
   absences: List<Span?>,
+  needed: Set<Language> = Set(),
   now: Moment,
   is_feed_up: Bool,
 }
@@ -94,7 +96,12 @@ pub fn Plan.new(
 
   advice: List<Advice?> = List.filled(agents.size, none)
   cover = Cover.new(agents, waiting)
-  Plan { cover, advice, remaining: cover, absences, waiting, now, is_feed_up }
+  var plan = Plan { cover, advice, remaining: cover, absences, waiting, now, is_feed_up }
+  for language in Set.of(plan.waiting) {
+    if plan.is_short(language) { plan.cover.add_relief(language, edit plan.needed) }
+  }
+
+  plan
 }
 
 pub fn Plan.position_of(self, name: Name) -> Size? {
@@ -115,6 +122,8 @@ pub fn Plan.book(edit self, agent: Size, length: Duration) {
   if advice is :go_now {
     @remaining = @remaining.without(agent) else panic("an agent who's told to go isn't needed")
   }
+
+  if advice is :callers_first(language) { @remaining.add_relief(language, edit @needed) }
 
   start = match advice {
     :go_now | :after_call | :callers_first(_) | :awaits_return(_) => some(@now)
@@ -150,11 +159,11 @@ pub fn Plan.advise(self, agent: Size, length: Duration) -> Advice {
   }
 
   if asking.is_free() { return :go_now }
-  if asking.languages.first_where(language => @is_short(language)) is some(language) {
-    return :callers_first(language)
-  }
 
-  :after_call
+  // The clearest reason is a language that the board shows as short.
+  reason = asking.languages.first_where(language => @is_short(language))
+    else asking.languages.first_where(language => @needed.has(language))
+  if reason is some(language) { :callers_first(language) } else { :after_call }
 }
 
 fn Plan.is_short(self, language: Language) -> Bool {
