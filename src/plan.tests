@@ -56,6 +56,21 @@ test "a later request may go first only if it's over before it's needed as cover
   ]
 }
 
+test "a later request can't go first by counting on someone who's late back" {
+  agents = [
+    agent("A Somali English"),
+    agent("B English"),
+    away("C Somali", 5m),
+    away("D English", -1h),
+  ]
+  expect advice_for(2, agents) == [:from(now + 5m, "Somali"), :from(now + 20m, "English")]
+}
+
+test "a break is forecast for when a colleague is due back, though another is late" {
+  expect advice_for(1, [agent("A Somali"), away("B Somali", 5m), away("C Somali", -1h)])
+    == [:from(now + 5m, "Somali")]
+}
+
 test "a caller holds back an agent, even by way of a multilingual colleague" {
   agents = [agent("A English"), agent("B English Somali"), talking("C English Somali")]
   expect advice_for(1, agents, ["English"]) == [:go_now]
