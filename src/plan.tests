@@ -111,12 +111,24 @@ test "there's no advice without a feed" {
   expect plan.advise(0, 15m) == :feed_is_down
 }
 
+fn is_late(agent: Agent) -> Bool { agent.status is :on_break(due_back) and due_back <= now }
+
+// Others speak the language, but every one of them is late back.
+fn has_only_late_cover(agents: [Agent], asking: Agent, language: Language) -> Bool {
+  others = agents.filter(other => other.name != asking.name and other.languages.has(language))
+  not others.is_empty() and others.all(is_late)
+}
+
 // A model of the forecast, which tries each minute. `breaks` has the agent, start and end of each.
+// Whoever is late stays away, but a request that has nobody else to wait for keeps its turn.
 fn fits(agents: [Agent], breaks: [(Int, Int, Int)], asking: Int, start: Int, minutes: Int) -> Bool {
+  awaited =
+    agents[asking].languages.filter(each => has_only_late_cover(agents, agents[asking], each))
   for minute in start..start + minutes {
-    var spoken = List<Language>()
+    var spoken = copy awaited
     for i, other in agents {
-      is_away = breaks.any(((who, from, to)) => who == i and from <= minute < to)
+      is_away = is_late(other)
+        or breaks.any(((who, from, to)) => who == i and from <= minute < to)
         or (other.status is :on_break(due_back) and now + 1m * minute < due_back)
       if i != asking and not is_away { spoken.extend(other.languages) }
     }
@@ -156,9 +168,7 @@ test "each break is booked at the first minute that it fits, and nobody is kept 
       }
       :callers_first(_) => expect not is_free or not can_answer_all(others, covered)
       :after_call => expect not is_free
-      :awaits_return(language) => expect agents.any(other => {
-        other.languages.has(language) and other.status is :on_break(due_back) and due_back <= now
-      })
+      :awaits_return(language) => expect has_only_late_cover(agents, asking, language)
       :from(_, _) | :only_speaker(_) => {}
       :already_on_break | :feed_is_down => panic("neither is so")
     }
