@@ -32,7 +32,7 @@ Calls and figures
 Breaks
 - Requests are booked in order. A later one goes first only if it doesn't delay an earlier one, and an agent who's held by a call or by callers keeps their turn.
 - A break is due to end after the length that was requested, or the usual length if there was no request or the board has been restarted since.
-- Someone who's late back doesn't count as cover until the feed reports them back.
+- Someone who's late back doesn't count as cover until the feed reports them back. A request that has only late cover for a language keeps its turn, and if other breaks are in its way too, it shows when those will be over.
 - Signing out cancels a request.
 
 The feed

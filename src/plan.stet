@@ -9,7 +9,7 @@ pub type Advice =
   | after_call               // Nothing else is in the way.
   | callers_first(Language)  // A waiting caller needs the agent.
   | from(Moment, Language)   // Until then, the language would be left without a speaker.
-  | awaits_return(Language)  // The language's cover is late back from a break.
+  | awaits_return(Language)  // The language's other speakers are all late back from breaks.
   | only_speaker(Language)
   | already_on_break
   | feed_is_down
@@ -149,7 +149,7 @@ pub fn Plan.advise(self, agent: Size, length: Duration) -> Advice {
   if not asking.is_on_duty() { return :already_on_break }
   if @delay(agent, length) is some(advice) { return advice }
 
-  // The forecast takes everyone to be back on time. Only those who really are here count now.
+  // There's no forecast for a language whose other speakers are all late back.
   for language in asking.languages {
     if not @has_other_speaker(agent, language) { return :awaits_return(language) }
   }
@@ -188,7 +188,10 @@ fn Plan.delay(self, agent: Size, length: Duration) -> Advice? {
   for language in @cover.agents[agent].languages {
     others = @absences_of_others(agent, language)
     if others.is_empty() { return :only_speaker(language) }
-    if overlap(others) is some(gap) { gaps.push((gap, language)) }
+
+    // Nobody knows when a late agent will be back, so the break has to fit around the others.
+    expected = others.filter(absence => not @is_overdue(absence))
+    if overlap(expected) is some(gap) { gaps.push((gap, language)) }
   }
 
   gaps.sort_by(((gap, _)) => gap.start)
@@ -202,6 +205,8 @@ fn Plan.delay(self, agent: Size, length: Duration) -> Advice? {
 
   advice
 }
+
+fn Plan.is_overdue(self, absence: Span?) -> Bool { absence is some(span) and span.end <= @now }
 
 fn Plan.absences_of_others(self, agent: Size, language: Language) -> List<Span?> {
   var absences = List<Span?>()

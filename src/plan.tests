@@ -44,7 +44,7 @@ test "an agent who's finishing a call keeps their turn" {
   expect advice_for(2, [talking("A Somali"), agent("B Somali")])
     == [:after_call, :from(now + 15m, "Somali")]
   expect advice_for(2, [talking("A Somali"), agent("B Somali"), away("C Somali", -1m)])
-    == [:after_call, :awaits_return("Somali")]
+    == [:after_call, :from(now + 15m, "Somali")]
 }
 
 test "a later request may go first only if it's over before it's needed as cover" {
@@ -103,7 +103,7 @@ test "a busy agent is held if they'd take a caller over from someone ahead of th
 
 test "an agent who's held by callers keeps their turn" {
   agents = [talking("A Somali"), talking("B Somali"), away("C Somali", -1m)]
-  expect advice_for(2, agents, ["Somali"]) == [:callers_first("Somali"), :awaits_return("Somali")]
+  expect advice_for(2, agents, ["Somali"]) == [:callers_first("Somali"), :from(now + 15m, "Somali")]
 }
 
 test "there's no advice without a feed" {
