@@ -6,6 +6,13 @@ with Fs, Disk = FakeDisk.new()
 
 const down = "\x1b[B"
 
+// The words in the break queue's panel alone.
+fn Screen.queue_text(edit self) -> Text {
+  text = @text()
+  panel = text.lines().filter_map(line => line.cut_text("││").1).join(" ")
+  panel.replace("│", " ").words().list().join(" ")
+}
+
 test "each agent shows whether they could take a break" {
   var screen = Screen.new(morning)
   expect screen.shows("Ana free Spanish, Somali 09:20") and screen.shows("Ben free English ok")
@@ -49,6 +56,12 @@ test "the queue shows when each break can begin, and why" {
   screen.wait(11m)
   expect screen.shows("Ben back 09:25") and screen.shows("Eve late back")
   expect screen.shows("1 Ana 15m wait") and screen.shows("│ Somali cover is late back")
+}
+
+test "the queue shows which of two agents with similar names may go" {
+  var screen = Screen.new("0 sign_in Agent-1041 Somali Hmong\n0 sign_in Agent-1042 Somali")
+  screen.press("b{down}b")
+  expect screen.queue_text().contains("2 Agent-1042")
 }
 
 test "a request can be changed from either list" {
