@@ -64,6 +64,15 @@ test "the queue shows which of two agents with similar names may go" {
   expect screen.queue_text().contains("2 Agent-1042")
 }
 
+test "a name of any length is shown whole, before its own advice" {
+  name = ("Zoë" + "-0123456789".repeat(4)).first_bytes(each(4..45))
+  script = "0 sign_in {name} Somali\n0 sign_in 明 Somali"
+  var screen = Screen.new(script, size: (each(80, 81, 120), 24))
+  (keys, expected) = each(("", "1{name}15mGONOW"), ("f", "2{name}15mfrom09:25"))
+  screen.press("b{down}b{keys}")
+  expect screen.queue_text().replace(" ", "").contains(expected)
+}
+
 test "a request can be changed from either list" {
   var screen = Screen.new("0 sign_in Ana Somali\n0 sign_in Ben Somali")
   screen.press("b{down}b" + each("", "\t{down}"))
