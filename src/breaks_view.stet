@@ -16,6 +16,11 @@ const agent_columns = [
   ui.TableColumn { title: "Break", width: :fixed(6) },
 ]
 
+const verdict_width = 11
+
+// The gaps in a request's row, and room for a scrollbar.
+const request_margins = 3
+
 pub fn show(edit app: App, plan: Plan) {
   // A key can change the queue partway through a pass. These are the requests that `plan` has
   // booked.
@@ -80,17 +85,25 @@ fn queue(edit app: App, plan: Plan, requests: [Request]) {
   }
 
   before = requests.find_where(request => request.agent == app.selected_request) else 0
-  selected = ui.list("queue", requests.size, before, i => request_item(app, plan, i, requests[i]))
-  app.selected_request = requests[selected].agent
-  request_keys(edit app, requests[selected].agent)
+  ui.with_size((columns, _) => {
+    selected =
+      ui.list("queue", requests.size, before, i => request_item(app, plan, i, requests[i], columns))
+    app.selected_request = requests[selected].agent
+    request_keys(edit app, requests[selected].agent)
+  })
 }
 
-fn request_item(app: App, plan: Plan, place: Size, request: Request) {
+fn request_item(app: App, plan: Plan, place: Size, request: Request, columns: Size) {
   advice = plan.advice_for(request.agent) else panic("each request is booked")
+  (title, length) = ("{place + 1} {request.agent}", wording.length(request.length))
+
+  // A name that's cut off could send the wrong agent, so a long one goes above its advice.
+  is_long = tui.display_width(title) > columns - length.size - verdict_width - request_margins
+  if is_long { ui.text(title) }
   ui.row(gap: 1, () => {
-    ui.label("{place + 1} {request.agent}", width: :fill)
-    ui.label(wording.length(request.length))
-    ui.label(wording.verdict(advice, app.zone), advice_style(advice), :right, :fixed(11))
+    if is_long { ui.spacer() } else { ui.label(title, width: :fill) }
+    ui.label(length)
+    ui.label(wording.verdict(advice, app.zone), advice_style(advice), :right, :fixed(verdict_width))
   })
 
   ui.row(padding: (1, 0), () => ui.text(wording.reason(advice), style: muted, width: :fill))
