@@ -44,6 +44,18 @@ pub fn Board.apply(edit self, event: Event) {
       == Call { language: change.language, earlier_wait: 0s, stage: :waiting(event.at) }
   }
 
+  // A second report of a call changes nothing about it.
+  claim if event.change is :call(change) and (old @calls).live.has(change.call) {
+    @calls.live.get(change.call) == (old @calls).live.get(change.call)
+  }
+
+  // A caller who's answered stops waiting, even if the agent is unknown.
+  claim if event.change is :answer(change) and (old @calls).live.get(change.call) is some(before) {
+    @calls.live.get(change.call) is some(after)
+      and after.language == before.language
+      and after.stage == :answered(event.at)
+  }
+
   // A transfer puts the caller in the new queue at once, and never sets their wait back.
   claim if event.change is :transfer(change) {
     @calls.live.get(change.call) is some(after)
@@ -99,6 +111,27 @@ pub fn Board.apply(edit self, event: Event) {
     }
   }
 
+  // An agent counts as a speaker of just the languages that they last signed in with.
+  claim if event.change is :sign_in(change) {
+    @roster.get(change.agent) is some(agent) and agent.languages == change.languages
+  }
+
+  claim every name: Name {
+    if @roster.get(name) is some(after) {
+      (event.change is :sign_in(change) and change.agent == name)
+        or ((old @roster).get(name) is some(before) and after.languages == before.languages)
+    }
+  }
+
+  // An agent becomes ready only by reporting it, or by signing in when they were signed out.
+  claim every name: Name {
+    if @roster.get(name) is some(after) and after.status is :ready {
+      (old @roster).get(name) is none
+        or ((old @roster).get(name) is some(before) and before.status is :ready)
+        or (event.change is :ready(change) and change.agent == name)
+    }
+  }
+
   // Someone who has gone is off duty, and stays so until an event about them.
   claim if event.change is :start_break(change) | :sign_out(change) {
     not @is_on_duty(change.agent)
@@ -146,7 +179,13 @@ pub fn Board.apply(edit self, event: Event) {
   }
 }
 
-pub fn Board.forget_before(edit self, from: Moment) { @calls.forget_before(from) }
+pub fn Board.forget_before(edit self, from: Moment) {
+  // Only finished calls from before then are forgotten, however long a caller has waited.
+  claim @calls.live == (old @calls).live
+  claim @calls.ended == (old @calls).ended.filter(outcome => outcome.at >= from)
+
+  @calls.forget_before(from)
+}
 
 pub fn Board.place_in_queue(self, name: Name) -> Size? {
   @requests.find_where(request => request.agent == name)
