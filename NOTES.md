@@ -41,4 +41,4 @@ The feed
 - Signing in again changes only an agent's languages. Answering a call that another agent has takes it over.
 - An agent on a call isn't free until it ends, is transferred or is taken over, even if they report `ready`. If they've answered several, that goes for each. Signing out clears an agent's calls.
 - An event about an unknown call or agent is a bad line, but the rest of it applies: the agent who answered is busy, the caller who was answered stops waiting, and a transferred caller starts waiting. A second `call` for one in progress is ignored.
-- If the file is replaced, cut or rewritten, the board starts again from its first line, with an empty break queue. So a new file has to begin by signing everyone in. A rewrite in place is noticed only if it changes or removes some of the last 256 bytes that were read.
+- If the file is replaced, cut or rewritten, the board starts again from its first line, with an empty break queue. Its figures start again too. A rewrite in place is noticed only if it changes or removes some of the last 256 bytes that were read.

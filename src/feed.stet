@@ -33,8 +33,8 @@ pub fn Feed.new(path: Path) -> Feed { Feed { path } }
 
 pub fn Feed.is_up(self) -> Bool { @progress.file is not none and @problem is none }
 
-// Applies the lines that have been added since the last call. The board always stands for the file
-// as it is, so if that's been replaced or cut, the board starts again.
+// Applies the lines that have been added since the last call. If the file has been replaced or cut,
+// or its `tail` has changed, the board starts again.
 pub fn Feed.catch_up(edit self, edit board: Board) -> Reading {
   claim board.usual_break == old board.usual_break
 

@@ -62,6 +62,41 @@ test "starting again empties the break queue, but keeps the usual length of a br
   expect board.requests.is_empty() and board.usual_break == 7m
 }
 
+test "a new file that begins as README.md says keeps the agents' states and the callers' waits" {
+  agents = "0 sign_in Ana Somali\n0 sign_in Ben Somali\n0 sign_in Cy English"
+  write(lines("""
+    {agents}
+    1 call done English
+    2 answer done Cy
+    3 hang_up done
+    4 ready Cy
+    5 break Ben
+    6 call a English
+    26 answer a Cy
+    30 transfer a Somali
+    31 ready Cy
+    40 call b Somali
+    41 answer b Ana
+    """))
+  var feed = Feed.new("feed"), board = Board.new(15m)
+  _ = feed.catch_up(edit board)
+  before = copy board
+
+  io.save("feed", lines("""
+    {agents}
+    6 call a English
+    26 answer a Cy
+    30 transfer a Somali
+    40 call b Somali
+    41 answer b Ana
+    41 wrap_up Ana
+    5 break Ben
+    31 ready Cy
+    """))
+  expect feed.catch_up(edit board) == :started_again and feed.bad_lines == 0
+  expect board.roster == before.roster and board.calls.live == before.calls.live
+}
+
 test "the feed is down while the file is away, and then carries on" {
   write(lines(script))
   var feed = Feed.new("feed"), board = Board.new(15m)
