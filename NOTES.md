@@ -3,12 +3,16 @@
 ## Open questions
 SPEC.md is a brief, so these were decided without the owner.
 
+- **Should GO NOW be held for an agent once it's shown?** It isn't. It moves to someone else if the queue is reordered or a colleague comes back early. If the first agent was already leaving, both may go, and a language is left without a speaker. The alternative is a key that marks an agent as sent, and counts them as gone until the feed reports it.
 - **Where do events come from?** No phone system is named. The board follows a file of JSON lines, in a format of its own (README.md), so a real phone system needs an adapter.
 - **What is "promptly"?** Within 30 seconds of waiting, unless `--target` says otherwise. An abandoned call counts against the share, however short its wait.
 - **Is a speaker who's on a call "on duty"?** Yes: on duty means signed in and not on a break. One agent may be the speaker on duty for several languages.
 - **May the only speaker of a language ever take a break?** The board never recommends it. It says why, and leaves the decision to the supervisor.
-- **Should a silent or faulty feed stop the advice?** Only a file that can't be read does. Silence may be a quiet hotline, so its length is shown, in yellow after five minutes. Bad lines are counted on the screen, though one of them could have been an agent leaving.
-- **What if an agent answers a call while they have another?** They have both, as if the first were on hold. So if the feed loses a `hang_up`, the agent shows as on a call until they sign out. That errs toward keeping them from a break.
+- **Should a silent or faulty feed stop the advice?** Only a file that can't be read does. Silence may be a quiet hotline, so its length is shown, in yellow after five minutes. Bad lines are counted on the screen, and a last line with no newline isn't shown at all. Either could be an agent leaving, and the only speaker left can then get GO NOW, as they can from a feed that stopped yesterday. The alternative is to withhold advice until the supervisor acknowledges the fault.
+- **What if an agent answers a call while they have another?** They have both, as if the first were on hold. So if the feed loses a `hang_up`, the agent shows as on a call until they sign out. That errs toward keeping them from a break, but their request also holds up those behind it.
+- **Should a call whose `hang_up` was lost ever be cleared?** It isn't, even by a restart, unless someone appends the `hang_up`. A caller who was waiting stays in the queue and holds up breaks. A new caller who's given the same label is a bad line, and isn't shown as waiting. The alternatives are a time limit, or letting a second `call` replace the first, which would reset the wait if it was only a repeat.
+- **Does signing out end an agent's call?** For the agent, yes. So if a phone signs out and in again during a call, its agent counts as free while they're talking. The alternative is to keep them busy until the `hang_up`, and then nothing would clear a lost one.
+- **Should the board remember anything when the feed is rotated or edited?** It doesn't, so a new file has to restate the room (README.md). An edit in place is noticed only if it changes, moves or removes some of the last 256 bytes that were read, and otherwise takes a restart. The alternatives are to carry the state over to a new file, and to reread the whole file whenever it changes.
 - **Should the break queue survive a restart?** It doesn't. The board writes no file, so the supervisor queues the requests again.
 
 ## Rules that must always hold
@@ -34,6 +38,8 @@ Breaks
 - A break is due to end after the length that was requested, or the usual length if there was no request or the board has been restarted since.
 - Someone who's late back doesn't count as cover until the feed reports them back. A request that has only late cover for a language keeps its turn, and if other breaks are in its way too, it shows when those will be over.
 - Signing out cancels a request.
+- If the selected agent or request leaves its list, the selection goes to the top, and the next key acts there.
+- The queue shows each name whole. The other lists cut long names and languages to fit.
 
 The feed
 - Events apply in the file's order, whatever their times. A line counts once its newline is written.
@@ -41,4 +47,4 @@ The feed
 - Signing in again changes only an agent's languages. Answering a call that another agent has takes it over.
 - An agent on a call isn't free until it ends, is transferred or is taken over, even if they report `ready`. If they've answered several, that goes for each. Signing out clears an agent's calls.
 - An event about an unknown call or agent is a bad line, but the rest of it applies: the agent who answered is busy, the caller who was answered stops waiting, and a transferred caller starts waiting. A second `call` for one in progress is ignored.
-- If the file is replaced, cut or rewritten, the board starts again from its first line, with an empty break queue. Its figures start again too. A rewrite in place is noticed only if it changes or removes some of the last 256 bytes that were read.
+- If the file is replaced, cut or rewritten, the board starts again from its first line, with an empty break queue. Its figures start again too.
