@@ -4,6 +4,7 @@ import ./screens { Screen, morning }
 
 with Fs, Disk = FakeDisk.new()
 
+const up = "\x1b[A"
 const down = "\x1b[B"
 
 // The words in the break queue's panel alone.
@@ -80,6 +81,44 @@ test "a request can be changed from either list" {
   expect screen.shows("1 Ben 20m GO NOW") and screen.shows("2 Ana 15m from 09:30")
   screen.press("x")
   expect screen.shows("1 Ana 15m GO NOW") and not screen.shows("2 Ben")
+}
+
+test "an agent who's sent is counted as gone, though a colleague comes back early" {
+  var screen = Screen.new("""
+    0 sign_in Ana English Somali
+    0 sign_in Ben English
+    0 sign_in Cy Somali
+    540 break Cy
+    """)
+  screen.press("b{down}b-" + each("", "\t{down}"))
+  expect screen.shows("2 Ben 10m GO NOW")
+
+  screen.wait(20s)
+  screen.press("s")
+  screen.add("620 ready Cy")
+  screen.wait(1m)
+  expect not screen.shows("GO NOW")
+  expect screen.shows("1 Ana 15m from 09:21") and screen.shows("2 Ben 10m sent")
+  expect screen.shows("│ English 0 – 0 1 0 0 – │") and screen.shows("2 agents free")
+
+  screen.add("680 break Ben")
+  expect screen.shows("1 Ana 15m from 09:22") and not screen.queue_text().contains("Ben")
+}
+
+test "only GO NOW can be sent, and it holds in any order until the agent answers a call" {
+  var screen = Screen.new("0 sign_in Ana Somali\n0 sign_in Ben Somali")
+  screen.press("b{down}bs")
+  expect screen.shows("1 Ana 15m GO NOW") and screen.shows("2 Ben 15m from 09:25")
+
+  screen.press("{up}s{down}f")
+  expect screen.shows("1 Ben 15m from 09:25") and screen.shows("2 Ana 15m sent")
+
+  screen.add("600 call a Somali\n600 call b Somali")
+  expect screen.shows("1 agent free, but 1 caller uncovered")
+
+  screen.wait(1m)
+  screen.add("660 hang_up a\n660 answer b Ana")
+  expect screen.shows("1 Ben 15m GO NOW") and screen.shows("2 Ana 15m from 09:26")
 }
 
 test "the selection stays on its agent when another signs in" {
