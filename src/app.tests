@@ -57,9 +57,10 @@ fn Pair.report(edit self, line: Str) {
 }
 
 fn Pair.press(edit self, key: Char, name: Name) {
-  @model.press(key, name)
+  @model.press(key, name, @app.now.seconds(), @app.plan().advice_for(name) == :go_now)
   match key {
     'b' => @app.request_break(name)
+    's' => {}
     'x' => @app.board.cancel_break(name)
     'f' => @app.board.move_to_front(name)
     '+' => @app.board.lengthen_break(name)
@@ -69,7 +70,8 @@ fn Pair.press(edit self, key: Char, name: Name) {
 
 fn Pair.expect_same_state(self) {
   agents = @app.plan().cover.agents.map(agent => Agent { ..agent, calls: agent.calls.sorted() })
-  expect agents == @model.agents() and @app.board.requests == @model.requests
+  expect agents == @model.agents()
+  expect @app.board.requests.map(request => (request.agent, request.length)) == @model.queue()
   expect @app.source is :feed(feed) and feed.bad_lines == @model.bad_lines
 }
 
@@ -78,7 +80,7 @@ fn Pair.expect_same_figures(self, period: Period, seconds: Int) {
     == @model.figures(@app.now.seconds(), seconds, target: 30)
 }
 
-// Judges the advice by what would happen in the model if all who are told to go did so.
+// Judges the advice by what would happen in the model if all who are sent or told to go left.
 fn Pair.expect_safe_advice(self) {
   plan = @app.plan()
   on_duty = @model.agents().filter(agent => agent.status is not :on_break(_))
@@ -104,10 +106,12 @@ test "the board agrees with a plain model of the hotline" {
   }
 
   pair.app.refresh(Moment.epoch())
-  for _ in 0..60 {
+  for _ in 0..70 {
     now += pauses[rng.below(pauses.size)]
     if rng.chance(0.3) {
       pair.press("bbbbxf+-".char_list()[rng.below(8)], names[rng.below(names.size)])
+    } else if rng.chance(0.1) and rng.choice(pair.model.queue()) is some((name, _)) {
+      pair.press('s', name)
     } else {
       pair.report("{now + clock_errors[rng.below(clock_errors.size)]} {any_event(edit rng)}")
     }

@@ -1,7 +1,6 @@
 // A slow, plain hotline, written from README.md and NOTES.md, to compare the real board with. It
 // shares only types with the program. It keeps every call for ever, with each spell in a queue, and
 // works out the figures from those. Times are seconds after the epoch.
-import ./board { Request }
 import ./events { CallId, Language, Name }
 import ./figures { Figures, Row, Tally }
 import ./helpers { answerable }
@@ -15,13 +14,15 @@ type End = abandoned | finished
 
 data Person { name: Name, languages: events.Languages, status: Status = :ready }
 
+pub data Ask { agent: Name, length: Duration, sent_at: Int? = none }
+
 // `holders` has the agent who has each call.
 pub data Model {
   usual_break: Duration,
   records: List<Record> = [],
   people: List<Person> = [],
   holders: Map<CallId, Name> = Map(),
-  requests: List<Request> = [],
+  requests: List<Ask> = [],
   bad_lines: Int = 0,
 }
 
@@ -69,6 +70,9 @@ fn Model.call_event(edit self, at: Int, event: Str, id: CallId, other: Name?) ->
     if edit @people.first_where(person => person.name == other) is some(person) {
       person.status = :wrapping_up
       @holders[id] = person.name
+      for edit request in @requests {
+        if request.agent == other { request.sent_at = none }
+      }
     } else {
       is_agent_known = false
     }
@@ -105,18 +109,19 @@ fn Model.call_event(edit self, at: Int, event: Str, id: CallId, other: Name?) ->
   is_agent_known
 }
 
-// Does what the supervisor's key does, with this agent selected.
-pub fn Model.press(edit self, key: Char, name: Name) {
+// Does what the supervisor's key does, with this agent selected. The model gives no advice, so it's
+// told what the screen says.
+pub fn Model.press(edit self, key: Char, name: Name, now: Int, says_go_now: Bool) {
   place = @requests.find_where(request => request.agent == name) else {
     is_on_duty = @people.any(person => person.name == name and person.status is not :on_break(_))
-    if key == 'b' and is_on_duty {
-      @requests.push(Request { agent: name, length: @usual_break })
-    }
+    if key == 'b' and is_on_duty { @requests.push(Ask { agent: name, length: @usual_break }) }
 
     return
   }
 
+  if @requests[place].sent_at is not none and key != 'x' { return }
   match key {
+    's' if says_go_now => @requests[place].sent_at = now
     'x' => _ = @requests.remove(place)
     'f' => @requests = [@requests[place]] + @requests[..place] + @requests[place + 1..]
     '+' => @requests[place].length += 5m
@@ -125,12 +130,23 @@ pub fn Model.press(edit self, key: Char, name: Name) {
   }
 }
 
+pub fn Model.queue(self) -> List<(Name, Duration)> {
+  @requests.map(request => (request.agent, request.length))
+}
+
+// Someone who's been sent is on a break, whatever their phone says.
+fn Model.status(self, person: Person) -> Status {
+  request = @requests.first_where(each => each.agent == person.name) else return person.status
+  sent_at = request.sent_at else return person.status
+  :on_break(Moment.from_seconds(sent_at) + request.length)
+}
+
 // In order of name, and each one's calls are in order too.
 pub fn Model.agents(self) -> List<Agent> {
   @people.sorted_by(person => person.name[..]).map(person => Agent {
     name: person.name,
     languages: person.languages,
-    status: person.status,
+    status: @status(person),
     calls: @holders.keys().filter(id => @holders[id] == person.name).sorted(),
   })
 }
@@ -160,7 +176,7 @@ fn Model.tally(self, only: Language?, now: Int, period: Int, target: Int) -> Tal
     covered: @covered(now).count(language => only is none or language == only),
     longest_wait: waits.max().map(seconds => 1s * seconds),
     on_duty: @people.count(person => {
-      person.status is not :on_break(_)
+      @status(person) is not :on_break(_)
         and person.languages.any(each => only is none or each == only)
     }),
     answered: answered.size,
