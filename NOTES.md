@@ -3,7 +3,6 @@
 ## Open questions
 SPEC.md is a brief, so these were decided without the owner.
 
-- **Should GO NOW be held for an agent once it's shown?** It isn't. It moves to someone else if the queue is reordered or a colleague comes back early. If the first agent was already leaving, both may go, and a language is left without a speaker. The alternative is a key that marks an agent as sent, and counts them as gone until the feed reports it.
 - **Where do events come from?** No phone system is named. The board follows a file of JSON lines, in a format of its own (README.md), so a real phone system needs an adapter.
 - **What is "promptly"?** Within 30 seconds of waiting, unless `--target` says otherwise. An abandoned call counts against the share, however short its wait.
 - **Is a speaker who's on a call "on duty"?** Yes: on duty means signed in and not on a break. One agent may be the speaker on duty for several languages.
@@ -19,7 +18,7 @@ SPEC.md is a brief, so these were decided without the owner.
 1. An agent is never counted as covering two calls at once, or a call in a language that they don't speak.
 2. A caller is shown as uncovered only if the free agents can't cover them as well as those who have waited longer.
 3. A transferred caller keeps the wait that they've built up.
-4. Even if everyone who's told to go leaves at once, each language that had a speaker on duty still has one.
+4. If everyone who's sent or told to go leaves at once, no GO NOW has left a staffed language without a speaker.
 5. Nobody is told to go if that would leave a waiting caller uncovered.
 6. Each call counts once in the figures, however often it's transferred.
 7. Nobody is told to go while the feed can't be read.
@@ -38,6 +37,7 @@ Breaks
 - A break is due to end after the length that was requested, or the usual length if there was no request or the board has been restarted since.
 - Someone who's late back doesn't count as cover until the feed reports them back. A request that has only late cover for a language keeps its turn, and if other breaks are in its way too, it shows when those will be over.
 - Signing out cancels a request.
+- A sent agent is listed as on a break, and as late back once its length has passed. `ready`, `wrap_up` and `sign_in` leave them sent. When the feed reports the break, its length counts from that report.
 - If the selected agent or request leaves its list, the selection goes to the top, and the next key acts there.
 - The queue shows each name whole. The other lists cut long names and languages to fit.
 

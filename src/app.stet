@@ -47,7 +47,7 @@ pub fn App.refresh(edit self, clock: Moment) {
 }
 
 pub fn App.plan(self) -> Plan {
-  claim @board.roster.is_listed_by(result.cover.agents)
+  claim @board.is_counted_by(result.cover.agents)
   claim result.waiting == @board.calls.waiting(@now).map(caller => caller.language)
 
   // Nobody is told to go after a read of the feed has failed.
@@ -55,13 +55,17 @@ pub fn App.plan(self) -> Plan {
     every name: Name { result.advice_for(name) != :go_now }
   }
 
-  is_feed_up = match @source {
+  @board.plan(@now, @is_feed_up())
+}
+
+fn App.is_feed_up(self) -> Bool {
+  match @source {
     :feed(feed) => feed.is_up()
     :demo(_) => true
   }
-
-  @board.plan(@now, is_feed_up)
 }
+
+pub fn App.send(edit self, name: Name) { @board.send(name, @now, @is_feed_up()) }
 
 pub fn App.request_break(edit self, name: Name) {
   @board.request_break(name) catch refusal { @notice = "{name} {refusal.message}." }

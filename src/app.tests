@@ -60,7 +60,7 @@ fn Pair.press(edit self, key: Char, name: Name) {
   @model.press(key, name, @app.now.seconds(), @app.plan().advice_for(name) == :go_now)
   match key {
     'b' => @app.request_break(name)
-    's' => {}
+    's' => @app.send(name)
     'x' => @app.board.cancel_break(name)
     'f' => @app.board.move_to_front(name)
     '+' => @app.board.lengthen_break(name)
@@ -93,6 +93,8 @@ fn Pair.expect_safe_advice(self) {
   for agent in @model.agents() {
     advice = plan.advice_for(agent.name)
     expect (advice is not none) == @model.requests.any(request => request.agent == agent.name)
+    expect (advice == :sent)
+      == @model.requests.any(request => request.agent == agent.name and request.sent_at is not none)
     if advice == :go_now { expect agent.status is :ready and agent.calls.is_empty() }
   }
 }

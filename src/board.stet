@@ -2,9 +2,10 @@
 import ./calls { Call, Calls, Outcome }
 import ./events { CallId, Event, Name }
 import ./plan { Plan }
-import ./roster { Roster }
+import ./roster { Agent, Roster, Status }
 
-pub data Request { agent: Name, length: Duration }
+// `sent_at` is when the supervisor sent the agent, who may be leaving before the feed reports it.
+pub data Request { agent: Name, length: Duration, sent_at: Moment? = none }
 
 pub table Refusal  | message: Str {
   not_signed_in    | "isn't signed in"
@@ -27,6 +28,10 @@ pub type Board {
 
 spec fn Board.is_on_duty(self, name: Name) -> Bool {
   @roster.get(name) is some(agent) and agent.status is not :on_break(_)
+}
+
+pub spec fn Board.is_sent(self, name: Name) -> Bool {
+  @requests.any(request => request.agent == name and request.sent_at is not none)
 }
 
 const length_step = 5m
@@ -141,6 +146,16 @@ pub fn Board.apply(edit self, event: Event) {
     event.change.agent_name() == name or @is_on_duty(name) == (old self).is_on_duty(name)
   }
 
+  // An agent stays sent until they start the break, sign out or answer a call.
+  claim every name: Name {
+    if event.change is :start_break(_) | :sign_out(_) | :answer(_)
+        and event.change.agent_name() == name {
+      not @is_sent(name)
+    } else {
+      @is_sent(name) == (old self).is_sent(name)
+    }
+  }
+
   at = event.at
   @last_event = at
   match event.change {
@@ -158,6 +173,7 @@ pub fn Board.apply(edit self, event: Event) {
     }
     :call(change) => @calls.arrive(change.call, change.language, at)
     :answer(change) => {
+      if @place_in_queue(change.agent) is some(place) { @requests[place].sent_at = none }
       @roster.take_call(change.agent, change.call) catch unknown_agent {
         @calls.answer(change.call, at)
         fail unknown_agent
@@ -206,20 +222,77 @@ pub fn Board.cancel_break(edit self, name: Name) {
   @requests.retain(request => request.agent != name)
 }
 
-pub fn Board.move_to_front(edit self, name: Name) {
+// Marks the request as sent, if it says GO NOW.
+pub fn Board.send(edit self, name: Name, now: Moment, is_feed_up: Bool) {
+  claim if (old self).plan(now, is_feed_up).advice_for(name) == :go_now {
+    @is_sent(name)
+  } else {
+    @requests == old @requests
+  }
+
   place = @place_in_queue(name) else return
+  if @plan(now, is_feed_up).advice_for(name) == :go_now { @requests[place].sent_at = now }
+}
+
+// A request that's been sent can be canceled, but not changed.
+fn Board.place_if_unsent(self, name: Name) -> Size? {
+  place = try @place_in_queue(name)
+  if @requests[place].sent_at is none { place } else { none }
+}
+
+pub fn Board.move_to_front(edit self, name: Name) {
+  place = @place_if_unsent(name) else return
   request = @requests.remove(place)
   @requests.insert(0, request)
 }
 
 pub fn Board.lengthen_break(edit self, name: Name) {
-  place = @place_in_queue(name) else return
+  place = @place_if_unsent(name) else return
   @requests[place].length += length_step
 }
 
 pub fn Board.shorten_break(edit self, name: Name) {
-  place = @place_in_queue(name) else return
+  place = @place_if_unsent(name) else return
   if @requests[place].length > length_step { @requests[place].length -= length_step }
+}
+
+// The agent is as the feed reported them, except that one who's been sent is on that break.
+spec fn Board.is_counted_as(self, agent: Agent) -> Bool {
+  @roster.get(agent.name) is some(reported)
+    and agent.languages == reported.languages
+    and agent.calls == reported.calls
+    and (agent.status == reported.status or @is_sent(agent.name))
+    and every request in @requests {
+      if request.agent == agent.name and request.sent_at is some(at) {
+        agent.status == :on_break(at + request.length)
+      }
+    }
+}
+
+// The list has everyone who's signed in, once each, and nobody else.
+pub spec fn Board.is_counted_by(self, agents: [Agent]) -> Bool {
+  agents.all_distinct(agent => agent.name)
+    and every agent in agents { @is_counted_as(agent) }
+    and every name: Name {
+      if @roster.get(name) is not none { agents.any(agent => agent.name == name) }
+    }
+}
+
+// Returns the agents in order of name, as the figures and the advice count them.
+fn Board.agents(self) -> List<Agent> {
+  claim @is_counted_by(result)
+
+  @roster.agents().map(agent => Agent { ..agent, status: @status_of(agent) })
+}
+
+fn Board.status_of(self, agent: Agent) -> Status {
+  for request in @requests {
+    if request.sent_at is some(at) and request.agent == agent.name {
+      return :on_break(at + request.length)
+    }
+  }
+
+  agent.status
 }
 
 // Makes the plan from scratch, so no advice outlasts the facts that it was based on.
@@ -227,13 +300,18 @@ pub fn Board.plan(self, now: Moment, is_feed_up: Bool) -> Plan {
   claim never panics except ["deep recursion"]
 
   // It's made from the real agents and callers, so Plan's claims are about them too.
-  claim @roster.is_listed_by(result.cover.agents)
+  claim @is_counted_by(result.cover.agents)
   claim result.waiting == @calls.waiting(now).map(caller => caller.language)
 
   // Each request is given advice, and nobody else is.
   claim every request in @requests { result.advice_for(request.agent) is not none }
   claim every i, agent in result.cover.agents {
     result.advice[i] is none or @requests.any(request => request.agent == agent.name)
+  }
+
+  // A request reads "sent" just if it is, whatever its place and the state of the feed.
+  claim every request in @requests {
+    (result.advice_for(request.agent) == :sent) == (request.sent_at is not none)
   }
 
   // Whoever is told to go has no call, and the feed is up.
@@ -246,13 +324,15 @@ pub fn Board.plan(self, now: Moment, is_feed_up: Bool) -> Plan {
     }
   }
 
-  // If they all go, each language that has a speaker on duty still has one.
+  // If they all go, along with all who've been sent, none of them leaves a language without a
+  // speaker on duty.
   claim every name: Name {
-    if @roster.get(name) is some(agent) and agent.status is not :on_break(_) {
+    if @roster.get(name) is some(agent) and @is_on_duty(name) and not @is_sent(name) {
       every language in agent.languages {
         any other in result.cover.agents {
           other.languages.has(language)
-            and other.status is not :on_break(_)
+            and @is_on_duty(other.name)
+            and not @is_sent(other.name)
             and result.advice_for(other.name) != :go_now
         }
       }
@@ -260,10 +340,10 @@ pub fn Board.plan(self, now: Moment, is_feed_up: Bool) -> Plan {
   }
 
   waiting = @calls.waiting(now).map(caller => caller.language)
-  var plan = Plan.new(@roster.agents(), waiting, now, is_feed_up)
+  var plan = Plan.new(@agents(), waiting, now, is_feed_up)
   for request in @requests {
     agent = plan.position_of(request.agent) else panic("a request is dropped at sign-out")
-    plan.book(agent, request.length)
+    if request.sent_at is none { plan.book(agent, request.length) } else { plan.mark_sent(agent) }
   }
 
   plan

@@ -110,6 +110,7 @@ fn request_item(app: App, plan: Plan, place: Size, request: Request, columns: Si
 }
 
 fn request_keys(edit app: App, name: Name) {
+  if ui.is_pressed(:char('s'), help: "send") { app.send(name) }
   if ui.is_pressed(:char('x'), help: "cancel") { app.board.cancel_break(name) }
   if ui.is_pressed(:char('f'), help: "first") { app.board.move_to_front(name) }
   if ui.is_pressed(:char('+'), help: "longer") { app.board.lengthen_break(name) }
@@ -118,7 +119,7 @@ fn request_keys(edit app: App, name: Name) {
 
 table advice_style(advice: Advice) -> Style {
   :go_now                           => good
-  :after_call                       => plain
+  :sent or :after_call              => plain
   :callers_first(_) or :from(_, _) or :awaits_return(_) => caution
   :only_speaker(_) or :feed_is_down => alarm
   :already_on_break                 => muted

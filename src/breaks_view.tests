@@ -121,6 +121,21 @@ test "only GO NOW can be sent, and it holds in any order until the agent answers
   expect screen.shows("1 Ben 15m GO NOW") and screen.shows("2 Ana 15m from 09:26")
 }
 
+test "a sent request can't be changed, outlasts its length, and can be canceled" {
+  var screen = Screen.new("0 sign_in Ana Somali\n0 sign_in Ben Somali\n0 sign_in Cy Somali")
+  screen.press("b{down}b{down}b{up}s" + each("f", "+", "-"))
+  expect screen.shows("2 Ben 15m sent") and screen.shows("Ben back 09:25 Somali #2")
+  expect screen.shows("s send x cancel f first + longer - shorter p period q quit")
+
+  screen.wait(15m)
+  screen.add("1500 ready Ben")
+  expect screen.shows("2 Ben 15m sent") and screen.shows("Ben late back")
+  expect screen.shows("1 Ana 15m GO NOW") and screen.shows("3 Cy 15m from 09:40")
+
+  screen.press("x")
+  expect screen.shows("Ben free") and screen.shows("2 Cy 15m GO NOW")
+}
+
 test "the selection stays on its agent when another signs in" {
   var screen = Screen.new(morning)
   screen.press(down)

@@ -67,8 +67,9 @@ pub fn Demo.advance(edit self, edit board: Board, time: Duration) {
     @now += 1s
     @move_callers(edit board)
     plan = board.plan(@now, is_feed_up: true)
-    for i, agent in plan.cover.agents {
-      change = @next_change(board, agent, is_told_to_go: plan.advice[i] == :go_now) else continue
+    for agent in board.roster.agents() {
+      is_told_to_go = plan.advice_for(agent.name) is some(:go_now | :sent)
+      change = @next_change(board, agent, is_told_to_go) else continue
       @report(edit board, change)
     }
   }

@@ -32,3 +32,14 @@ test "over a shift of constant requests, every language always has a speaker on 
   total = figures.measure(board.calls, cover, demo.now, :day, target: 30s).total
   expect total.waiting + total.answered + total.abandoned == demo.call_count
 }
+
+test "an agent who's sent starts their break" {
+  var board = Board.new(15m), demo = Demo { now: Moment.epoch(), rng: random.new(1) }
+  for agent in staff { demo.report(edit board, :sign_in(agent)) }
+  board.request_break("Ben")
+  board.send("Ben", demo.now, is_feed_up: true)
+  expect board.requests[0].sent_at == demo.now
+
+  demo.advance(edit board, 10m)
+  expect board.requests.is_empty() and board.roster.get("Ben")?.status is some(:on_break(_))
+}

@@ -6,6 +6,7 @@ import ./roster { Agent }
 
 pub type Advice =
   | go_now
+  | sent                     // The supervisor has sent the agent, who now counts as on a break.
   | after_call               // Nothing else is in the way.
   | callers_first(Language)  // A waiting caller needs the agent.
   | from(Moment, Language)   // Until then, the language would be left without a speaker.
@@ -115,7 +116,7 @@ pub fn Plan.advice_for(self, name: Name) -> Advice? { @advice[try @position_of(n
 pub fn Plan.book(edit self, agent: Size, length: Duration) {
   require agent < @cover.agents.size
   claim @cover == old @cover and @waiting == old @waiting and @is_feed_up == old @is_feed_up
-  claim @advice[agent] is not none
+  claim @advice[agent] is some(given) and given is not :sent
   claim every i, given in @advice { i == agent or given == (old @advice)[i] }
 
   advice = @advise(agent, length)
@@ -128,11 +129,18 @@ pub fn Plan.book(edit self, agent: Size, length: Duration) {
   start = match advice {
     :go_now | :after_call | :callers_first(_) | :awaits_return(_) => some(@now)
     :from(time, _) => time
-    :only_speaker(_) | :already_on_break | :feed_is_down => none
+    :sent | :only_speaker(_) | :already_on_break | :feed_is_down => none
   }
 
   if start is some(time) { @absences[agent] = Span { start: time, end: time + length } }
   @advice[agent] = advice
+}
+
+// There's nothing to book for a request that's been sent, since its agent is given as on a break.
+pub fn Plan.mark_sent(edit self, agent: Size) {
+  require agent < @cover.agents.size
+
+  @advice[agent] = :sent
 }
 
 // Returns what the agent would be told, if theirs were the next break to be booked.

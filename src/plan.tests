@@ -170,7 +170,7 @@ test "each break is booked at the first minute that it fits, and nobody is kept 
       :after_call => expect not is_free
       :awaits_return(language) => expect has_only_late_cover(agents, asking, language)
       :from(_, _) | :only_speaker(_) => {}
-      :already_on_break | :feed_is_down => panic("neither is so")
+      :sent | :already_on_break | :feed_is_down => panic("none of these is so")
     }
   }
 }

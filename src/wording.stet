@@ -47,6 +47,7 @@ pub fn verdict(advice: Advice, zone: Zone) -> Text {
 
   match advice {
     :go_now => "GO NOW"
+    :sent => "sent"
     :after_call => "after call"
     :callers_first(_) | :awaits_return(_) | :feed_is_down => "wait"
     :from(time, _) => "from {minute(zone, time)}"
@@ -64,13 +65,14 @@ pub fn outlook(advice: Advice, zone: Zone) -> Text {
     :callers_first(_) | :awaits_return(_) | :feed_is_down => "wait"
     :from(time, _) => minute(zone, time)
     :only_speaker(_) => "no"
-    :already_on_break => no_value
+    :sent | :already_on_break => no_value
   }
 }
 
 pub fn reason(advice: Advice) -> Text {
   match advice {
     :go_now => "Others can cover"
+    :sent => "Counted as on a break"
     :after_call => "Once the call is done"
     :callers_first(language) => "Needed for {language} callers"
     :from(_, language) => "Once {language} has cover"

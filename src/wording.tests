@@ -29,6 +29,7 @@ fn words_for(advice: Advice) -> (Text, Text, Text) {
 
 test words_for {
   :go_now                  => ("GO NOW", "ok", "Others can cover")
+  :sent                    => ("sent", "–", "Counted as on a break")
   :after_call              => ("after call", "soon", "Once the call is done")
   :callers_first("Somali") => ("wait", "wait", "Needed for Somali callers")
   :from(nine, "Somali")    => ("from 09:00", "09:00", "Once Somali has cover")
