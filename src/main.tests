@@ -60,6 +60,28 @@ test "--break sets the length of the demo's requests" with scenarios {
   })
 }
 
+test "--lost sets when a call is set aside, even after the feed is replaced" with scenarios {
+  scenarios.run(main, autostart: false, () => {
+    (option, state, total) =
+      each(("", "Ana free", "30s 0 – 0"), ("--lost 6h", "Ana on a call", "30s 1 4:00:0"))
+    calls = feed_text(Clock.now(), """
+      -18000 sign_in Ana Somali
+      -18000 call 1 Somali
+      -18000 answer 1 Ana
+      -17000 ready Ana
+      -14400 call 2 Spanish
+      """)
+    write_file("feed", calls + feed_text(Clock.now(), "0 sign_in Ben Hmong"))
+    program = start_command("feed {option}", has_terminal: true)
+    expect comes_to_show(program, state) and comes_to_show(program, total)
+    expect screen(program).contains("set aside") == option.is_empty()
+
+    write_file("feed", calls + feed_text(Clock.now(), "0 sign_in Cy Hmong"))
+    expect comes_to_show(program, "The feed was replaced")
+    expect comes_to_show(program, state) and comes_to_show(program, total)
+  })
+}
+
 // The simulated clock starts just after 09:00 UTC.
 test "times are shown in the local zone" with scenarios {
   scenarios.run(main, autostart: false, settings: ["TZ=EST5"], () => {
@@ -109,6 +131,7 @@ test "it says why it can't start" with scenarios {
       ("", 2, "give either a FEED or --demo"),
       ("feed --demo", 2, "give either a FEED or --demo"),
       ("feed --break 0s", 2, "must be longer than 0s"),
+      ("feed --lost 0s", 2, "must be longer than 0s"),
     )
     ended = run_command(arguments)
     expect ended.exit_code == exit_code and ended.stderr.contains(reason)

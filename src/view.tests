@@ -33,6 +33,33 @@ test "p changes the period" {
   expect screen.shows("last hour")
 }
 
+// Ana answered call 1 five hours ago, call 2 has waited for four, and neither has a `hang_up`.
+const lost_calls = """
+  -17400 sign_in Ana Somali
+  -17400 call 1 Somali
+  -17400 answer 1 Ana
+  -17000 ready Ana
+  -13800 call 2 Spanish
+  600 sign_in Ana Somali
+  """
+
+test "calls whose hang_up was lost are set aside" {
+  var screen = Screen.new(lost_calls)
+  screen.press("p")
+  expect screen.shows("Ana free") and screen.shows("1 agent free, and nobody is waiting")
+  expect screen.shows("2 calls set aside")
+  expect screen.shows("last 24 hours") and screen.shows("│ Somali 0 – 0 1 1 0 100% │")
+  expect screen.shows("Within 30s 0 – 0 0 100%")
+}
+
+test "a lost call's label goes to a new caller, but a transfer brings the old one back" {
+  (event, wait) = each(("call", "0:00"), ("transfer", "4:00:00"))
+  var screen = Screen.new(lost_calls)
+  screen.add("600 {event} 2 Somali")
+  expect screen.shows("│ Somali 1 {wait} 0 1 0 0 – │")
+  expect screen.shows("1 call set aside") and not screen.shows("bad line")
+}
+
 test "each figure is in its own column" {
   var script = "0 sign_in Ana Somali\n"
   for n in 0..6 {
