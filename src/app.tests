@@ -48,7 +48,7 @@ fn Pair.new(usual_break: Duration) -> Pair {
     now: Moment.epoch(),
   }
 
-  Pair { app, model: Model { usual_break } }
+  Pair { app, model: Model { usual_break, lost_after: 7200 } }
 }
 
 fn Pair.report(edit self, line: Str) {
@@ -70,7 +70,7 @@ fn Pair.press(edit self, key: Char, name: Name) {
 
 fn Pair.expect_same_state(self) {
   agents = @app.plan().cover.agents.map(agent => Agent { ..agent, calls: agent.calls.sorted() })
-  expect agents == @model.agents()
+  expect agents == @model.agents(@app.now.seconds())
   expect @app.board.requests.map(request => (request.agent, request.length)) == @model.queue()
   expect @app.source is :feed(feed) and feed.bad_lines == @model.bad_lines
 }
@@ -83,14 +83,14 @@ fn Pair.expect_same_figures(self, period: Period, seconds: Int) {
 // Judges the advice by what would happen in the model if all who are sent or told to go left.
 fn Pair.expect_safe_advice(self) {
   plan = @app.plan()
-  on_duty = @model.agents().filter(agent => agent.status is not :on_break(_))
+  on_duty = @model.agents(@app.now.seconds()).filter(agent => agent.status is not :on_break(_))
   staying = on_duty.filter(agent => plan.advice_for(agent.name) != :go_now)
   expect can_answer_all(staying, @model.covered(@app.now.seconds()))
   for language in on_duty.flat_map(agent => agent.languages) {
     expect staying.any(agent => agent.languages.has(language))
   }
 
-  for agent in @model.agents() {
+  for agent in @model.agents(@app.now.seconds()) {
     advice = plan.advice_for(agent.name)
     expect (advice is not none) == @model.requests.any(request => request.agent == agent.name)
     expect (advice == :sent)

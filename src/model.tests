@@ -16,12 +16,15 @@ data Person { name: Name, languages: events.Languages, status: Status = :ready }
 
 pub data Ask { agent: Name, length: Duration, sent_at: Int? = none }
 
-// `holders` has the agent who has each call.
+// `holders` has the agent who has each call. `reports` has each `call`, `answer` and `transfer`
+// that wasn't ignored and has had no `hang_up`.
 pub data Model {
   usual_break: Duration,
+  lost_after: Int,
   records: List<Record> = [],
   people: List<Person> = [],
   holders: Map<CallId, Name> = Map(),
+  reports: List<(CallId, Int)> = [],
   requests: List<Ask> = [],
   bad_lines: Int = 0,
 }
@@ -62,8 +65,32 @@ fn Model.agent_event(edit self, at: Int, event: Str, name: Name, languages: [Lan
   true
 }
 
+fn Model.is_lost(self, id: CallId, now: Int) -> Bool {
+  @reports.last_where(((each, _)) => each == id) is some((_, at)) and at + @lost_after <= now
+}
+
+pub fn Model.set_aside(self, now: Int) -> Int {
+  Set.of(@reports.map(((id, _)) => id)).count(id => @is_lost(id, now))
+}
+
+// The label is wanted for a new caller. The old one still counts if they were answered.
+fn Model.give_up_on(edit self, id: CallId) {
+  _ = @holders.swap_remove(id)
+  @records.retain(record => record.id != id or record.left_queue() is not none)
+  for edit record in @records {
+    if record.id == id and record.end is none { record.end = :finished }
+  }
+}
+
 // `other` is the event's language or agent.
 fn Model.call_event(edit self, at: Int, event: Str, id: CallId, other: Name?) -> Bool {
+  if event == "call" and @is_lost(id, at) { @give_up_on(id) }
+  if event == "call" and @records.any(record => record.id == id and record.end is none) {
+    return false
+  }
+
+  @reports.push((id, at))
+  if event == "hang_up" { @reports.retain(((each, _)) => each != id) }
   if event != "call" { _ = @holders.swap_remove(id) }
   var is_agent_known = true
   if event == "answer" {
@@ -90,7 +117,6 @@ fn Model.call_event(edit self, at: Int, event: Str, id: CallId, other: Name?) ->
   last = record.spells.size - 1
   is_waiting = record.spells[last].to is none
   match event {
-    "call" => return false
     "transfer" => {
       record.language = other else panic("a transfer has a language")
       if not is_waiting { record.spells.push(Spell { from: at }) }
@@ -142,12 +168,14 @@ fn Model.status(self, person: Person) -> Status {
 }
 
 // In order of name, and each one's calls are in order too.
-pub fn Model.agents(self) -> List<Agent> {
+pub fn Model.agents(self, now: Int) -> List<Agent> {
   @people.sorted_by(person => person.name[..]).map(person => Agent {
     name: person.name,
     languages: person.languages,
     status: @status(person),
-    calls: @holders.keys().filter(id => @holders[id] == person.name).sorted(),
+    calls: @holders.keys()
+      .filter(id => @holders[id] == person.name and not @is_lost(id, now))
+      .sorted(),
   })
 }
 
@@ -158,17 +186,21 @@ fn Record.wait(self, now: Int) -> Int {
   @spells.sum(spell => max((spell.to else now) - spell.from, 0))
 }
 
+fn Model.is_waiting(self, record: Record, now: Int) -> Bool {
+  record.left_queue() is none and not @is_lost(record.id, now)
+}
+
 // Returns the languages of the waiting callers who can be covered, longest wait first.
 pub fn Model.covered(self, now: Int) -> List<Language> {
-  waiting = @records.filter(record => record.left_queue() is none)
+  waiting = @records.filter(record => @is_waiting(record, now))
   in_order = waiting.sorted_by(record => (-record.wait(now), record.id[..]))
-  answerable(@agents(), in_order.map(record => record.language))
+  answerable(@agents(now), in_order.map(record => record.language))
 }
 
 // Counts one language, or all of them.
 fn Model.tally(self, only: Language?, now: Int, period: Int, target: Int) -> Tally {
   records = @records.filter(record => only is none or record.language == only)
-  waits = records.filter(record => record.left_queue() is none).map(record => record.wait(now))
+  waits = records.filter(record => @is_waiting(record, now)).map(record => record.wait(now))
   counted = records.filter(record => record.left_queue() is some(at) and at >= now - period)
   answered = counted.filter(record => record.end != :abandoned)
   Tally {
@@ -194,6 +226,6 @@ pub fn Model.figures(self, now: Int, period: Int, target: Int) -> Figures {
     rows: rows.filter(row => row.tally.covered < row.tally.waiting)
       + rows.filter(row => row.tally.covered >= row.tally.waiting),
     total: @tally(none, now, period, target),
-    free_agents: @agents().count(agent => agent.status is :ready and agent.calls.is_empty()),
+    free_agents: @agents(now).count(agent => agent.status is :ready and agent.calls.is_empty()),
   }
 }
