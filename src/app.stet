@@ -47,7 +47,7 @@ pub fn App.refresh(edit self, clock: Moment) {
 }
 
 pub fn App.plan(self) -> Plan {
-  claim @board.is_counted_by(result.cover.agents)
+  claim @board.is_counted_by(result.cover.agents, @now)
   claim result.waiting == @board.calls.waiting(@now).map(caller => caller.language)
 
   // Nobody is told to go after a read of the feed has failed.

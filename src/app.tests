@@ -17,6 +17,7 @@ const call_ids = ["a", "b", "c", "d"]
 // In seconds. Sums of these often fall exactly on the target, or at the edge of a period.
 const pauses = [0, 0, 0, 0, 0, 1, 1, 10, 10, 20, 20, 30, 900, 3600, 86_400]
 const clock_errors = [0, 0, 0, 0, 0, 0, 0, 0, 0, 0, 0, 0, 0, 0, -10, 10, -90_000, 90_000]
+const lost_limits = [30, 7200, 10_000_000]
 const periods = [(Period.quarter_hour, 900), (Period.hour, 3600), (Period.day, 86_400)]
 
 fn any_event(edit rng: random.Rng) -> Text {
@@ -38,17 +39,17 @@ fn any_event(edit rng: random.Rng) -> Text {
 // The real board and the model, which are given the same steps.
 data Pair { app: App, model: Model }
 
-fn Pair.new(usual_break: Duration) -> Pair {
+fn Pair.new(usual_break: Duration, lost_after: Int = 7200) -> Pair {
   io.save("feed", "", durable: false)
   app = App {
-    board: Board.new(usual_break),
+    board: Board.new(usual_break, 1s * lost_after),
     source: :feed(Feed.new("feed")),
     zone: Zone.new_utc(),
     target: 30s,
     now: Moment.epoch(),
   }
 
-  Pair { app, model: Model { usual_break, lost_after: 7200 } }
+  Pair { app, model: Model { usual_break, lost_after } }
 }
 
 fn Pair.report(edit self, line: Str) {
@@ -72,6 +73,7 @@ fn Pair.expect_same_state(self) {
   agents = @app.plan().cover.agents.map(agent => Agent { ..agent, calls: agent.calls.sorted() })
   expect agents == @model.agents(@app.now.seconds())
   expect @app.board.requests.map(request => (request.agent, request.length)) == @model.queue()
+  expect @app.board.calls.count_lost(@app.now) == @model.set_aside(@app.now.seconds())
   expect @app.source is :feed(feed) and feed.bad_lines == @model.bad_lines
 }
 
@@ -102,7 +104,7 @@ fn Pair.expect_safe_advice(self) {
 test "the board agrees with a plain model of the hotline" {
   set_time_limit(120s)
   var rng = random.new(each(0..500)), now = 0
-  var pair = Pair.new(usual_break: 1m * rng.between(1, 20))
+  var pair = Pair.new(1m * rng.between(1, 20), lost_limits[rng.below(lost_limits.size)])
   for name in names[..rng.below(names.size + 1)] {
     pair.report("0 sign_in {name} {languages[rng.below(2)]}")
   }

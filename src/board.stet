@@ -1,5 +1,5 @@
 // All that the board knows: what the feed has reported, and the supervisor's queue of breaks.
-import ./calls { Call, Calls, Outcome }
+import ./calls { Call, Calls, Outcome, default_lost_after }
 import ./events { CallId, Event, Name }
 import ./plan { Plan }
 import ./roster { Agent, Roster, Status }
@@ -36,22 +36,34 @@ pub spec fn Board.is_sent(self, name: Name) -> Bool {
 
 const length_step = 5m
 
-pub fn Board.new(usual_break: Duration) -> Board {
-  Board { calls: Calls.new(), roster: Roster.new(), requests: [], usual_break }
+pub fn Board.new(usual_break: Duration, lost_after: Duration = default_lost_after) -> Board {
+  Board { calls: Calls.new(lost_after), roster: Roster.new(), requests: [], usual_break }
 }
 
 // Fails if the event names a call or an agent that isn't known. What it says about the rest still
 // takes effect, or else a busy agent could look free, or a waiting caller be left off the board.
 pub fn Board.apply(edit self, event: Event) {
+  // A `call` takes the label of one that was lost by then. Otherwise a second one is a repeat.
+  spec replaces = event.change is :call(arrival) and (old @calls).is_lost(arrival.call, event.at)
+  spec is_repeat =
+    event.change is :call(arrival) and (old @calls).live.has(arrival.call) and not replaces
+
   // A new caller starts waiting, from nothing.
-  claim if event.change is :call(change) and not (old @calls).live.has(change.call) {
+  claim if event.change is :call(change) and not is_repeat {
     @calls.live.get(change.call)
       == Call { language: change.language, earlier_wait: 0s, stage: :waiting(event.at) }
   }
 
-  // A second report of a call changes nothing about it.
-  claim if event.change is :call(change) and (old @calls).live.has(change.call) {
-    @calls.live.get(change.call) == (old @calls).live.get(change.call)
+  // A repeat changes nothing about the call, not even when it will be lost.
+  claim if is_repeat { @calls == old @calls }
+
+  // Any other `call`, `answer` or `transfer` starts the time until it's lost again.
+  claim @calls.lost_after == (old @calls).lost_after
+  claim if event.change.call_id() is some(id) and not is_repeat {
+    every now: Moment {
+      @calls.is_lost(id, now)
+        == (event.change is not :hang_up(_) and now - event.at >= @calls.lost_after)
+    }
   }
 
   // A caller who's answered stops waiting, even if the agent is unknown.
@@ -72,26 +84,31 @@ pub fn Board.apply(edit self, event: Event) {
       }
   }
 
-  // Only their own hang-up takes a caller off the board, and no event changes the wait so far.
+  // A caller is kept, even if they're lost, until they hang up or are replaced. No event changes
+  // the wait so far.
   claim if event.change is :hang_up(change) { not @calls.live.has(change.call) }
   claim every id: CallId {
-    if event.change is not :hang_up(_) and (old @calls).live.get(id) is some(before) {
+    if event.change is not :hang_up(_)
+        and not replaces
+        and (old @calls).live.get(id) is some(before) {
       @calls.live.get(id) is some(after) and after.wait(event.at) == before.wait(event.at)
     }
   }
 
   // An event leaves all other calls as they were.
   claim every id: CallId {
-    event.change.call_id() == id or @calls.live.get(id) == (old @calls).live.get(id)
+    event.change.call_id() == id
+      or (@calls.live.get(id) == (old @calls).live.get(id)
+        and @calls.last_heard.get(id) == (old @calls).last_heard.get(id))
   }
 
   // Each call is held once: it's added when it's first heard of, and moves to `ended` at its
-  // hang-up, with its whole wait.
-  spec is_new = event.change is :call(_) | :transfer(_)
-    and event.change.call_id() is some(id)
-    and not (old @calls).live.has(id)
+  // hang-up, with its whole wait. One that's replaced moves there only if it was answered.
+  spec known = if event.change.call_id() is some(id) { (old @calls).live.get(id) } else { none }
+  spec ends = event.change is :hang_up(_) or (replaces and known?.stage is some(:answered(_)))
+  spec is_new = event.change is :call(_) | :transfer(_) and (known is none or ends)
   claim @calls.total() == (old @calls).total() + if is_new { 1 } else { 0 }
-  claim if event.change is :hang_up(change) and (old @calls).live.get(change.call) is some(call) {
+  claim if ends and known is some(call) {
     @calls.ended
       == (old @calls).ended + [
         Outcome {
@@ -113,6 +130,13 @@ pub fn Board.apply(edit self, event: Event) {
   claim every name: Name {
     if (old @roster).get(name) is some(before) and @roster.get(name) is some(after) {
       every id in before.calls { event.change.call_id() == id or after.calls.has(id) }
+    }
+  }
+
+  // A new caller doesn't make anyone busy who had a lost call with the same label.
+  claim every name: Name {
+    if replaces and event.change is :call(change) and @roster.get(name) is some(agent) {
+      not agent.calls.has(change.call)
     }
   }
 
@@ -171,7 +195,10 @@ pub fn Board.apply(edit self, event: Event) {
       @cancel_break(change.agent)
       @roster.sign_out(change.agent)
     }
-    :call(change) => @calls.arrive(change.call, change.language, at)
+    :call(change) => {
+      if @calls.is_lost(change.call, at) { @roster.release_call(change.call) }
+      @calls.arrive(change.call, change.language, at)
+    }
     :answer(change) => {
       if @place_in_queue(change.agent) is some(place) { @requests[place].sent_at = none }
       @roster.take_call(change.agent, change.call) catch unknown_agent {
@@ -197,7 +224,7 @@ pub fn Board.apply(edit self, event: Event) {
 
 pub fn Board.forget_before(edit self, from: Moment) {
   // Only finished calls from before then are forgotten, however long a caller has waited.
-  claim @calls.live == (old @calls).live
+  claim @calls.live == (old @calls).live and @calls.last_heard == (old @calls).last_heard
   claim @calls.ended == (old @calls).ended.filter(outcome => outcome.at >= from)
 
   @calls.forget_before(from)
@@ -256,11 +283,12 @@ pub fn Board.shorten_break(edit self, name: Name) {
   if @requests[place].length > length_step { @requests[place].length -= length_step }
 }
 
-// The agent is as the feed reported them, except that one who's been sent is on that break.
-spec fn Board.is_counted_as(self, agent: Agent) -> Bool {
+// The agent is as the feed reported them, but has no lost calls, and is on a break if they've been
+// sent.
+spec fn Board.is_counted_as(self, agent: Agent, now: Moment) -> Bool {
   @roster.get(agent.name) is some(reported)
     and agent.languages == reported.languages
-    and agent.calls == reported.calls
+    and agent.calls == reported.calls.filter(id => not @calls.is_lost(id, now))
     and (agent.status == reported.status or @is_sent(agent.name))
     and every request in @requests {
       if request.agent == agent.name and request.sent_at is some(at) {
@@ -270,19 +298,23 @@ spec fn Board.is_counted_as(self, agent: Agent) -> Bool {
 }
 
 // The list has everyone who's signed in, once each, and nobody else.
-pub spec fn Board.is_counted_by(self, agents: [Agent]) -> Bool {
+pub spec fn Board.is_counted_by(self, agents: [Agent], now: Moment) -> Bool {
   agents.all_distinct(agent => agent.name)
-    and every agent in agents { @is_counted_as(agent) }
+    and every agent in agents { @is_counted_as(agent, now) }
     and every name: Name {
       if @roster.get(name) is not none { agents.any(agent => agent.name == name) }
     }
 }
 
 // Returns the agents in order of name, as the figures and the advice count them.
-fn Board.agents(self) -> List<Agent> {
-  claim @is_counted_by(result)
+fn Board.agents(self, now: Moment) -> List<Agent> {
+  claim @is_counted_by(result, now)
 
-  @roster.agents().map(agent => Agent { ..agent, status: @status_of(agent) })
+  @roster.agents().map(agent => Agent {
+    ..agent,
+    status: @status_of(agent),
+    calls: agent.calls.filter(id => not @calls.is_lost(id, now)),
+  })
 }
 
 fn Board.status_of(self, agent: Agent) -> Status {
@@ -300,7 +332,7 @@ pub fn Board.plan(self, now: Moment, is_feed_up: Bool) -> Plan {
   claim never panics except ["deep recursion"]
 
   // It's made from the real agents and callers, so Plan's claims are about them too.
-  claim @is_counted_by(result.cover.agents)
+  claim @is_counted_by(result.cover.agents, now)
   claim result.waiting == @calls.waiting(now).map(caller => caller.language)
 
   // Each request is given advice, and nobody else is.
@@ -314,13 +346,13 @@ pub fn Board.plan(self, now: Moment, is_feed_up: Bool) -> Plan {
     (result.advice_for(request.agent) == :sent) == (request.sent_at is not none)
   }
 
-  // Whoever is told to go has no call, and the feed is up.
+  // Whoever is told to go has no call that isn't lost, and the feed is up.
   claim every name: Name {
     if result.advice_for(name) == :go_now {
       is_feed_up
         and @roster.get(name) is some(agent)
         and agent.status is :ready
-        and agent.calls.is_empty()
+        and every id in agent.calls { @calls.is_lost(id, now) }
     }
   }
 
@@ -340,7 +372,7 @@ pub fn Board.plan(self, now: Moment, is_feed_up: Bool) -> Plan {
   }
 
   waiting = @calls.waiting(now).map(caller => caller.language)
-  var plan = Plan.new(@agents(), waiting, now, is_feed_up)
+  var plan = Plan.new(@agents(now), waiting, now, is_feed_up)
   for request in @requests {
     agent = plan.position_of(request.agent) else panic("a request is dropped at sign-out")
     if request.sent_at is none { plan.book(agent, request.length) } else { plan.mark_sent(agent) }

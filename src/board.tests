@@ -66,6 +66,24 @@ test "an answer takes effect on whichever of its call and its agent is known" {
   expect board.roster.get("Ana")?.calls == []
 }
 
+test "a lost call frees its agent once they're ready, even if only its answer was reported" {
+  var board = board_after("0 sign_in Ana Somali\n0 sign_in Ben Somali")
+  if each(true, false) {
+    play(edit board, "0 call a Somali\n0 answer a Ana")
+  } else {
+    expect play(edit board, "0 answer a Ana") fails calls.CallProblem.unknown_call
+  }
+
+  board.request_break("Ana")
+  expect board.advice("Ana", at: 7200) == :after_call
+
+  play(edit board, "60 ready Ana")
+  expect board.advice("Ana", at: 7199) == :after_call and board.advice("Ana", at: 7200) == :go_now
+
+  play(edit board, "7200 call a Somali")
+  expect board.advice("Ana", at: 7200) == :go_now
+}
+
 test "a caller who's first heard of in a transfer is still shown as waiting" {
   var board = board_after("")
   expect play(edit board, "5 transfer a Somali") fails calls.CallProblem.unknown_call

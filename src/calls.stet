@@ -15,7 +15,17 @@ pub table CallProblem | message: Str {
   repeated_call       | "that call is already in progress"
 }
 
-pub type Calls { pub readonly live: Map<CallId, Call>, pub readonly ended: List<Outcome> }
+pub const default_lost_after = 2h
+
+// A lost call stays in `live`, in case it turns out to be real. `last_heard` has the time of each
+// call's last `call`, `answer` or `transfer`. It's apart from `live` because an agent can be kept
+// busy by a call that's known only from its `answer`.
+pub type Calls {
+  pub readonly live: Map<CallId, Call>,
+  pub readonly ended: List<Outcome>,
+  pub readonly last_heard: Map<CallId, Moment>,
+  pub readonly lost_after: Duration,
+}
 
 pub spec fn Calls.total(self) -> Int { @live.size + @ended.size }
 
@@ -44,11 +54,28 @@ fn Call.outcome(self, now: Moment) -> Outcome {
   }
 }
 
-pub fn Calls.new() -> Calls { Calls { live: Map(), ended: [] } }
+pub fn Calls.new(lost_after: Duration = default_lost_after) -> Calls {
+  Calls { live: Map(), ended: [], last_heard: Map(), lost_after }
+}
 
-// A second arrival is refused, since it would start the caller's wait again.
+// Whether the call is set aside, because the feed has probably lost its `hang_up`.
+pub fn Calls.is_lost(self, id: CallId, now: Moment) -> Bool {
+  @last_heard.get(id) is some(at) and now - at >= @lost_after
+}
+
+pub fn Calls.count_lost(self, now: Moment) -> Size {
+  @last_heard.count((id, _) => @is_lost(id, now))
+}
+
+// A second arrival is refused, since it would start the caller's wait again. But if the first call
+// is lost, this is a new caller. The old one then counts only if they were answered.
 pub fn Calls.arrive(edit self, id: CallId, language: Language, at: Moment) {
-  if @live.has(id) { fail CallProblem.repeated_call }
+  if @live.get(id) is some(earlier) {
+    if not @is_lost(id, at) { fail CallProblem.repeated_call }
+    if earlier.stage is :answered(_) { @ended.push(earlier.outcome(at)) }
+  }
+
+  @last_heard[id] = at
   @live[id] = Call { language, earlier_wait: 0s, stage: :waiting(at) }
 }
 
@@ -62,6 +89,7 @@ pub fn Calls.answer(edit self, id: CallId, at: Moment) {
     }
   }
 
+  @last_heard[id] = at
   edit call = @live.get(id) else fail CallProblem.unknown_call
   call.earlier_wait = call.wait(at)
   call.stage = :answered(at)
@@ -90,9 +118,11 @@ pub fn Calls.transfer(edit self, id: CallId, language: Language, at: Moment) {
   edit call = @live.get(id) else fail CallProblem.unknown_call
   call.language = language
   if call.stage is :answered(_) { call.stage = :waiting(at) }
+  @last_heard[id] = at
 }
 
 pub fn Calls.hang_up(edit self, id: CallId, at: Moment) {
+  _ = @last_heard.swap_remove(id)
   call = @live.swap_remove(id) else fail CallProblem.unknown_call
   @ended.push(call.outcome(at))
 }
@@ -100,13 +130,15 @@ pub fn Calls.hang_up(edit self, id: CallId, at: Moment) {
 spec fn Calls.is_waiting(self, caller: Caller, now: Moment) -> Bool {
   @live.get(caller.id) is some(call)
     and call.stage is :waiting(_)
+    and not @is_lost(caller.id, now)
     and caller.language == call.language
     and caller.wait == call.wait(now)
 }
 
-// Returns the callers who are waiting, with the longest wait first.
+// Returns the callers who are waiting and not lost, with the longest wait first.
 pub fn Calls.waiting(self, now: Moment) -> List<Caller> {
-  claim result.size == @live.values().count(call => call.stage is :waiting(_))
+  claim result.size
+    == @live.count((id, call) => call.stage is :waiting(_) and not @is_lost(id, now))
   claim every caller in result { @is_waiting(caller, now) }
   claim result.all_distinct(caller => caller.id)
   claim every i in 1..result.size { result[i - 1].wait >= result[i].wait }
@@ -115,7 +147,7 @@ pub fn Calls.waiting(self, now: Moment) -> List<Caller> {
   for id, call in @live {
     invariant every caller in callers { @is_waiting(caller, now) and not _rest.has(caller.id) }
 
-    if call.stage is :waiting(_) {
+    if call.stage is :waiting(_) and not @is_lost(id, now) {
       callers.push(Caller { id, language: call.language, wait: call.wait(now) })
     }
   }

@@ -46,6 +46,23 @@ test "a repeated or unknown call changes nothing" {
   expect calls == transferred_call()
 }
 
+test "a call is lost two hours after its last event, and a repeat doesn't put that off" {
+  var calls = transferred_call()
+  expect calls.arrive("a", "English", second(7319)) fails :repeated_call
+  expect calls.waiting(second(7319)).size == 1 and calls.count_lost(second(7319)) == 0
+  expect calls.waiting(second(7320)).is_empty() and calls.count_lost(second(7320)) == 1
+  expect calls.outcomes().is_empty()
+}
+
+test "a lost caller who turns out to be real counts once, with their whole wait" {
+  var calls = transferred_call()
+  is_answered = each(true, false)
+  if is_answered { calls.answer("a", second(9120)) } else { calls.hang_up("a", second(9120)) }
+  expect calls.count_lost(second(9120)) == 0
+  expect calls.outcomes()
+    == [Outcome { at: second(9120), language: "Somali", wait: 9020s, is_answered }]
+}
+
 test "a clock that's behind the phone system's takes nothing from a wait" {
   expect transferred_call().waiting(second(60))[0].wait == 20s
 }

@@ -37,6 +37,7 @@ pub fn Feed.is_up(self) -> Bool { @progress.file is not none and @problem is non
 // or its `tail` has changed, the board starts again.
 pub fn Feed.catch_up(edit self, edit board: Board) -> Reading {
   claim board.usual_break == old board.usual_break
+  claim board.calls.lost_after == old board.calls.lost_after
 
   // A problem is recorded unless the file was opened and read to its end.
   claim if @problem is none { io.open returned _ and io.File.read_with returned _ }
@@ -50,7 +51,7 @@ pub fn Feed.catch_up(edit self, edit board: Board) -> Reading {
     if stat.kind is not :file { fail file.error(:not_file) }
     if not @progress.continues_in(file, stat) {
       self = Feed.new(@path)
-      board = Board.new(board.usual_break)
+      board = Board.new(board.usual_break, board.calls.lost_after)
       reading = :started_again
     }
 

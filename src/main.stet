@@ -11,16 +11,18 @@ import zone
 import extra/term_ui as ui
 import ./app { App, Source, refresh_interval }
 import ./board { Board }
+import ./calls { default_lost_after }
 import ./demo { Demo }
 import ./feed { Feed }
 import ./view
 
 // Shows a hotline's waiting callers by language, and when each requested break can begin.
 data Options {
-  feed: cli.File?,                  // the file that the phone system appends its events to
-  demo: Bool,                       // show a made-up hotline instead
-  target: PositiveTime = 30s,       // the longest wait that counts as prompt
+  feed: cli.File?,  // the file that the phone system appends its events to
+  demo: Bool,  // show a made-up hotline instead
+  target: PositiveTime = 30s,  // the longest wait that counts as prompt
   usual_break: PositiveTime = 15m,  // how long a break lasts, unless you change it in the queue
+  lost: PositiveTime = default_lost_after,  // how long until a call with no news is set aside
 } where demo == (feed is none), "give either a FEED or --demo"
 
 type PositiveTime = Duration where it > 0s, "must be longer than 0s"
@@ -48,7 +50,7 @@ fn main() -> u8 {
   options = cli.read<Options>("wallboard") catch e { return cli.report(e) }
   local_zone = zone.local(system.time_zone()) catch e { return io.report(2, "wallboard: {e}") }
   now = Clock.now()
-  var board = Board.new(options.usual_break)
+  var board = Board.new(options.usual_break, options.lost)
   source: Source = match options.feed {
     some(file) => :feed(Feed.new(file.path()))
     none => :demo(Demo.start(edit board, now, seed: Random.below(Int.max_value())))

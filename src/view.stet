@@ -44,6 +44,7 @@ pub fn show(edit app: App) {
     ui.label(wording.headline(measured), style: if is_short { alarm } else { good }, align: :center)
     languages(app, measured.rows, columns, max_rows: rows * 2 / 5)
     breaks_view.show(edit app, plan)
+    lost_calls(app)
     if app.source is :feed(feed) { feed_warnings(feed) }
     notice(edit app)
     ui.row(gap: 2, () => {
@@ -152,6 +153,13 @@ fn cell(row: Row, column: Column, target: Duration) -> (Text, Style) {
 
 fn count(number: Int, style: Style) -> (Text, Style) {
   ("{number}", if number == 0 { muted } else { style })
+}
+
+fn lost_calls(app: App) {
+  lost = app.board.calls.count_lost(app.now)
+  if lost > 0 {
+    ui.label("{lost.with_noun("call", "calls")} set aside as lost", style: caution)
+  }
 }
 
 fn feed_warnings(feed: Feed) {

@@ -1,5 +1,6 @@
 import io
 import system { FakeDisk }
+import ./board { Board }
 import ./screens { Screen, morning }
 
 with Fs, Disk = FakeDisk.new()
@@ -34,7 +35,7 @@ test "p changes the period" {
 }
 
 // Ana answered call 1 five hours ago, call 2 has waited for four, and neither has a `hang_up`.
-const lost_calls = """
+const two_lost_calls = """
   -17400 sign_in Ana Somali
   -17400 call 1 Somali
   -17400 answer 1 Ana
@@ -44,7 +45,7 @@ const lost_calls = """
   """
 
 test "calls whose hang_up was lost are set aside" {
-  var screen = Screen.new(lost_calls)
+  var screen = Screen.new(two_lost_calls)
   screen.press("p")
   expect screen.shows("Ana free") and screen.shows("1 agent free, and nobody is waiting")
   expect screen.shows("2 calls set aside")
@@ -54,7 +55,7 @@ test "calls whose hang_up was lost are set aside" {
 
 test "a lost call's label goes to a new caller, but a transfer brings the old one back" {
   (event, wait) = each(("call", "0:00"), ("transfer", "4:00:00"))
-  var screen = Screen.new(lost_calls)
+  var screen = Screen.new(two_lost_calls)
   screen.add("600 {event} 2 Somali")
   expect screen.shows("│ Somali 1 {wait} 0 1 0 0 – │")
   expect screen.shows("1 call set aside") and not screen.shows("bad line")
@@ -99,6 +100,9 @@ test "the feed's age is marked after five minutes, or if its clock is over a min
 
 test "the earliest and latest times, and names with control codes, can be shown" {
   var screen = Screen.new("", size: (80, each(24, 30)))
+
+  // The earliest caller still waits.
+  screen.app.board = Board.new(15m, lost_after: 24h * 365 * 3000)
   at = each("0000-01-01T00:00:00+23:59", "9999-12-31T23:59:59-23:59")
   for fields in [
     `"event":"sign_in","agent":"A\u001b[2J\nna","languages":["\u009bSomali"]`,
