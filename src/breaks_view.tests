@@ -164,6 +164,33 @@ test "advice is withdrawn while the feed can't be read" {
   expect screen.shows("1 Ben 15m GO NOW")
 }
 
+test "advice is withdrawn once the feed has been silent for 30 minutes" {
+  var screen = Screen.new("-1260 sign_in Ana Somali\n-1260 sign_in Ben Somali")
+  screen.press("bs")
+  expect screen.queue_text().contains("1 Ana 15m wait The feed is silent")
+  expect screen.shows("last event 31:00 ago") and screen.shows("Ben free Somali wait")
+
+  screen.add("600 sign_in Ana Somali")
+  expect screen.shows("1 Ana 15m GO NOW")
+}
+
+test "advice lasts until the header shows 30:00, and a sent request stays sent" {
+  var screen =
+    Screen.new("-1140 sign_in Ana Somali\n-1140 sign_in Ben Somali\n-1140 sign_in Cy Somali")
+  screen.press("bs{down}b")
+  screen.wait(1m - 1ms)
+  expect screen.shows("last event 29:59 ago") and screen.shows("2 Ben 15m GO NOW")
+
+  if each(true, false) {
+    screen.wait(1ms)
+  } else {
+    io.remove("feed")
+    screen.wait(0s)
+  }
+
+  expect screen.shows("1 Ana 15m sent") and screen.shows("2 Ben 15m wait")
+}
+
 type Somali = ana | eve
 type Step = key(u8) | starts_break(Somali) | returns(Somali) | signs_out(Somali) | resize(u8, u8)
 
