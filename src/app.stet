@@ -55,6 +55,11 @@ pub fn App.plan(self) -> Plan {
     every name: Name { result.advice_for(name) != :go_now }
   }
 
+  // Nor after half an hour with no event.
+  claim if @source is :feed(_) and @board.last_event is some(at) and @now - at >= 30m {
+    every name: Name { result.advice_for(name) != :go_now }
+  }
+
   @board.plan(@now, @is_feed_up())
 }
 

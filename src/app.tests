@@ -7,6 +7,7 @@ import ./figures
 import ./helpers { can_answer_all, feed_text, languages }
 import ./model { Model }
 import ./roster { Agent }
+import ./wording
 
 with Fs, Disk = FakeDisk.new()
 
@@ -97,6 +98,10 @@ fn Pair.expect_safe_advice(self) {
     expect (advice is not none) == @model.requests.any(request => request.agent == agent.name)
     expect (advice == :sent)
       == @model.requests.any(request => request.agent == agent.name and request.sent_at is not none)
+    if advice is some(given) and given is not :sent {
+      expect (wording.reason(given) == "The feed is silent") == @model.is_silent(@app.now.seconds())
+    }
+
     if advice == :go_now { expect agent.status is :ready and agent.calls.is_empty() }
   }
 }

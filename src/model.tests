@@ -27,12 +27,14 @@ pub data Model {
   reports: List<(CallId, Int)> = [],
   requests: List<Ask> = [],
   bad_lines: Int = 0,
+  last_event: Int? = none,
 }
 
 // Takes one line of a script, as `feed_text` does.
 pub fn Model.take_line(edit self, line: Str) {
   words: List<Name> = line.words().map(word => copy word)
   at = words[0].to_int() else panic("a line begins with its time")
+  @last_event = at
   is_good = match words[1] {
     "call" | "answer" | "transfer" | "hang_up" => @call_event(at, words[1], words[2], words.get(3))
     else => @agent_event(at, words[1], words[2], words[3..])
@@ -155,6 +157,8 @@ pub fn Model.press(edit self, key: Char, name: Name, now: Int, says_go_now: Bool
     else => {}
   }
 }
+
+pub fn Model.is_silent(self, now: Int) -> Bool { @last_event is some(at) and at + 1800 <= now }
 
 pub fn Model.queue(self) -> List<(Name, Duration)> {
   @requests.map(request => (request.agent, request.length))
