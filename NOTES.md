@@ -7,7 +7,6 @@ SPEC.md is a brief, so these were decided without the owner.
 - **What is "promptly"?** Within 30 seconds of waiting, unless `--target` says otherwise. An abandoned call counts against the share, however short its wait.
 - **Is a speaker who's on a call "on duty"?** Yes: on duty means signed in and not on a break. One agent may be the speaker on duty for several languages.
 - **May the only speaker of a language ever take a break?** The board never recommends it. It says why, and leaves the decision to the supervisor.
-- **Should a silent or faulty feed stop the advice?** Only a file that can't be read does. Silence may be a quiet hotline, so its length is shown, in yellow after five minutes. Bad lines are counted on the screen, and a last line with no newline isn't shown at all. Either could be an agent leaving, and the only speaker left can then get GO NOW, as they can from a feed that stopped yesterday. The alternative is to withhold advice until the supervisor acknowledges the fault.
 - **What if an agent answers a call while they have another?** They have both, as if the first were on hold. So if the feed loses a `hang_up`, the agent shows as on a call until it's set aside. That errs toward keeping them from a break, but their request also holds up those behind it.
 - **Does signing out end an agent's call?** For the agent, yes. So if a phone signs out and in again during a call, its agent counts as free while they're talking. The alternative is to keep them busy until the `hang_up`, and then nothing would clear a lost one.
 - **Should the board remember anything when the feed is rotated or edited?** It doesn't, so a new file has to restate the room (README.md). An edit in place is noticed only if it changes, moves or removes some of the last 256 bytes that were read, and otherwise takes a restart. The alternatives are to carry the state over to a new file, and to reread the whole file whenever it changes.
@@ -20,7 +19,7 @@ SPEC.md is a brief, so these were decided without the owner.
 4. If everyone who's sent or told to go leaves at once, no GO NOW has left a staffed language without a speaker.
 5. Nobody is told to go if that would leave a waiting caller uncovered.
 6. Each call counts once in the figures, however often it's transferred. Setting a call aside never counts it twice, or shortens the wait of a caller who turns out to be real.
-7. Nobody is told to go while the feed can't be read.
+7. Nobody is told to go while the feed can't be read, or its last event is 30 minutes old or more.
 8. Each request in the queue is from a different agent, who's on duty.
 
 ## Other rules
@@ -43,6 +42,8 @@ Breaks
 
 The feed
 - Events apply in the file's order, whatever their times. A line counts once its newline is written.
+- The last event is the last line that could be parsed, even if it names an unknown call or agent. Its age is in yellow from five minutes.
+- Bad lines are counted on the screen, but don't stop the advice.
 - Names of agents and languages are compared exactly, so "spanish" isn't "Spanish".
 - Signing in again changes only an agent's languages. Answering a call that another agent has takes it over.
 - An agent on a call isn't free until it ends, is transferred, is taken over or is set aside, even if they report `ready`. If they've answered several, that goes for each. Signing out clears an agent's calls.

@@ -5,12 +5,15 @@ import ./demo { Demo }
 import ./events { Name }
 import ./feed { Feed }
 import ./figures { Period }
-import ./plan { Plan }
+import ./plan { Outage, Plan }
 
 pub const refresh_interval = 500ms
 
 // The demo's clock runs this many times too fast, so that there's a break to watch.
 pub const demo_speed = 10
+
+// A feed that's silent for this long is taken to have stopped.
+const dead_silence = 30m
 
 pub type Source = feed(Feed) | demo(Demo)
 
@@ -60,17 +63,19 @@ pub fn App.plan(self) -> Plan {
     every name: Name { result.advice_for(name) != :go_now }
   }
 
-  @board.plan(@now, @is_feed_up())
+  @board.plan(@now, @outage())
 }
 
-fn App.is_feed_up(self) -> Bool {
-  match @source {
-    :feed(feed) => feed.is_up()
-    :demo(_) => true
-  }
+// It's negative if the last event is dated in the future.
+pub fn App.last_event_age(self) -> Duration? { @now - try @board.last_event }
+
+fn App.outage(self) -> Outage? {
+  :feed(feed) = @source else return none
+  if not feed.is_up() { return :unreadable }
+  if @last_event_age() is some(age) and age >= dead_silence { :silent } else { none }
 }
 
-pub fn App.send(edit self, name: Name) { @board.send(name, @now, @is_feed_up()) }
+pub fn App.send(edit self, name: Name) { @board.send(name, @now, @outage()) }
 
 pub fn App.request_break(edit self, name: Name) {
   @board.request_break(name) catch refusal { @notice = "{name} {refusal.message}." }

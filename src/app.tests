@@ -7,7 +7,6 @@ import ./figures
 import ./helpers { can_answer_all, feed_text, languages }
 import ./model { Model }
 import ./roster { Agent }
-import ./wording
 
 with Fs, Disk = FakeDisk.new()
 
@@ -99,7 +98,7 @@ fn Pair.expect_safe_advice(self) {
     expect (advice == :sent)
       == @model.requests.any(request => request.agent == agent.name and request.sent_at is not none)
     if advice is some(given) and given is not :sent {
-      expect (wording.reason(given) == "The feed is silent") == @model.is_silent(@app.now.seconds())
+      expect (given == :feed_is_down(:silent)) == @model.is_silent(@app.now.seconds())
     }
 
     if advice == :go_now { expect agent.status is :ready and agent.calls.is_empty() }
@@ -142,14 +141,17 @@ test "a finished call is forgotten after a day, so memory doesn't grow for ever"
   expect pair.app.board.calls.ended.is_empty()
 }
 
-test "neither a bad line nor a long silence withdraws advice, but a failed read does" {
+test "a bad line doesn't withdraw advice, but a long silence or a failed read does" {
   var pair = Pair.new(usual_break: 15m)
   for line in ["0 sign_in Ana Somali", "0 sign_in Ben Somali", "0 ready Zed"] { pair.report(line) }
-  pair.app.refresh(Moment.epoch() + 5h)
+  pair.app.refresh(Moment.epoch() + 29m)
   pair.press('b', "Ana")
   expect pair.app.plan().advice_for("Ana") == :go_now
 
+  pair.app.refresh(Moment.epoch() + 5h)
+  expect pair.app.plan().advice_for("Ana") == :feed_is_down(:silent)
+
   io.remove("feed")
   pair.app.refresh(Moment.epoch() + 6h)
-  expect pair.app.plan().advice_for("Ana") == :feed_is_down
+  expect pair.app.plan().advice_for("Ana") == :feed_is_down(:unreadable)
 }

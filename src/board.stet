@@ -1,7 +1,7 @@
 // All that the board knows: what the feed has reported, and the supervisor's queue of breaks.
 import ./calls { Call, Calls, Outcome, default_lost_after }
 import ./events { CallId, Event, Name }
-import ./plan { Plan }
+import ./plan { Outage, Plan }
 import ./roster { Agent, Roster, Status }
 
 // `sent_at` is when the supervisor sent the agent, who may be leaving before the feed reports it.
@@ -250,15 +250,15 @@ pub fn Board.cancel_break(edit self, name: Name) {
 }
 
 // Marks the request as sent, if it says GO NOW.
-pub fn Board.send(edit self, name: Name, now: Moment, is_feed_up: Bool) {
-  claim if (old self).plan(now, is_feed_up).advice_for(name) == :go_now {
+pub fn Board.send(edit self, name: Name, now: Moment, outage: Outage?) {
+  claim if (old self).plan(now, outage).advice_for(name) == :go_now {
     @is_sent(name)
   } else {
     @requests == old @requests
   }
 
   place = @place_in_queue(name) else return
-  if @plan(now, is_feed_up).advice_for(name) == :go_now { @requests[place].sent_at = now }
+  if @plan(now, outage).advice_for(name) == :go_now { @requests[place].sent_at = now }
 }
 
 // A request that's been sent can be canceled, but not changed.
@@ -328,7 +328,7 @@ fn Board.status_of(self, agent: Agent) -> Status {
 }
 
 // Makes the plan from scratch, so no advice outlasts the facts that it was based on.
-pub fn Board.plan(self, now: Moment, is_feed_up: Bool) -> Plan {
+pub fn Board.plan(self, now: Moment, outage: Outage?) -> Plan {
   claim never panics except ["deep recursion"]
 
   // It's made from the real agents and callers, so Plan's claims are about them too.
@@ -349,7 +349,7 @@ pub fn Board.plan(self, now: Moment, is_feed_up: Bool) -> Plan {
   // Whoever is told to go has no call that isn't lost, and the feed is up.
   claim every name: Name {
     if result.advice_for(name) == :go_now {
-      is_feed_up
+      outage is none
         and @roster.get(name) is some(agent)
         and agent.status is :ready
         and every id in agent.calls { @calls.is_lost(id, now) }
@@ -372,7 +372,7 @@ pub fn Board.plan(self, now: Moment, is_feed_up: Bool) -> Plan {
   }
 
   waiting = @calls.waiting(now).map(caller => caller.language)
-  var plan = Plan.new(@agents(now), waiting, now, is_feed_up)
+  var plan = Plan.new(@agents(now), waiting, now, outage)
   for request in @requests {
     agent = plan.position_of(request.agent) else panic("a request is dropped at sign-out")
     if request.sent_at is none { plan.book(agent, request.length) } else { plan.mark_sent(agent) }

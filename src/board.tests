@@ -11,7 +11,7 @@ fn both_queued() -> Board {
 }
 
 fn Board.advice(self, name: Name, at: Int) -> plan.Advice? {
-  @plan(second(at), is_feed_up: true).advice_for(name)
+  @plan(second(at), outage: none).advice_for(name)
 }
 
 test "the second speaker goes when the first is really back" {
@@ -99,7 +99,7 @@ test "a transfer frees its agent, and the caller's wait puts them first for cove
     70 transfer a Somali
     80 ready Ana
     """)
-  expect board.plan(second(80), is_feed_up: true).cover.duties == [:covers("Somali")]
+  expect board.plan(second(80), outage: none).cover.duties == [:covers("Somali")]
 }
 
 test "an agent who has answered two calls isn't free until both are over" {

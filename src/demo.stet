@@ -66,7 +66,7 @@ pub fn Demo.advance(edit self, edit board: Board, time: Duration) {
   for _ in 0..time.seconds() {
     @now += 1s
     @move_callers(edit board)
-    plan = board.plan(@now, is_feed_up: true)
+    plan = board.plan(@now, outage: none)
     for agent in board.roster.agents() {
       is_told_to_go = plan.advice_for(agent.name) is some(:go_now | :sent)
       change = @next_change(board, agent, is_told_to_go) else continue

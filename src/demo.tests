@@ -28,7 +28,7 @@ test "over a shift of constant requests, every language always has a speaker on 
   expect rested.size == staff.size - 1 and not rested.has("Mei")
 
   // Each call is counted once, though some were transferred.
-  cover = board.plan(demo.now, is_feed_up: true).cover
+  cover = board.plan(demo.now, outage: none).cover
   total = figures.measure(board.calls, cover, demo.now, :day, target: 30s).total
   expect total.waiting + total.answered + total.abandoned == demo.call_count
 }
@@ -37,7 +37,7 @@ test "an agent who's sent starts their break" {
   var board = Board.new(15m), demo = Demo { now: Moment.epoch(), rng: random.new(1) }
   for agent in staff { demo.report(edit board, :sign_in(agent)) }
   board.request_break("Ben")
-  board.send("Ben", demo.now, is_feed_up: true)
+  board.send("Ben", demo.now, outage: none)
   expect board.requests[0].sent_at == demo.now
 
   demo.advance(edit board, 10m)

@@ -92,9 +92,12 @@ test "a new file that begins as README.md says keeps the agents' states and the 
     41 wrap_up Ana
     5 break Ben
     31 ready Cy
+    3600 sign_in Ben Somali
     """))
   expect feed.catch_up(edit board) == :started_again and feed.bad_lines == 0
   expect board.roster == before.roster and board.calls.live == before.calls.live
+  expect board.calls.last_heard == before.calls.last_heard
+  expect board.last_event == Moment.from_seconds(3600)
 }
 
 test "the feed is down while the file is away, and then carries on" {

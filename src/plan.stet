@@ -13,7 +13,10 @@ pub type Advice =
   | awaits_return(Language)  // The language's other speakers are all late back from breaks.
   | only_speaker(Language)
   | already_on_break
-  | feed_is_down
+  | feed_is_down(Outage)
+
+// Why the board may no longer know what's happening in the room.
+pub type Outage = unreadable | silent
 
 // The time from `start` up to, but not including, `end`.
 data Span { start: Moment, end: Moment }
@@ -29,7 +32,7 @@ pub type Plan {
   absences: List<Span?>,
   needed: Set<Language> = Set(),
   now: Moment,
-  is_feed_up: Bool,
+  outage: Outage?,
 }
   claim @advice.size == @cover.agents.size and @absences.size == @cover.agents.size
   claim @remaining.agents == @cover.agents
@@ -55,7 +58,7 @@ pub type Plan {
     covering(@remaining.duties, language) == covering(@cover.duties, language)
   }
   claim every i, given in @advice {
-    if given == :go_now { @remaining.duties[i] is :unavailable and @is_feed_up }
+    if given == :go_now { @remaining.duties[i] is :unavailable and @outage is none }
   }
 
   // Nobody is sent away from a call.
@@ -84,11 +87,9 @@ pub fn Plan.new(
   take agents: List<Agent>,
   take waiting: List<Language>,
   now: Moment,
-  is_feed_up: Bool,
+  outage: Outage?,
 ) -> Plan {
-  claim result.cover.agents == agents
-    and result.waiting == waiting
-    and result.is_feed_up == is_feed_up
+  claim result.cover.agents == agents and result.waiting == waiting and result.outage == outage
   claim every given in result.advice { given is none }
 
   absences: List<Span?> = agents.map(agent => {
@@ -97,7 +98,7 @@ pub fn Plan.new(
 
   advice: List<Advice?> = List.filled(agents.size, none)
   cover = Cover.new(agents, waiting)
-  var plan = Plan { cover, advice, remaining: cover, absences, waiting, now, is_feed_up }
+  var plan = Plan { cover, advice, remaining: cover, absences, waiting, now, outage }
   for language in Set.of(plan.waiting) {
     if plan.is_short(language) { plan.cover.add_relief(language, edit plan.needed) }
   }
@@ -115,7 +116,7 @@ pub fn Plan.advice_for(self, name: Name) -> Advice? { @advice[try @position_of(n
 // Books a break for an agent who hasn't got one booked.
 pub fn Plan.book(edit self, agent: Size, length: Duration) {
   require agent < @cover.agents.size
-  claim @cover == old @cover and @waiting == old @waiting and @is_feed_up == old @is_feed_up
+  claim @cover == old @cover and @waiting == old @waiting and @outage == old @outage
   claim @advice[agent] is some(given) and given is not :sent
   claim every i, given in @advice { i == agent or given == (old @advice)[i] }
 
@@ -129,7 +130,7 @@ pub fn Plan.book(edit self, agent: Size, length: Duration) {
   start = match advice {
     :go_now | :after_call | :callers_first(_) | :awaits_return(_) => some(@now)
     :from(time, _) => time
-    :sent | :only_speaker(_) | :already_on_break | :feed_is_down => none
+    :sent | :only_speaker(_) | :already_on_break | :feed_is_down(_) => none
   }
 
   if start is some(time) { @absences[agent] = Span { start: time, end: time + length } }
@@ -146,14 +147,14 @@ pub fn Plan.mark_sent(edit self, agent: Size) {
 // Returns what the agent would be told, if theirs were the next break to be booked.
 pub fn Plan.advise(self, agent: Size, length: Duration) -> Advice {
   require agent < @cover.agents.size
-  claim if result is :go_now { @is_feed_up and @remaining.without(agent) is not none }
+  claim if result is :go_now { @outage is none and @remaining.without(agent) is not none }
   claim if result is :go_now { @cover.agents[agent].is_free() }
   claim if is_leaving(result) {
     every language in @cover.agents[agent].languages { @has_other_speaker(agent, language) }
   }
 
   asking = @cover.agents[agent]
-  if not @is_feed_up { return :feed_is_down }
+  if @outage is some(outage) { return :feed_is_down(outage) }
   if not asking.is_on_duty() { return :already_on_break }
   if @delay(agent, length) is some(advice) { return advice }
 

@@ -11,7 +11,7 @@ fn talking(words: Str) -> Agent { Agent { ..agent(words), calls: ["7"] } }
 
 // Books 15 minutes for each of the first `count` agents, in order.
 fn advice_for(count: Size, agents: List<Agent>, waiting: List<Language> = []) -> List<Advice> {
-  var plan = Plan.new(agents, waiting, now, is_feed_up: true)
+  var plan = Plan.new(agents, waiting, now, outage: none)
   for i in 0..count { plan.book(i, 15m) }
   plan.advice.filter_map(advice => advice)
 }
@@ -107,8 +107,9 @@ test "an agent who's held by callers keeps their turn" {
 }
 
 test "there's no advice without a feed" {
-  plan = Plan.new([agent("A Somali"), agent("B Somali")], [], now, is_feed_up: false)
-  expect plan.advise(0, 15m) == :feed_is_down
+  outage = each(Outage.all)
+  plan = Plan.new([agent("A Somali"), agent("B Somali")], [], now, outage)
+  expect plan.advise(0, 15m) == :feed_is_down(outage)
 }
 
 fn is_late(agent: Agent) -> Bool { agent.status is :on_break(due_back) and due_back <= now }
@@ -144,7 +145,7 @@ test "each break is booked at the first minute that it fits, and nobody is kept 
   agents = any_agents(edit rng, now)
   callers = any_callers(edit rng)
   covered = answerable(agents, callers)
-  var plan = Plan.new(agents, callers, now, is_feed_up: true)
+  var plan = Plan.new(agents, callers, now, outage: none)
   var breaks = List<(Int, Int, Int)>(), staying = agents
   for i, asking in agents {
     if asking.status is :on_break(_) or rng.chance(0.2) { continue }
@@ -170,14 +171,14 @@ test "each break is booked at the first minute that it fits, and nobody is kept 
       :after_call => expect not is_free
       :awaits_return(language) => expect has_only_late_cover(agents, asking, language)
       :from(_, _) | :only_speaker(_) => {}
-      :sent | :already_on_break | :feed_is_down => panic("none of these is so")
+      :sent | :already_on_break | :feed_is_down(_) => panic("none of these is so")
     }
   }
 }
 
 // Books 15 minutes for each agent in the queue, and returns what the last of them is told.
 fn last_advice(agents: List<Agent>, callers: List<Language>, queue: [Size]) -> Advice? {
-  var plan = Plan.new(agents, callers, now, is_feed_up: true)
+  var plan = Plan.new(agents, callers, now, outage: none)
   for i in queue { plan.book(i, 15m) }
   plan.advice[try queue.last()]
 }

@@ -11,7 +11,7 @@ import ./wording
 
 const notice_time = 8s
 
-// A silent feed may only mean a quiet hotline, so it's marked, but advice is still given.
+// A silent feed may only mean a quiet hotline, so it's marked well before advice is withdrawn.
 const long_silence = 5m
 
 const usual_clock_error = 1m
@@ -71,8 +71,7 @@ fn title_bar(app: App) {
 }
 
 fn feed_age(app: App) {
-  latest = app.board.last_event else return ui.label("no events yet", style: caution)
-  age = app.now - latest
+  age = app.last_event_age() else return ui.label("no events yet", style: caution)
   if age < -usual_clock_error {
     return ui.label("last event is dated in the future", style: caution)
   }

@@ -49,7 +49,7 @@ pub fn verdict(advice: Advice, zone: Zone) -> Text {
     :go_now => "GO NOW"
     :sent => "sent"
     :after_call => "after call"
-    :callers_first(_) | :awaits_return(_) | :feed_is_down => "wait"
+    :callers_first(_) | :awaits_return(_) | :feed_is_down(_) => "wait"
     :from(time, _) => "from {minute(zone, time)}"
     :only_speaker(_) => "no cover"
     :already_on_break => no_value
@@ -62,7 +62,7 @@ pub fn outlook(advice: Advice, zone: Zone) -> Text {
   match advice {
     :go_now => "ok"
     :after_call => "soon"
-    :callers_first(_) | :awaits_return(_) | :feed_is_down => "wait"
+    :callers_first(_) | :awaits_return(_) | :feed_is_down(_) => "wait"
     :from(time, _) => minute(zone, time)
     :only_speaker(_) => "no"
     :sent | :already_on_break => no_value
@@ -79,6 +79,7 @@ pub fn reason(advice: Advice) -> Text {
     :awaits_return(language) => "{language} cover is late back"
     :only_speaker(language) => "The only {language} speaker"
     :already_on_break => "Already on one"
-    :feed_is_down => "The feed can't be read"
+    :feed_is_down(:unreadable) => "The feed can't be read"
+    :feed_is_down(:silent) => "The feed is silent"
   }
 }

@@ -28,15 +28,16 @@ fn words_for(advice: Advice) -> (Text, Text, Text) {
 }
 
 test words_for {
-  :go_now                  => ("GO NOW", "ok", "Others can cover")
-  :sent                    => ("sent", "–", "Counted as on a break")
-  :after_call              => ("after call", "soon", "Once the call is done")
-  :callers_first("Somali") => ("wait", "wait", "Needed for Somali callers")
-  :from(nine, "Somali")    => ("from 09:00", "09:00", "Once Somali has cover")
-  :awaits_return("Somali") => ("wait", "wait", "Somali cover is late back")
-  :only_speaker("Somali")  => ("no cover", "no", "The only Somali speaker")
-  :already_on_break        => ("–", "–", "Already on one")
-  :feed_is_down            => ("wait", "wait", "The feed can't be read")
+  :go_now                    => ("GO NOW", "ok", "Others can cover")
+  :sent                      => ("sent", "–", "Counted as on a break")
+  :after_call                => ("after call", "soon", "Once the call is done")
+  :callers_first("Somali")   => ("wait", "wait", "Needed for Somali callers")
+  :from(nine, "Somali")      => ("from 09:00", "09:00", "Once Somali has cover")
+  :awaits_return("Somali")   => ("wait", "wait", "Somali cover is late back")
+  :only_speaker("Somali")    => ("no cover", "no", "The only Somali speaker")
+  :already_on_break          => ("–", "–", "Already on one")
+  :feed_is_down(:silent)     => ("wait", "wait", "The feed is silent")
+  :feed_is_down(:unreadable) => ("wait", "wait", "The feed can't be read")
 }
 
 test stopwatch {
