@@ -144,6 +144,26 @@ test "the selection stays on its agent when another signs in" {
   expect screen.shows("1 Ben 15m")
 }
 
+test "when the selected request leaves the queue, no key acts on another" {
+  var screen = Screen.new("0 sign_in Ana English\n0 sign_in Ben English\n0 sign_in Cy English")
+  screen.press("b{down}b\t{down}")
+  screen.add("600 break Ben")
+  screen.press("xs+")
+  expect screen.shows("1 Ana 15m GO NOW")
+
+  screen.press("{down}x")
+  expect not screen.shows("1 Ana")
+}
+
+test "when the selected agent signs out, no key acts on another" {
+  var screen = Screen.new("0 sign_in Ana English\n0 sign_in Ben English\n0 sign_in Cy English")
+  screen.press("b{down}")
+  screen.add("600 sign_out Ben")
+  screen.add("600 sign_in Ben English")
+  screen.press(each("x", "s", "+", "b"))
+  expect screen.shows("1 Ana 15m GO NOW") and not screen.shows("#2")
+}
+
 test "a request that's refused says why" {
   var screen = Screen.new(morning)
   screen.press("bb")
