@@ -1,4 +1,5 @@
 import io
+import random
 import system { FakeDisk }
 import ./screens { Screen, morning }
 
@@ -232,5 +233,62 @@ test "whatever is pressed, at any size, the two Somali speakers are never both s
 
     on_duty = screen.app.board.roster.agents().count(agent => agent.is_on_duty())
     expect screen.text().count("GO NOW") <= max(on_duty - 1, 0)
+  }
+}
+
+const team: List<Name> = ["Ana", "Ben", "Cy", "Dee"]
+
+// Up, Down, Home, End, Page Up and Page Down.
+const moves = [up, down, "\x1b[H", "\x1b[F", "\x1b[5~", "\x1b[6~"]
+
+fn Screen.focus(self) -> Text { @session.focused_name() else panic("a list has the focus") }
+
+fn Screen.seen_selected(edit self) -> Name? {
+  row = @highlighted()
+  team.first_where(name => row.contains(name))
+}
+
+fn Screen.names_in(self, list: Str) -> List<Name> {
+  if list == "queue" { return @app.board.requests.map(request => request.agent) }
+  @app.board.roster.agents().map(agent => agent.name)
+}
+
+fn Screen.requests_apart_from(self, name: Name?) -> List<Request> {
+  @app.board.requests.filter(request => request.agent != name)
+}
+
+test "a key acts only on the highlighted agent, and only a move highlights another" {
+  set_time_limit(120s)
+  var rng = random.new(each(0..100))
+  var screen = Screen.new(team.map(name => "0 sign_in {name} English").join("\n"))
+  screen.press("b{down}b{down}b")
+  var chosen = Map<Text, Name>.of_pairs([("agents", "Cy"), ("queue", "Ana")])
+  for _ in 0..40 {
+    (list, seen, name) = (screen.focus(), screen.seen_selected(), team[rng.below(team.size)])
+    match rng.below(20) {
+      0..=5 => {
+        screen.press(moves[rng.below(moves.size)])
+        if seen is none {
+          expect screen.seen_selected() == screen.names_in(list).first()
+        }
+
+        if screen.seen_selected() is some(moved_to) { chosen[list] = moved_to }
+      }
+      6..=12 => {
+        others = screen.requests_apart_from(seen)
+        screen.press(["b", "b", "b", "s", "x", "f", "+", "-"][rng.below(8)])
+        expect screen.requests_apart_from(seen) == others
+      }
+      13 | 14 => screen.press("\t")
+      15 | 16 => screen.add("600 {["break", "sign_out"][rng.below(2)]} {name}")
+      19 if rng.chance(0.3) => {
+        io.save("feed", "")
+        screen.add("600 sign_in {name} English")
+      }
+      else => screen.add("600 sign_in {name} English\n600 ready {name}")
+    }
+
+    chosen.retain((each, selected) => screen.names_in(each).has(selected))
+    expect screen.seen_selected() == chosen.get(screen.focus())
   }
 }

@@ -69,6 +69,9 @@ fn Screen.frame(edit self) -> tui.Frame {
 
 pub fn Screen.text(edit self) -> Text { @frame().text() }
 
+// The selected row of the list that has the focus.
+pub fn Screen.highlighted(edit self) -> Text { ui.highlighted_text(@frame()) }
+
 // Returns the style of the first place where the text is shown.
 pub fn Screen.style_of(edit self, text: Str) -> tui.Style? {
   @frame().runs().flat_map(row => row).first_where(run => run.text.contains(text))?.style
