@@ -21,6 +21,7 @@ SPEC.md is a brief, so these were decided without the owner.
 6. Each call counts once in the figures, however often it's transferred. Setting a call aside never counts it twice, or shortens the wait of a caller who turns out to be real.
 7. Nobody is told to go while the feed can't be read, or its last event is 30 minutes old or more.
 8. Each request in the queue is from a different agent, who's on duty.
+9. A key never acts on an agent whom the supervisor didn't see selected.
 
 ## Other rules
 Calls and figures
@@ -37,7 +38,7 @@ Breaks
 - Someone who's late back doesn't count as cover until the feed reports them back. A request that has only late cover for a language keeps its turn, and if other breaks are in its way too, it shows when those will be over.
 - Signing out cancels a request.
 - A sent agent is listed as on a break, and as late back once its length has passed. `ready`, `wrap_up` and `sign_in` leave them sent. When the feed reports the break, its length counts from that report.
-- If the selected agent or request leaves its list, the selection goes to the top, and the next key acts there.
+- Each list starts with its first row selected. An agent who signs out and back in between two reads of the feed never leaves the list, and stays selected.
 - The queue shows each name whole. The other lists cut long names and languages to fit.
 
 The feed

@@ -6,6 +6,7 @@ import ./events { Name }
 import ./feed { Feed }
 import ./figures { Period }
 import ./plan { Outage, Plan }
+import ./selection { Selection }
 
 pub const refresh_interval = 500ms
 
@@ -25,9 +26,8 @@ pub data App {
   // The time of the latest `refresh`, which is the time that the whole screen is drawn for.
   now: Moment,
   period: Period = :hour,
-  // These are names and not rows, so that a key acts on the same agent when a list shifts.
-  selected_agent: Name? = none,
-  selected_request: Name? = none,
+  selected_agent: Selection = :unused,
+  selected_request: Selection = :unused,
   notice: Text = "",
 }
 

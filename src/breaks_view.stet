@@ -9,12 +9,12 @@ import ./roster { Agent }
 import ./styles { alarm, caution, good, muted, plain }
 import ./wording
 
-const agent_columns = [
-  ui.TableColumn { title: "Agent", width: :weighted(2) },
-  ui.TableColumn { title: "State", width: :fixed(11) },
-  ui.TableColumn { title: "Speaks", width: :weighted(5) },
-  ui.TableColumn { title: "Break", width: :fixed(6) },
-]
+const agent_titles = ["Agent", "State", "Speaks", "Break"]
+const state_width = 11
+const outlook_width = 6
+
+// The gaps in an agent's row, and room for a scrollbar.
+const agent_margins = 4
 
 const verdict_width = 11
 
@@ -28,15 +28,24 @@ pub fn show(edit app: App, plan: Plan) {
 
   ui.autofocus("agents")
   ui.row(height: :fill, () => {
-    ui.panel("Agents", width: :weighted(5), () => agents(edit app, plan))
+    ui.panel("Agents", width: :weighted(5), () => {
+      ui.with_size((columns, _) => agents(edit app, plan, columns))
+    })
+
     ui.panel("Break queue", width: :weighted(3), () => queue(edit app, plan, requests))
   })
 }
 
-fn agents(edit app: App, plan: Plan) {
+fn agents(edit app: App, plan: Plan, columns: Size) {
   everyone = plan.cover.agents
-  before = everyone.find_where(agent => agent.name == app.selected_agent) else 0
-  selected = ui.table_list("agents", agent_columns, everyone.size, before, (row, column) => {
+  names = everyone.map(agent => agent.name)
+  app.selected_agent.follow(names)
+
+  spare = max(columns - state_width - outlook_width - agent_margins, 0)
+  name_width = spare * 2 / 7
+  widths = [name_width, state_width, spare - name_width, outlook_width]
+  agent_row(widths, column => ui.label(agent_titles[column], style: Style { bold: true }))
+  chosen = app.selected_agent.list("agents", names, row => agent_row(widths, column => {
     agent = everyone[row]
     match column {
       0 => ui.label(agent.name)
@@ -44,10 +53,12 @@ fn agents(edit app: App, plan: Plan) {
       2 => ui.label(agent.languages.join(", "))
       else => break_label(app, plan, row)
     }
-  })
+  }))
 
-  agent = everyone.get(selected) else return ui.label("Nobody is signed in.", style: muted)
-  app.selected_agent = agent.name
+  if everyone.is_empty() { return ui.label("Nobody is signed in.", style: muted) }
+  selected = chosen else return ui.label("Nobody is selected.", style: muted)
+  agent = everyone[selected]
+  app.selected_agent = :of(agent.name)
   if plan.advice[selected] is some(advice) {
     ui.label("{agent.name} is queued: {wording.reason(advice)}", style: muted)
   } else {
@@ -57,6 +68,13 @@ fn agents(edit app: App, plan: Plan) {
 
   if ui.is_pressed(:char('b'), help: "queue") { app.request_break(agent.name) }
   if plan.advice[selected] is not none { request_keys(edit app, agent.name) }
+}
+
+fn agent_row(widths: [Int], cell: fn(Size)) {
+  ui.row(
+    gap: 1,
+    () => for column, width in widths { ui.column(width: :fixed(width), () => cell(column)) },
+  )
 }
 
 fn state_label(app: App, agent: Agent) {
@@ -80,16 +98,20 @@ fn break_label(app: App, plan: Plan, agent: Size) {
 }
 
 fn queue(edit app: App, plan: Plan, requests: [Request]) {
+  names = requests.map(request => request.agent)
+  app.selected_request.follow(names)
   if requests.is_empty() {
     return ui.text("Select an agent, and press b to queue their break.", style: muted)
   }
 
-  before = requests.find_where(request => request.agent == app.selected_request) else 0
   ui.with_size((columns, _) => {
-    selected =
-      ui.list("queue", requests.size, before, i => request_item(app, plan, i, requests[i], columns))
-    app.selected_request = requests[selected].agent
-    request_keys(edit app, requests[selected].agent)
+    chosen = app.selected_request.list("queue", names, i => {
+      request_item(app, plan, i, requests[i], columns)
+    })
+
+    selected = chosen else return
+    app.selected_request = :of(names[selected])
+    request_keys(edit app, names[selected])
   })
 }
 

@@ -165,6 +165,16 @@ test "when the selected agent signs out, no key acts on another" {
   expect screen.shows("1 Ana 15m GO NOW") and not screen.shows("#2")
 }
 
+test "a click selects a row when nothing is selected, and gives its list the focus" {
+  var screen = Screen.new("0 sign_in Ana English\n0 sign_in Ben English\n0 sign_in Cy English")
+  screen.press("{down}b\t")
+  screen.add("600 sign_out Ben\n600 sign_in Dee English")
+  screen.press(each("", "{down}b\t"))
+  row = screen.text().lines().find_where(line => line.contains("│Cy")) else panic("Cy is listed")
+  screen.press("\x1b[<0;3;{row + 1}M\x1b[<0;3;{row + 1}m")
+  expect screen.seen_selected() == "Cy" and screen.focus() == "agents"
+}
+
 test "a request that's refused says why" {
   var screen = Screen.new(morning)
   screen.press("bb")
@@ -249,8 +259,12 @@ fn Screen.seen_selected(edit self) -> Name? {
 }
 
 fn Screen.names_in(self, list: Str) -> List<Name> {
-  if list == "queue" { return @app.board.requests.map(request => request.agent) }
-  @app.board.roster.agents().map(agent => agent.name)
+  match list {
+    "agents" => @app.board.roster.agents().map(agent => agent.name)
+    "queue" => @app.board.requests.map(request => request.agent)
+    "languages" => []
+    else => panic("there are three lists")
+  }
 }
 
 fn Screen.requests_apart_from(self, name: Name?) -> List<Request> {

@@ -48,7 +48,7 @@ test "--break sets the length of a request, even after the feed is replaced" wit
 
     write_file("feed", feed_text(Clock.now(), "0 sign_in Cy Hmong\n0 sign_in Dee Hmong"))
     expect comes_to_show(program, "The feed was replaced") and not screen(program).contains("Ana")
-    program.type_text("b")
+    program.type_text("\x1b[Bb")
     expect comes_to_show(program, "1 Cy {length} GO NOW")
   })
 }
