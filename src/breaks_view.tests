@@ -126,7 +126,7 @@ test "a sent request can't be changed, outlasts its length, and can be canceled"
   var screen = Screen.new("0 sign_in Ana Somali\n0 sign_in Ben Somali\n0 sign_in Cy Somali")
   screen.press("b{down}b{down}b{up}s" + each("f", "+", "-"))
   expect screen.shows("2 Ben 15m sent") and screen.shows("Ben back 09:25 Somali #2")
-  expect screen.shows("s send x cancel f first + longer - shorter p period q quit")
+  expect screen.text().contains("b queue  s send  x cancel  f first  + 5m  - 5m  p period  q quit")
 
   screen.wait(15m)
   screen.add("1500 ready Ben")
