@@ -75,6 +75,12 @@ test "a name of any length is shown whole, before its own advice" {
   expect screen.queue_text().replace(" ", "").contains(expected)
 }
 
+test "the agents' list tells two similar names apart" {
+  var screen = Screen.new("0 sign_in Agent-1041-north Somali\n0 sign_in Agent-1041-south Somali")
+  expect screen.shows("│Agent-1041-north free Somali ok │")
+  expect screen.shows("│Agent-1041-south free Somali ok │")
+}
+
 test "a request can be changed from either list" {
   var screen = Screen.new("0 sign_in Ana Somali\n0 sign_in Ben Somali")
   screen.press("b{down}b" + each("", "\t{down}"))
