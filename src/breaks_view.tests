@@ -81,6 +81,19 @@ test "the agents' list tells two similar names apart" {
   expect screen.shows("│Agent-1041-south free Somali ok │")
 }
 
+test "the agents' list shows any name of up to 16 columns whole, beside its state and outlook" {
+  width = each(1..=16)
+  name = each("a".repeat(width), "é".repeat(width), "明".repeat(width / 2) + "a".repeat(width % 2))
+  var script = "0 sign_in {name} English Somali Spanish\n0 wrap_up {name}"
+
+  // Others fill the list until it scrolls, and one of them has a name that's too long.
+  for n in 0..each(0, 20) { script.add("\n0 sign_in 林{"-0".repeat(n)} Hmong") }
+  var screen = Screen.new(script, size: (each(80, 81, 120), 24))
+  expect screen.highlighted().trim().starts_with("{name} ")
+  expect screen.shows("│{name} wrapping up English")
+    and screen.highlighted().trim().ends_with(" no")
+}
+
 test "a request can be changed from either list" {
   var screen = Screen.new("0 sign_in Ana Somali\n0 sign_in Ben Somali")
   screen.press("b{down}b" + each("", "\t{down}"))
