@@ -39,7 +39,7 @@ Breaks
 - Signing out cancels a request.
 - A sent agent is listed as on a break, and as late back once its length has passed. `ready`, `wrap_up` and `sign_in` leave them sent. When the feed reports the break, its length counts from that report.
 - Each list starts with its first row selected. An agent who signs out and back in between two reads of the feed never leaves the list, and stays selected.
-- The queue shows each name whole. The other lists cut long names and languages to fit.
+- The queue shows each name whole. The agents' list shows names of up to 16 columns whole, and gives up room for their languages to do so. Longer names, and languages, are cut to fit.
 
 The feed
 - Events apply in the file's order, whatever their times. A line counts once its newline is written.

@@ -13,6 +13,9 @@ const agent_titles = ["Agent", "State", "Speaks", "Break"]
 const state_width = 11
 const outlook_width = 6
 
+// A name of up to this many columns is never cut in the agents' list.
+const whole_name_width = 16
+
 // The gaps in an agent's row, and room for a scrollbar.
 const agent_margins = 4
 
@@ -41,9 +44,7 @@ fn agents(edit app: App, plan: Plan, columns: Size) {
   names = everyone.map(agent => agent.name)
   app.selected_agent.follow(names)
 
-  spare = max(columns - state_width - outlook_width - agent_margins, 0)
-  name_width = spare * 2 / 7
-  widths = [name_width, state_width, spare - name_width, outlook_width]
+  widths = agent_widths(names, columns)
   agent_row(widths, column => ui.label(agent_titles[column], style: Style { bold: true }))
   chosen = app.selected_agent.list("agents", names, row => agent_row(widths, column => {
     agent = everyone[row]
@@ -68,6 +69,15 @@ fn agents(edit app: App, plan: Plan, columns: Size) {
 
   if ui.is_pressed(:char('b'), help: "queue") { app.request_break(agent.name) }
   if plan.advice[selected] is not none { request_keys(edit app, agent.name) }
+}
+
+// Names and languages share the room that's left, and names get more than their share if they need
+// it.
+fn agent_widths(names: [Name], columns: Size) -> List<Int> {
+  spare = max(columns - state_width - outlook_width - agent_margins, 0)
+  widest = names.map(name => tui.display_width(name)).max() else 0
+  name_width = min(widest, whole_name_width).clamp(spare * 2 / 7, spare)
+  [name_width, state_width, spare - name_width, outlook_width]
 }
 
 fn agent_row(widths: [Int], cell: fn(Size)) {
