@@ -30,7 +30,7 @@ spec fn Board.is_on_duty(self, name: Name) -> Bool {
   @roster.get(name) is some(agent) and agent.status is not :on_break(_)
 }
 
-pub spec fn Board.is_sent(self, name: Name) -> Bool {
+spec fn Board.is_sent(self, name: Name) -> Bool {
   @requests.any(request => request.agent == name and request.sent_at is not none)
 }
 
@@ -180,6 +180,9 @@ pub fn Board.apply(edit self, event: Event) {
     }
   }
 
+  // Any event shows that the feed is alive, even one that's refused.
+  claim @last_event == event.at
+
   at = event.at
   @last_event = at
   match event.change {
@@ -251,10 +254,11 @@ pub fn Board.cancel_break(edit self, name: Name) {
 
 // Marks the request as sent, if it says GO NOW.
 pub fn Board.send(edit self, name: Name, now: Moment, outage: Outage?) {
-  claim if (old self).plan(now, outage).advice_for(name) == :go_now {
-    @is_sent(name)
-  } else {
-    @requests == old @requests
+  spec may_go = (old self).plan(now, outage).advice_for(name) == :go_now
+  claim @requests.size == (old @requests).size
+  claim every i, before in old @requests {
+    @requests[i]
+      == if may_go and before.agent == name { Request { ..before, sent_at: now } } else { before }
   }
 
   place = @place_in_queue(name) else return
