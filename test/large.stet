@@ -6,6 +6,7 @@ const agents = 500
 const languages = 40
 const finished_calls = 100_000
 const waiting_calls = 2000
+const lost_calls = 5000
 
 fn language(n: Int) -> Text { "\"L{n % languages}\"" }
 
@@ -28,6 +29,10 @@ fn a_large_day(now: Moment) -> Text {
     lines.add(event(answer + 4m, "\"event\":\"ready\",{agent}"))
   }
 
+  for n in 0..lost_calls {
+    lines.add(event(opening, "\"event\":\"call\",\"call\":\"l{n}\",\"language\":{language(n)}"))
+  }
+
   for n in 0..waiting_calls {
     lines.add(event(now, "\"event\":\"call\",\"call\":\"w{n}\",\"language\":{language(n)}"))
   }
@@ -39,6 +44,7 @@ fn main() {
   io.save(feed, a_large_day(Clock.now()), durable: false)
   var board = Wallboard.start()
   board.wait_for("500 agents free, but 1,500 callers uncovered")
+  board.wait_for("5,000 calls set aside")
   board.press("pb")
   board.wait_for("1500 0 75%")
   board.wait_for("1 A0 15m wait")

@@ -1,4 +1,4 @@
-// Appends to a real feed while the built program follows it, and queues a break.
+// Appends to a real feed while the built program follows it, and queues and sends a break.
 import io
 import ./driver { Wallboard, event, feed }
 
@@ -13,6 +13,10 @@ fn main() {
   board.wait_for("2 agents free, but 1 caller uncovered: Spanish 1")
   board.press("b")
   board.wait_for("GO NOW")
+  board.press("s")
+  board.wait_for("1 Ana 15m sent")
+  report(`"event":"answer","call":"1","agent":"Ana"`)
+  board.wait_for("1 Ana 15m after call")
   report(`"event":"break","agent":"Ben"`)
   board.wait_for("Once Somali has cover")
   board.quit()
