@@ -1,7 +1,7 @@
 # Notes
 
 ## Open questions
-- **Should a last event that's dated in the future stop the advice?** It doesn't. The header says so and shows no age, so the 30 minutes count from that date, and a feed that dies with its clock far ahead still gives GO NOW. The alternative is to count from when the board read the line.
+None.
 
 ## Rules that must always hold
 1. An agent is never counted as covering two calls at once, or a call in a language that they don't speak.
@@ -10,16 +10,18 @@
 4. If everyone who's sent or told to go leaves at once, no GO NOW has left a staffed language without a speaker.
 5. Nobody is told to go if that would leave a waiting caller uncovered.
 6. Each call counts once in the figures, however often it's transferred. Setting a call aside never counts it twice, or shortens the wait of a caller who turns out to be real.
-7. Nobody is told to go while the feed can't be read, or its last event is 30 minutes old or more.
+7. Nobody is told to go while the feed can't be read, or once 30 minutes have passed since its last event's date or since the board read that event.
 8. Each request in the queue is from a different agent, who's on duty.
 9. A key never acts on an agent whom the supervisor didn't see selected.
+10. If everyone who's told to go leaves at once, each language has as many places filled as before.
+11. An agent never fills two places, or one in a language that they don't speak.
 
 ## Other rules
 Calls and figures
 - A wait is all of a caller's time in queues. Time spent talking before a transfer isn't part of it.
 - A call counts in its last language, at the time that it was last answered or was abandoned. While a transferred caller waits again, they count only as waiting.
 - The prompt share is rounded down. A wait of exactly the target, which is 30 seconds by default, is prompt. An abandoned call counts against the share, however short its wait.
-- Languages with uncovered callers are listed first.
+- Languages with uncovered callers are listed first, then those with empty places, then the rest. Each group is in order of name.
 - Callers with equal waits are covered in order of their calls' labels.
 - A call that's known only from its `answer` is set aside like any other. A call stays set aside, and is counted on the screen, until an event brings it back, ends it or replaces it, or the file is replaced.
 
@@ -33,18 +35,26 @@ Breaks
 - The board writes no file, so a restart empties the queue, and forgets who was sent.
 - A sent agent is listed as on a break, and as late back once its length has passed. `ready`, `wrap_up` and `sign_in` leave them sent. When the feed reports the break, its length counts from that report.
 
+Minimums
+- Spaces in `--keep` are part of a name, even after a comma. A name with a comma or an equals sign can be given a minimum only in the table.
+- A break must cost no place at any moment of its length, compared with the agent staying. So it can't use up a colleague's return while a place is empty.
+- A request that would cost a place until someone who's late returns keeps its turn. It's forecast as if all who are late were back now, so it shows a time if other breaks would still be in its way, and otherwise "wait".
+- The minimum that's named as a reason is one whose place the agent would be filling. If the lack of a speaker holds the break just as long, that's given instead.
+- The table has its Keep column only while some language has a minimum.
+
 The lists
-- Each list starts with its first row selected. An agent who signs out and back in between two reads of the feed never leaves the list, and stays selected.
+- Each list starts with its first row selected, which for the table is when it first has the focus. The table shows its selection, and scrolls to follow it, only while it has the focus.
+- An agent who signs out and back in between two reads of the feed never leaves the list, and stays selected.
 - The queue shows each name whole. The agents' list shows names of up to 16 columns whole, and gives up room for their languages to do so. Longer names, and languages, are cut to fit.
 
 The feed
 - The feed is a file of JSON lines, in the format that README.md gives, so a real phone system needs an adapter.
 - Events apply in the file's order, whatever their times. A line counts once its newline is written.
-- The last event is the last line that could be parsed, even if it names an unknown call or agent. Its age is in yellow from five minutes.
+- The last event is the last line that could be parsed, even if it names an unknown call or agent. Its age is in yellow from five minutes. The header's age always counts from the event's date, so a feed whose clock is ahead is silent before it shows 30:00.
 - Bad lines are counted on the screen, but don't stop the advice. Nor does a last line with no newline.
 - Names of agents and languages are compared exactly, so "spanish" isn't "Spanish".
 - Signing in again changes only an agent's languages. Answering a call that another agent has takes it over.
 - An agent on a call isn't free until it ends, is transferred, is taken over or is set aside, even if they report `ready`. If they've answered several, they keep them all, as if on hold.
 - Signing out clears an agent's calls, so one whose phone signs out and in during a call counts as free.
 - An event about an unknown call or agent is a bad line, but the rest of it applies: the agent who answered is busy, the caller who was answered stops waiting, and a transferred caller starts waiting. A second `call` for one in progress is ignored, unless the first was lost by then.
-- If the file is replaced, cut or rewritten, the board starts again from its first line, with an empty break queue and nobody sent. Its figures start again too. An edit in place is noticed only if it changes, moves or removes some of the last 256 bytes that were read, and otherwise takes a restart.
+- If the file is replaced, cut or rewritten, the board starts again from its first line, with an empty break queue and nobody sent. Its figures start again too, and its last event counts as newly read, but the minimums stay. An edit in place is noticed only if it changes, moves or removes some of the last 256 bytes that were read, and otherwise takes a restart.
