@@ -36,7 +36,7 @@ pub fn App.refresh(edit self, clock: Moment) {
   match edit @source {
     :feed(feed) => {
       @now = clock
-      if feed.catch_up(edit @board) is :started_again {
+      if feed.catch_up(edit @board, clock) is :started_again {
         @notice = "The feed was replaced, so the board and the break queue have started again."
       }
     }
@@ -63,6 +63,11 @@ pub fn App.plan(self) -> Plan {
     every name: Name { result.advice_for(name) != :go_now }
   }
 
+  // Even if that event is dated in the future.
+  claim if @source is :feed(feed) and feed.last_event_read_at is some(at) and @now - at >= 30m {
+    every name: Name { result.advice_for(name) != :go_now }
+  }
+
   @board.plan(@now, @outage())
 }
 
@@ -72,8 +77,14 @@ pub fn App.last_event_age(self) -> Duration? { @now - try @board.last_event }
 fn App.outage(self) -> Outage? {
   :feed(feed) = @source else return none
   if not feed.is_up() { return :unreadable }
-  if @last_event_age() is some(age) and age >= dead_silence { :silent } else { none }
+  if @is_long_ago(@board.last_event) or @is_long_ago(feed.last_event_read_at) {
+    :silent
+  } else {
+    none
+  }
 }
+
+fn App.is_long_ago(self, time: Moment?) -> Bool { time is some(at) and @now - at >= dead_silence }
 
 pub fn App.send(edit self, name: Name) { @board.send(name, @now, @outage()) }
 

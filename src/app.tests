@@ -52,9 +52,10 @@ fn Pair.new(usual_break: Duration, lost_after: Int = 7200) -> Pair {
   Pair { app, model: Model { usual_break, lost_after } }
 }
 
-fn Pair.report(edit self, line: Str) {
+// `now` is the time of the next refresh.
+fn Pair.report(edit self, line: Str, now: Int = 0) {
   io.open_to_write("feed").add(feed_text(Moment.epoch(), line))
-  @model.take_line(line)
+  @model.take_line(line, now)
 }
 
 fn Pair.press(edit self, key: Char, name: Name) {
@@ -121,7 +122,7 @@ test "the board agrees with a plain model of the hotline" {
     } else if rng.chance(0.1) and rng.choice(pair.model.queue()) is some((name, _)) {
       pair.press('s', name)
     } else {
-      pair.report("{now + clock_errors[rng.below(clock_errors.size)]} {any_event(edit rng)}")
+      pair.report("{now + clock_errors[rng.below(clock_errors.size)]} {any_event(edit rng)}", now)
     }
 
     pair.app.refresh(Moment.from_seconds(now))

@@ -241,6 +241,24 @@ test "advice lasts until the header shows 30:00, and a sent request stays sent" 
   expect screen.shows("1 Ana 15m sent") and screen.shows("2 Ben 15m wait")
 }
 
+test "a last event that's dated in the future is silence 30 minutes after it was read" {
+  var screen = Screen.new("87000 sign_in Ana English\n87000 sign_in Ben English")
+  screen.press("b")
+  screen.wait(29m)
+  expect screen.shows("1 Ana 15m GO NOW")
+
+  // A line that can't be parsed isn't an event.
+  io.open_to_write("feed").add(each("", "oops\n"))
+  screen.wait(1m - 1ms)
+  expect screen.shows("1 Ana 15m GO NOW")
+  screen.wait(1ms)
+  expect screen.queue_text().contains("1 Ana 15m wait The feed is silent")
+
+  // Any event ends the silence, even one with the same date.
+  screen.add(each("87000 sign_in Ben English", "87000 ready Zed"))
+  expect screen.shows("1 Ana 15m GO NOW")
+}
+
 type Somali = ana | eve
 type Step = key(u8) | starts_break(Somali) | returns(Somali) | signs_out(Somali) | resize(u8, u8)
 

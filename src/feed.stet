@@ -7,13 +7,15 @@ import ./events
 import ./roster { NotSignedIn }
 
 // `problem` is why the latest read failed, if it did. `bad_lines` counts those that couldn't be
-// applied in full, and `last_complaint` is about the latest of them.
+// applied in full, and `last_complaint` is about the latest of them. `last_event_read_at` is by our
+// own clock, which may be behind the phone system's.
 pub type Feed {
   path: Path,
   progress: Progress = Progress {},
   pub readonly problem: Text? = none,
   pub readonly bad_lines: Size = 0,
   pub readonly last_complaint: Text = "",
+  pub readonly last_event_read_at: Moment? = none,
 }
 
 // `tail` is the last bytes before `offset`, kept to notice a file that's rewritten in place.
@@ -35,7 +37,7 @@ pub fn Feed.is_up(self) -> Bool { @progress.file is not none and @problem is non
 
 // Applies the lines that have been added since the last call. If the file has been replaced or cut,
 // or its `tail` has changed, the board starts again.
-pub fn Feed.catch_up(edit self, edit board: Board) -> Reading {
+pub fn Feed.catch_up(edit self, edit board: Board, now: Moment) -> Reading {
   claim board.usual_break == old board.usual_break
   claim board.calls.lost_after == old board.calls.lost_after
 
@@ -56,7 +58,7 @@ pub fn Feed.catch_up(edit self, edit board: Board) -> Reading {
     }
 
     @progress.file = stat
-    file.read_with(at: @progress.offset, chunk => @take_chunk(edit board, chunk))
+    file.read_with(at: @progress.offset, chunk => @take_chunk(edit board, chunk, now))
   } catch e {
     @problem = "{e}"
   }
@@ -70,26 +72,30 @@ fn Progress.continues_in(self, file: io.File, stat: io.Stat) -> Bool {
 }
 
 // The phone system may be partway through a line, so one counts only when its newline has come.
-fn Feed.take_chunk(edit self, edit board: Board, chunk: [u8]) {
+fn Feed.take_chunk(edit self, edit board: Board, chunk: [u8], now: Moment) {
   @progress.offset += chunk.size
   @progress.tail = copy (@progress.tail + chunk.last_items(tail_bytes)).last_items(tail_bytes)
 
   var rest = chunk
   while rest.cut('\n') is (line_end, some(after)) {
     line = replace(edit @progress.unfinished_line, []) + line_end
-    @take_line(edit board, line)
+    @take_line(edit board, line, now)
     rest = after
   }
 
   @progress.unfinished_line.extend(rest)
 }
 
-fn Feed.take_line(edit self, edit board: Board, line: [u8]) {
+fn Feed.take_line(edit self, edit board: Board, line: [u8], now: Moment) {
   @progress.line_number += 1
   text = (line.strip_prefix("\u{feff}") else line).trim()
   if text.is_empty() { return }
 
-  board.apply(events.parse(text)) catch e {
+  {
+    event = events.parse(text)
+    @last_event_read_at = now
+    board.apply(event)
+  } catch e {
     reason: Text = match e {
       json.Error(problem) => "{problem}"
       CallProblem(problem) => problem.message

@@ -3,6 +3,7 @@ import ./helpers { board_after, feed_text }
 
 with Fs, Disk = FakeDisk.new()
 
+const now = Moment.from_seconds(3600)
 const script = "0 sign_in Zoë Somali\n1 call a Somali\n2 call b Somali\n9 answer a Zoë"
 
 fn lines(steps: Str) -> Text { feed_text(Moment.epoch(), steps) }
@@ -14,7 +15,7 @@ test "it makes no difference where the phone system's writes are split" {
   var feed = Feed.new("feed"), board = Board.new(15m)
   for size in [each(0..whole.size), whole.size, whole.size] {
     write(whole[..size])
-    expect feed.catch_up(edit board) == :continued
+    expect feed.catch_up(edit board, now) == :continued
   }
 
   expect board == board_after(script) and feed.bad_lines == 0 and feed.is_up()
@@ -23,7 +24,7 @@ test "it makes no difference where the phone system's writes are split" {
 test "a byte-order mark, CR LF and blank lines are accepted" {
   write("\u{feff}" + lines(script).replace("\n", "\r\n\r\n"))
   var feed = Feed.new("feed"), board = Board.new(15m)
-  _ = feed.catch_up(edit board)
+  _ = feed.catch_up(edit board, now)
   expect board == board_after(script) and feed.bad_lines == 0
 }
 
@@ -35,7 +36,7 @@ test "bad lines are counted and explained, and the rest still apply" {
   )
   write(bad + "\n" + bad + lines(script))
   var feed = Feed.new("feed"), board = Board.new(15m)
-  _ = feed.catch_up(edit board)
+  _ = feed.catch_up(edit board, now)
   expect board == board_after(script)
   expect feed.bad_lines == 2 and feed.last_complaint == "line 3: {complaint}"
 }
@@ -43,22 +44,22 @@ test "bad lines are counted and explained, and the rest still apply" {
 test "a file that's cut, rewritten or replaced is read from its start" {
   write(lines(script))
   var feed = Feed.new("feed"), board = Board.new(15m)
-  _ = feed.catch_up(edit board)
+  _ = feed.catch_up(edit board, now)
 
   next = each("", "0 sign_in Cy Hmong", "{script.replace("Somali", "Arabic")}\n10 hang_up a")
   if each(true, false) { write(lines(next)) } else { io.save("feed", lines(next)) }
-  expect feed.catch_up(edit board) == :started_again
+  expect feed.catch_up(edit board, now) == :started_again
   expect board == board_after(next) and feed.bad_lines == 0
 }
 
 test "starting again empties the break queue, but keeps the usual length of a break" {
   write(lines(script))
   var feed = Feed.new("feed"), board = Board.new(7m)
-  _ = feed.catch_up(edit board)
+  _ = feed.catch_up(edit board, now)
   board.request_break("Zoë")
 
   io.save("feed", lines(script))
-  expect feed.catch_up(edit board) == :started_again
+  expect feed.catch_up(edit board, now) == :started_again
   expect board.requests.is_empty() and board.usual_break == 7m
 }
 
@@ -79,7 +80,7 @@ test "a new file that begins as README.md says keeps the agents' states and the 
     41 answer b Ana
     """))
   var feed = Feed.new("feed"), board = Board.new(15m)
-  _ = feed.catch_up(edit board)
+  _ = feed.catch_up(edit board, now)
   before = copy board
 
   io.save("feed", lines("""
@@ -94,7 +95,7 @@ test "a new file that begins as README.md says keeps the agents' states and the 
     31 ready Cy
     3600 sign_in Ben Somali
     """))
-  expect feed.catch_up(edit board) == :started_again and feed.bad_lines == 0
+  expect feed.catch_up(edit board, now) == :started_again and feed.bad_lines == 0
   expect board.roster == before.roster and board.calls.live == before.calls.live
   expect board.calls.last_heard == before.calls.last_heard
   expect board.last_event == Moment.from_seconds(3600)
@@ -104,14 +105,14 @@ test "the feed is down while the file is away, and then carries on" {
   write(lines(script))
   var feed = Feed.new("feed"), board = Board.new(15m)
   expect not feed.is_up()
-  _ = feed.catch_up(edit board)
+  _ = feed.catch_up(edit board, now)
 
   io.rename("feed", "away")
-  _ = feed.catch_up(edit board)
+  _ = feed.catch_up(edit board, now)
   expect not feed.is_up() and feed.problem == `"feed": no such file or folder`
 
   io.rename("away", "feed")
-  expect feed.catch_up(edit board) == :continued
+  expect feed.catch_up(edit board, now) == :continued
   expect feed.is_up() and board == board_after(script)
 }
 
@@ -120,10 +121,10 @@ test "a failing disk never makes it lose or repeat a line" {
   var feed = Feed.new("feed"), board = Board.new(15m)
   for size in [40, 150, whole.size] {
     write(whole[..size])
-    simulate(() => _ = feed.catch_up(edit board))
+    simulate(() => _ = feed.catch_up(edit board, now))
   }
 
   expect not feed.is_up() or board == board_after(script)
-  _ = feed.catch_up(edit board)
+  _ = feed.catch_up(edit board, now)
   expect feed.is_up() and board == board_after(script) and feed.bad_lines == 0
 }

@@ -27,14 +27,14 @@ pub data Model {
   reports: List<(CallId, Int)> = [],
   requests: List<Ask> = [],
   bad_lines: Int = 0,
-  last_event: Int? = none,
+  silent_since: Int? = none,
 }
 
-// Takes one line of a script, as `feed_text` does.
-pub fn Model.take_line(edit self, line: Str) {
+// Takes one line of a script, as `feed_text` does, which the board reads at `now`.
+pub fn Model.take_line(edit self, line: Str, now: Int) {
   words: List<Name> = line.words().map(word => copy word)
   at = words[0].to_int() else panic("a line begins with its time")
-  @last_event = at
+  @silent_since = min(at, now)
   is_good = match words[1] {
     "call" | "answer" | "transfer" | "hang_up" => @call_event(at, words[1], words[2], words.get(3))
     else => @agent_event(at, words[1], words[2], words[3..])
@@ -158,7 +158,7 @@ pub fn Model.press(edit self, key: Char, name: Name, now: Int, says_go_now: Bool
   }
 }
 
-pub fn Model.is_silent(self, now: Int) -> Bool { @last_event is some(at) and at + 1800 <= now }
+pub fn Model.is_silent(self, now: Int) -> Bool { @silent_since is some(at) and at + 1800 <= now }
 
 pub fn Model.queue(self) -> List<(Name, Duration)> {
   @requests.map(request => (request.agent, request.length))
