@@ -36,6 +36,7 @@ Breaks
 - A sent agent is listed as on a break, and as late back once its length has passed. `ready`, `wrap_up` and `sign_in` leave them sent. When the feed reports the break, its length counts from that report.
 
 Minimums
+- A second `--keep` adds to the first, and can't repeat one of its languages.
 - Spaces in `--keep` are part of a name, even after a comma. A name with a comma or an equals sign can be given a minimum only in the table.
 - A break must cost no place at any moment of its length, compared with the agent staying. So it can't use up a colleague's return while a place is empty.
 - A request that would cost a place until someone who's late returns keeps its turn. It's forecast as if all who are late were back now, so it shows a time if other breaks would still be in its way, and otherwise "wait".

@@ -1,6 +1,8 @@
-// All that the board knows: what the feed has reported, and the supervisor's queue of breaks.
+// All that the board knows: what the feed has reported, and the supervisor's queue of breaks
+// and minimums.
 import ./calls { Call, Calls, Outcome, default_lost_after }
 import ./events { CallId, Event, Name }
+import ./minimums { Minimums }
 import ./plan { Outage, Plan }
 import ./roster { Agent, Roster, Status }
 
@@ -18,6 +20,7 @@ pub type Board {
   pub readonly roster: Roster,
   pub readonly requests: List<Request>,
   pub readonly usual_break: Duration,
+  pub readonly minimums: Minimums,
   pub readonly last_event: Moment? = none,
 }
   // Each request is from a different agent, who's signed in and not on a break.
@@ -36,8 +39,12 @@ spec fn Board.is_sent(self, name: Name) -> Bool {
 
 const length_step = 5m
 
-pub fn Board.new(usual_break: Duration, lost_after: Duration = default_lost_after) -> Board {
-  Board { calls: Calls.new(lost_after), roster: Roster.new(), requests: [], usual_break }
+pub fn Board.new(
+  usual_break: Duration,
+  lost_after: Duration = default_lost_after,
+  take minimums: Minimums = Minimums.new(),
+) -> Board {
+  Board { calls: Calls.new(lost_after), roster: Roster.new(), requests: [], usual_break, minimums }
 }
 
 // Fails if the event names a call or an agent that isn't known. What it says about the rest still

@@ -1,5 +1,5 @@
 import system { FakeDisk }
-import ./helpers { board_after, feed_text }
+import ./helpers { board_after, feed_text, keep }
 
 with Fs, Disk = FakeDisk.new()
 
@@ -61,6 +61,15 @@ test "starting again empties the break queue, but keeps the usual length of a br
   io.save("feed", lines(script))
   expect feed.catch_up(edit board, now) == :started_again
   expect board.requests.is_empty() and board.usual_break == 7m
+}
+
+test "starting again keeps the minimums" {
+  write(lines(script))
+  var feed = Feed.new("feed"), board = Board.new(15m, minimums: keep("Somali=2"))
+  _ = feed.catch_up(edit board, now)
+
+  io.save("feed", lines(script))
+  expect feed.catch_up(edit board, now) == :started_again and board.minimums == keep("Somali=2")
 }
 
 test "a new file that begins as README.md says keeps the agents' states and the callers' waits" {

@@ -4,6 +4,7 @@ import random
 import time
 import ./board { Board }
 import ./events { Language }
+import ./minimums { Minimums }
 import ./roster { Agent }
 
 pub const languages: List<Language> = ["English", "Somali", "Spanish", "Tagalog"]
@@ -12,6 +13,12 @@ pub const languages: List<Language> = ["English", "Somali", "Spanish", "Tagalog"
 pub fn agent(words: Str) -> Agent {
   list: List<Language> = words.words().map(word => copy word)
   Agent { name: list[0], languages: copy list[1..] }
+}
+
+// Takes what `--keep` does, or "" for no minimums.
+pub fn keep(text: Str) -> Minimums {
+  if text.is_empty() { return Minimums.new() }
+  Minimums.parse(text) else panic("it's a valid list")
 }
 
 // Makes up to six agents in every kind of state. Some of those on a break are late at `now`.

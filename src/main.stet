@@ -14,6 +14,7 @@ import ./board { Board }
 import ./calls { default_lost_after }
 import ./demo { Demo }
 import ./feed { Feed }
+import ./minimums { Minimums }
 import ./view
 
 // Shows a hotline's waiting callers by language, and when each requested break can begin.
@@ -23,11 +24,23 @@ data Options {
   target: PositiveTime = 30s,  // the longest wait that counts as prompt
   usual_break: PositiveTime = 15m,  // how long a break lasts, unless you change it in the queue
   lost: PositiveTime = default_lost_after,  // how long until a call with no news is set aside
+  keep: MinimumLists,  // how many agents each language must keep, as in English=4,Spanish=2
 } where demo == (feed is none), "give either a FEED or --demo"
 
 type PositiveTime = Duration where it > 0s, "must be longer than 0s"
 
-Options is cli.Cli { feed as "FEED", usual_break as "--break" }
+type MinimumLists = List<Text>
+  where minimums_in(it) is not none,
+    "must be like English=4,Spanish=2, with each language once and a number from 1 to 99"
+
+Options is cli.Cli {
+  feed as "FEED", usual_break as "--break", keep as "--keep LANGUAGE=N,..."
+}
+
+// A second `--keep` adds to the first, so that no minimum is silently dropped.
+fn minimums_in(lists: [Text]) -> Minimums? {
+  if lists.is_empty() { Minimums.new() } else { Minimums.parse(lists.join(",")) }
+}
 
 // How long the program has to finish after a signal such as SIGTERM.
 const time_to_stop = 5s
@@ -50,7 +63,8 @@ fn main() -> u8 {
   options = cli.read<Options>("wallboard") catch e { return cli.report(e) }
   local_zone = zone.local(system.time_zone()) catch e { return io.report(2, "wallboard: {e}") }
   now = Clock.now()
-  var board = Board.new(options.usual_break, options.lost)
+  minimums = minimums_in(options.keep) else panic("the option's type has checked it")
+  var board = Board.new(options.usual_break, options.lost, minimums)
   source: Source = match options.feed {
     some(file) => :feed(Feed.new(file.path()))
     none => :demo(Demo.start(edit board, now, seed: Random.below(Int.max_value())))

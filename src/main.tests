@@ -137,3 +137,20 @@ test "it says why it can't start" with scenarios {
     expect ended.exit_code == exit_code and ended.stderr.contains(reason)
   })
 }
+
+test "a bad --keep is refused in one line" with scenarios {
+  scenarios.run(main, autostart: false, () => {
+    write_file("feed", "")
+    list = each(
+      "English",
+      "=2",
+      "English=0",
+      "English=100",
+      "English=2,English=3",
+      "English=2 --keep English=3",
+    )
+    ended = run_command("{each("feed", "--demo")} --keep {list}")
+    expect ended.exit_code == 2 and ended.stderr.trim().lines().size == 1
+    expect ended.stderr.starts_with("wallboard: --keep: must be like English=4,Spanish=2")
+  })
+}
