@@ -4,7 +4,8 @@ import io
 import random
 import system { FakeDisk }
 import ./figures
-import ./helpers { can_answer_all, feed_text, languages }
+import ./helpers { any_minimums, can_answer_all, feed_text, languages }
+import ./minimums { Minimums }
 import ./model { Model }
 import ./roster { Agent }
 
@@ -39,17 +40,22 @@ fn any_event(edit rng: random.Rng) -> Text {
 // The real board and the model, which are given the same steps.
 data Pair { app: App, model: Model }
 
-fn Pair.new(usual_break: Duration, lost_after: Int = 7200) -> Pair {
+fn Pair.new(
+  usual_break: Duration,
+  lost_after: Int = 7200,
+  minimums: Minimums = Minimums.new(),
+) -> Pair {
   io.save("feed", "", durable: false)
   app = App {
-    board: Board.new(usual_break, 1s * lost_after),
+    board: Board.new(usual_break, 1s * lost_after, minimums),
     source: :feed(Feed.new("feed")),
     zone: Zone.new_utc(),
     target: 30s,
     now: Moment.epoch(),
   }
 
-  Pair { app, model: Model { usual_break, lost_after } }
+  wanted: List<Int> = languages.map(language => minimums.wanted(language))
+  Pair { app, model: Model { usual_break, lost_after, wanted } }
 }
 
 // `now` is the time of the next refresh.
@@ -79,7 +85,7 @@ fn Pair.expect_same_state(self) {
 }
 
 fn Pair.expect_same_figures(self, period: Period, seconds: Int) {
-  expect figures.measure(@app.board.calls, @app.plan().cover, @app.now, period, @app.target)
+  expect figures.measure(@app.board.calls, @app.plan(), @app.now, period, @app.target)
     == @model.figures(@app.now.seconds(), seconds, target: 30)
 }
 
@@ -108,8 +114,10 @@ fn Pair.expect_safe_advice(self) {
 
 test "the board agrees with a plain model of the hotline" {
   set_time_limit(120s)
-  var rng = random.new(each(0..500)), now = 0
-  var pair = Pair.new(1m * rng.between(1, 20), lost_limits[rng.below(lost_limits.size)])
+  seed = each(0..1000)
+  var rng = random.new(seed), now = 0
+  minimums = if seed < 500 { Minimums.new() } else { any_minimums(edit rng) }
+  var pair = Pair.new(1m * rng.between(1, 20), lost_limits[rng.below(lost_limits.size)], minimums)
   for name in names[..rng.below(names.size + 1)] {
     pair.report("0 sign_in {name} {languages[rng.below(2)]}")
   }

@@ -383,7 +383,7 @@ pub fn Board.plan(self, now: Moment, outage: Outage?) -> Plan {
   }
 
   waiting = @calls.waiting(now).map(caller => caller.language)
-  var plan = Plan.new(@agents(now), waiting, now, outage)
+  var plan = Plan.new(@agents(now), waiting, now, outage, @minimums)
   for request in @requests {
     agent = plan.position_of(request.agent) else panic("a request is dropped at sign-out")
     if request.sent_at is none { plan.book(agent, request.length) } else { plan.mark_sent(agent) }

@@ -28,8 +28,8 @@ test "over a shift of constant requests, every language always has a speaker on 
   expect rested.size == staff.size - 1 and not rested.has("Mei")
 
   // Each call is counted once, though some were transferred.
-  cover = board.plan(demo.now, outage: none).cover
-  total = figures.measure(board.calls, cover, demo.now, :day, target: 30s).total
+  plan = board.plan(demo.now, outage: none)
+  total = figures.measure(board.calls, plan, demo.now, :day, target: 30s).total
   expect total.waiting + total.answered + total.abandoned == demo.call_count
 }
 

@@ -1,7 +1,7 @@
 // The numbers on the board, for each language and for the whole hotline.
 import ./calls { Caller, Calls, Outcome }
-import ./cover { Cover }
 import ./events { Language }
+import ./plan { Plan }
 
 // How far back answered and abandoned calls are counted.
 pub table Period | length: Duration | title: Str   | next: Period {
@@ -20,13 +20,20 @@ pub data Tally {
   abandoned: Size = 0,
 }
 
-pub data Row { language: Language, tally: Tally }
+// `wanted` is the language's minimum, or 0, and `filled` is how many of those places are filled.
+pub data Row { language: Language, tally: Tally, filled: Size = 0, wanted: Size = 0 }
 
-// The languages with uncovered callers come first in `rows`, and otherwise they're in order of
-// name.
+// The languages with uncovered callers come first in `rows`, then those with empty places, and
+// otherwise they're in order of name.
 pub data Figures { rows: List<Row>, total: Tally, free_agents: Size }
 
 pub fn Tally.uncovered(self) -> Int { @waiting - @covered }
+
+pub fn Row.has_empty_places(self) -> Bool { @filled < @wanted }
+
+fn Row.group(self) -> Int {
+  if @tally.uncovered() > 0 { 0 } else if @has_empty_places() { 1 } else { 2 }
+}
 
 // An abandoned call counts against the share. It's rounded down, so that 100% means every call.
 pub fn Tally.percent_prompt(self) -> Int? {
@@ -77,13 +84,7 @@ spec fn all_count(
 }
 
 // A call is answered promptly if its whole wait is at most `target`.
-pub fn measure(
-  calls: Calls,
-  cover: Cover,
-  now: Moment,
-  period: Period,
-  target: Duration,
-) -> Figures {
+pub fn measure(calls: Calls, plan: Plan, now: Moment, period: Period, target: Duration) -> Figures {
   spec callers = calls.waiting(now)
   spec outcomes = calls.outcomes_since(now - period.length)
   claim counts(result.total, none, callers, outcomes, target)
@@ -96,9 +97,12 @@ pub fn measure(
       or counts(Tally {}, language, callers, outcomes, target)
   }
 
-  claim every row in result.rows { row.tally.covered == cover.count(row.language) }
+  claim every row in result.rows { row.tally.covered == plan.cover.count(row.language) }
 
+  cover = plan.cover
   var tallies = Map<Language, Tally>(), total = Tally {}
+  for language in plan.minimums.languages() { tallies[language] = Tally {} }
+
   for agent in cover.agents {
     invariant all_count(tallies, total, [], [], target)
 
@@ -133,9 +137,11 @@ pub fn measure(
   var rows = tallies.map((language, tally) => Row {
     language,
     tally: Tally { ..tally, covered: cover.count(language) },
+    filled: plan.places.count(language),
+    wanted: plan.minimums.wanted(language),
   })
 
-  rows.sort_by(row => (row.tally.uncovered() == 0, row.language[..]))
+  rows.sort_by(row => (row.group(), row.language[..]))
   total.covered = rows.sum(row => row.tally.covered)
   Figures { rows, total, free_agents: cover.agents.count(agent => agent.is_free()) }
 }

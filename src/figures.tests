@@ -3,7 +3,7 @@ import ./helpers { board_after }
 fn figures_after(script: Str, at: Int, period: Period = :hour) -> Figures {
   board = board_after(script)
   now = Moment.from_seconds(at)
-  measure(board.calls, board.plan(now, outage: none).cover, now, period, target: 30s)
+  measure(board.calls, board.plan(now, outage: none), now, period, target: 30s)
 }
 
 test "a shortage shows though there are more free agents than callers" {

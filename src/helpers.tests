@@ -39,6 +39,16 @@ pub fn any_callers(edit rng: random.Rng) -> List<Language> {
   List.filled_by(rng.below(7), _ => languages[rng.below(4)])
 }
 
+// Gives about half of the languages a minimum of up to 3.
+pub fn any_minimums(edit rng: random.Rng) -> Minimums {
+  var entries = List<Text>()
+  for language in languages {
+    if rng.chance(0.5) { entries.push("{language}={rng.between(1, 3)}") }
+  }
+
+  keep(entries.join(","))
+}
+
 // Tries every way to give each caller a free agent of their own.
 pub fn can_answer_all(agents: [Agent], callers: [Language]) -> Bool {
   first = callers.first() else return true
@@ -63,6 +73,19 @@ pub fn answerable(agents: [Agent], callers: [Language]) -> List<Language> {
   }
 
   taken
+}
+
+// Returns the language of each place that's filled. `wanted` has a minimum for each of `languages`.
+pub fn filled_places(agents: [Agent], wanted: [Int]) -> List<Language> {
+  var places = List<Language>()
+  for place in 1..=(wanted.max() else 0) {
+    for i, language in languages {
+      if place <= wanted[i] { places.push(language) }
+    }
+  }
+
+  on_duty = agents.filter(each => each.status is not :on_break(_))
+  answerable(on_duty.map(each => Agent { name: each.name, languages: each.languages }), places)
 }
 
 // Turns a script into a feed. Each line of the script is a number of seconds after `start`, an

@@ -1,5 +1,8 @@
-// How many agents the supervisor wants each language to keep.
+// How many agents the supervisor wants each language to keep. A minimum of 4 gives a language
+// four places, which are matched to agents just as callers are.
+import ./cover { Cover }
 import ./events { Language }
+import ./roster { Agent }
 
 const largest_minimum = 99
 
@@ -27,3 +30,23 @@ pub fn Minimums.wanted(self, language: Language) -> Size { @by_language.get(lang
 
 // Returns the languages that have a minimum, in order of name.
 pub fn Minimums.languages(self) -> List<Language> { @by_language.keys().sorted() }
+
+// Returns each place's language: every first place, then every second, and so on.
+pub fn Minimums.places(self) -> List<Language> {
+  var places = List<(Size, Language)>()
+  for language, wanted in @by_language {
+    for rank in 0..wanted { places.push((rank, language)) }
+  }
+
+  places.sorted().map(((_, language)) => language)
+}
+
+// Fills as many places as possible, and where there's a choice, the earlier ones.
+pub fn Minimums.fill(self, agents: [Agent]) -> Cover {
+  Cover.new(agents.map(as_if_free), @places())
+}
+
+// A call doesn't stop an agent from filling a place.
+fn as_if_free(agent: Agent) -> Agent {
+  if agent.is_on_duty() { Agent { ..agent, status: :ready, calls: [] } } else { agent }
+}

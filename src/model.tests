@@ -3,7 +3,7 @@
 // works out the figures from those. Times are seconds after the epoch.
 import ./events { CallId, Language, Name }
 import ./figures { Figures, Row, Tally }
-import ./helpers { answerable }
+import ./helpers { answerable, filled_places }
 import ./roster { Agent, Status }
 
 data Spell { from: Int, to: Int? = none }
@@ -17,10 +17,12 @@ data Person { name: Name, languages: events.Languages, status: Status = :ready }
 pub data Ask { agent: Name, length: Duration, sent_at: Int? = none }
 
 // `holders` has the agent who has each call. `reports` has each `call`, `answer` and `transfer`
-// that wasn't ignored and has had no `hang_up`.
+// that wasn't ignored and has had no `hang_up`. `wanted` has the minimum, or 0, of each of
+// `helpers.languages`.
 pub data Model {
   usual_break: Duration,
   lost_after: Int,
+  wanted: List<Int>,
   records: List<Record> = [],
   people: List<Person> = [],
   holders: Map<CallId, Name> = Map(),
@@ -221,14 +223,32 @@ fn Model.tally(self, only: Language?, now: Int, period: Int, target: Int) -> Tal
   }
 }
 
-// A language has a row if someone who's signed in speaks it, or it has anything to count.
+// A language has a row if it has a minimum, someone who's signed in speaks it, or it has anything
+// to count.
 pub fn Model.figures(self, now: Int, period: Int, target: Int) -> Figures {
-  rows = helpers.languages
-    .map(language => Row { language, tally: @tally(language, now, period, target) })
-    .filter(row => row.tally != Tally {} or @people.any(each => each.languages.has(row.language)))
+  places = filled_places(@agents(now), @wanted)
+  var uncovered = List<Row>(), unfilled = List<Row>(), rest = List<Row>()
+  for i, language in helpers.languages {
+    row = Row {
+      language,
+      tally: @tally(language, now, period, target),
+      filled: places.count(each => each == language),
+      wanted: Size(@wanted[i]),
+    }
+
+    if row.tally.covered < row.tally.waiting {
+      uncovered.push(row)
+    } else if row.filled < row.wanted {
+      unfilled.push(row)
+    } else if row.wanted > 0
+        or row.tally != Tally {}
+        or @people.any(each => each.languages.has(language)) {
+      rest.push(row)
+    }
+  }
+
   Figures {
-    rows: rows.filter(row => row.tally.covered < row.tally.waiting)
-      + rows.filter(row => row.tally.covered >= row.tally.waiting),
+    rows: uncovered + unfilled + rest,
     total: @tally(none, now, period, target),
     free_agents: @agents(now).count(agent => agent.status is :ready and agent.calls.is_empty()),
   }

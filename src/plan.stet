@@ -2,6 +2,7 @@
 // and each is fitted around the breaks that are under way and those booked before it.
 import ./cover { Cover, covering, is_best }
 import ./events { Language, Name }
+import ./minimums { Minimums }
 import ./roster { Agent }
 
 pub type Advice =
@@ -22,12 +23,15 @@ pub type Outage = unreadable | silent
 data Span { start: Moment, end: Moment }
 
 // `cover` is the matching as things stand, and `remaining` is one without those who are told to go.
+// `places` matches the same agents to the places that `minimums` gives.
 // `advice` and `absences` have an entry for each of the cover's agents. A speaker of a `needed`
 // language who came free would go to cover an uncovered caller, or to let an earlier request go.
 pub type Plan {
   pub readonly cover: Cover,
   pub readonly advice: List<Advice?>,
   pub readonly waiting: List<Language>,
+  pub readonly minimums: Minimums,
+  pub readonly places: Cover,
   remaining: Cover,
   absences: List<Span?>,
   needed: Set<Language> = Set(),
@@ -88,6 +92,7 @@ pub fn Plan.new(
   take waiting: List<Language>,
   now: Moment,
   outage: Outage?,
+  take minimums: Minimums = Minimums.new(),
 ) -> Plan {
   claim result.cover.agents == agents and result.waiting == waiting and result.outage == outage
   claim every given in result.advice { given is none }
@@ -97,8 +102,20 @@ pub fn Plan.new(
   })
 
   advice: List<Advice?> = List.filled(agents.size, none)
+  places = minimums.fill(agents)
   cover = Cover.new(agents, waiting)
-  var plan = Plan { cover, advice, remaining: cover, absences, waiting, now, outage }
+  var plan = Plan {
+    cover,
+    advice,
+    minimums,
+    places,
+    remaining: cover,
+    absences,
+    waiting,
+    now,
+    outage,
+  }
+
   for language in Set.of(plan.waiting) {
     if plan.is_short(language) { plan.cover.add_relief(language, edit plan.needed) }
   }

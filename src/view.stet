@@ -35,7 +35,7 @@ const table_margins = 5
 // This runs again after every key or timer, so it changes the state only inside a handler.
 pub fn show(edit app: App) {
   plan = app.plan()
-  measured = figures.measure(app.board.calls, plan.cover, app.now, app.period, app.target)
+  measured = figures.measure(app.board.calls, plan, app.now, app.period, app.target)
 
   ui.with_size((columns, rows) => {
     title_bar(app)
