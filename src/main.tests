@@ -82,6 +82,25 @@ test "--lost sets when a call is set aside, even after the feed is replaced" wit
   })
 }
 
+test "--keep sets minimums, even after the feed is replaced" with scenarios {
+  scenarios.run(main, autostart: false, () => {
+    write_file("feed", feed_text(Clock.now(), "0 sign_in Ana English"))
+    option = each(`"English=1,Haitian Creole=2"`, `English=1 --keep "Haitian Creole=2"`)
+    program = start_command("feed --keep {option}", has_terminal: true)
+    expect comes_to_show(program, "Haitian Creole 0 – 0 0 0/2 0 0 – │ │ English 0 – 0 1 1/1")
+
+    write_file("feed", feed_text(Clock.now(), "0 sign_in Cy Hmong"))
+    expect comes_to_show(program, "English 0 – 0 0 0/1 0 0 – │ │ Haitian Creole 0 – 0 0 0/2")
+  })
+}
+
+test "--keep works with the demo" with scenarios {
+  scenarios.run(main, autostart: false, () => {
+    program = start_command("--demo --keep Mandarin=2", has_terminal: true)
+    expect comes_to_show(program, " 1/2 ")
+  })
+}
+
 // The simulated clock starts just after 09:00 UTC.
 test "times are shown in the local zone" with scenarios {
   scenarios.run(main, autostart: false, settings: ["TZ=EST5"], () => {

@@ -6,7 +6,7 @@ import extra/tui
 import ./app { App }
 import ./board { Board }
 import ./feed { Feed }
-import ./helpers { feed_text }
+import ./helpers { feed_text, keep }
 import ./view
 
 // 09:00 UTC. A script's times count from here, and the screen starts ten minutes later.
@@ -31,9 +31,9 @@ pub const morning = """
 
 pub data Screen { app: App, session: ui.Session }
 
-pub fn Screen.new(script: Str, size: (Int, Int) = (80, 24)) -> Screen {
+pub fn Screen.new(script: Str, size: (Int, Int) = (80, 24), minimums: Str = "") -> Screen {
   app = App {
-    board: Board.new(15m),
+    board: Board.new(15m, minimums: keep(minimums)),
     source: :feed(Feed.new("feed")),
     zone: Zone.new_utc(),
     target: 30s,

@@ -24,6 +24,7 @@ table Column | title: Str  | min_width: Size {
   longest    | "Longest"   | 9
   uncovered  | "Uncovered" | 10
   on_duty    | "On duty"   | 8
+  places     | "Keep"      | 6
   answered   | "Answered"  | 9
   abandoned  | "Abandoned" | 10
   prompt     | "Prompt"    | 7
@@ -104,26 +105,45 @@ fn totals(app: App, total: Tally, columns: Size, is_large: Bool) {
 }
 
 fn languages(app: App, rows: [Row], columns: Size, max_rows: Size) {
-  spare = max(columns - table_margins - Column.all.sum(column => column.min_width), 0)
-  extra_width = spare / Column.all.size
+  layout = Layout.new(columns, has_places: rows.any(row => row.wanted > 0))
   title = "Languages · answered and abandoned in the last {app.period.title}"
   ui.panel(title, height: :fixed(min(rows.size + 3, max_rows)), padding: (1, 0), () => {
-    table_row(extra_width, column => (column.title, Style { bold: true }))
+    table_row(layout, column => (column.title, Style { bold: true }))
     ui.scroll_list("languages", rows.size, i => {
       row = rows[i]
-      table_row(extra_width, column => cell(row, column, app.target))
+      table_row(layout, column => cell(row, column, app.target))
     })
   })
 }
 
-fn table_row(extra_width: Size, content: fn(Column) -> (Text, Style)) {
-  ui.row(
-    () => for column in Column.all {
+// The language and the number waiting share `first_width`, so a name can use the room that a short
+// number leaves. Each of the `others` is `extra_width` wider than it has to be.
+data Layout { first_width: Int, others: List<Column>, extra_width: Int }
+
+// The table is no wider with places, which take their room from the first two columns.
+fn Layout.new(columns: Size, has_places: Bool) -> Layout {
+  shown = Column.all.filter(column => has_places or column is not :places)
+  table_width = Column.all.sum(column => column.min_width) - Column.places.min_width
+  extra_width = max(columns - table_margins - table_width, 0) / shown.size
+  others = shown.filter(column => column is not :language | :waiting)
+  first_width = table_width - others.sum(column => column.min_width) + 2 * extra_width
+  Layout { first_width, others, extra_width }
+}
+
+fn table_row(layout: Layout, content: fn(Column) -> (Text, Style)) {
+  ui.row(() => {
+    ui.row(width: :fixed(layout.first_width), gap: 1, () => {
+      (language, language_style) = content(:language)
+      (waiting, waiting_style) = content(:waiting)
+      ui.label(language, language_style, width: :fill)
+      ui.label(waiting, waiting_style)
+    })
+
+    for column in layout.others {
       (text, style) = content(column)
-      align: ui.Align = if column is :language { :left } else { :right }
-      ui.label(text, style, align, :fixed(column.min_width + extra_width))
+      ui.label(text, style, :right, :fixed(column.min_width + layout.extra_width))
     }
-  )
+  })
 }
 
 fn cell(row: Row, column: Column, target: Duration) -> (Text, Style) {
@@ -144,6 +164,8 @@ fn cell(row: Row, column: Column, target: Duration) -> (Text, Style) {
         else => plain
       },
     )
+    :places if row.wanted == 0 => (wording.no_value, muted)
+    :places => ("{row.filled}/{row.wanted}", if row.has_empty_places() { caution } else { plain })
     :answered => count(tally.answered, plain)
     :abandoned => count(tally.abandoned, caution)
     :prompt => (wording.prompt_share(tally), plain)

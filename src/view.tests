@@ -1,6 +1,7 @@
 import io
 import system { FakeDisk }
 import ./board { Board }
+import ./helpers { keep }
 import ./screens { Screen, morning }
 
 with Fs, Disk = FakeDisk.new()
@@ -74,6 +75,40 @@ test "each figure is in its own column" {
   expect screen.shows(
     "Language Waiting Longest Uncovered On duty Answered Abandoned Prompt │ │ Somali 5 1:40 4 1 6 3 22% │"
   )
+}
+
+test "a language shows its places, which one agent can't fill twice" {
+  var screen = Screen.new(
+    "0 sign_in Ana English Spanish\n0 sign_in Ben English",
+    minimums: "English=2,Spanish=1",
+  )
+  expect screen.shows("Language Waiting Longest Uncovered On duty Keep Answered Abandoned Prompt")
+  expect screen.shows("│ English 0 – 0 2 1/2 0 0 – │ │ Spanish 0 – 0 1 1/1 0 0 – │")
+  expect screen.style_of("1/2") == caution and screen.style_of("1/1") == plain
+
+  screen.add("600 sign_in Dee Spanish")
+  expect screen.shows("│ English 0 – 0 2 2/2 0 0 – │ │ Spanish 0 – 0 2 1/1 0 0 – │")
+}
+
+test "uncovered callers come first, then empty places, even in a language that nobody speaks" {
+  var screen = Screen.new(morning, minimums: "Spanish=3,Haitian Creole=2,English=1")
+  expect screen.shows(
+    "│ Somali 2 1:35 1 1 – 0 0 – │ │ Spanish 1 0:40 1 2 2/3 0 0 – │ │ Haitian Creole 0 – 0 0 0/2 0 0 – │ │ English 0 – 0 3 1/1 1 1 50% │"
+  )
+}
+
+test "a language of 10 columns is whole beside the widest figures" {
+  language = each("Vietnamese", "明".repeat(5))
+  var script = ""
+  for n in 0..99 { script.add("0 sign_in A{n} {language}\n") }
+  for n in 0..1000 { script.add("-90000 call {n} {language}\n") }
+
+  // Others fill the table until it scrolls.
+  for n in 0..each(0, 20) { script.add("0 sign_in B{n} L{n}\n") }
+  var screen = Screen.new("", size: (each(80, 81, 120), 24))
+  screen.app.board = Board.new(15m, lost_after: 48h, minimums: keep("{language}=99"))
+  screen.add(script)
+  expect screen.shows("│ {language} 1000 25:10:00 901 99 99/99 0 0 –")
 }
 
 test "a shortage is red, and a wait is yellow once it's over the target" {
