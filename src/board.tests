@@ -21,8 +21,8 @@ test "the second speaker goes when the first is really back" {
 
   play(edit board, "60 break Ana")
   expect board.advice("Ana", at: 60) is none
-  expect board.advice("Ben", at: 60) == :from(second(60) + 20m, "Somali")
-  expect board.advice("Ben", at: 1300) == :awaits_return("Somali")
+  expect board.advice("Ben", at: 60) == :from(second(60) + 20m, :speaker("Somali"))
+  expect board.advice("Ben", at: 1300) == :awaits_return(:speaker("Somali"))
 
   play(edit board, "1310 ready Ana")
   expect board.advice("Ben", at: 1310) == :go_now
@@ -34,14 +34,14 @@ test "advice is taken back when a caller arrives or the cover leaves" {
   expect board.advice("Ana", at: 2) == :callers_first("Somali")
 
   play(edit board, "3 sign_out Ben")
-  expect board.advice("Ana", at: 3) == :only_speaker("Somali") and board.requests.size == 1
+  expect board.advice("Ana", at: 3) == :no_cover(:speaker("Somali")) and board.requests.size == 1
 }
 
 test "the supervisor can reorder, shorten and cancel requests" {
   var board = both_queued()
   board.move_to_front("Ben")
   for _ in 0..5 { board.shorten_break("Ben") }
-  expect board.advice("Ana", at: 0) == :from(second(0) + 5m, "Somali")
+  expect board.advice("Ana", at: 0) == :from(second(0) + 5m, :speaker("Somali"))
 
   board.cancel_break("Ben")
   expect board.advice("Ana", at: 0) == :go_now

@@ -150,11 +150,11 @@ fn request_keys(edit app: App, name: Name) {
 }
 
 table advice_style(advice: Advice) -> Style {
-  :go_now                              => good
-  :sent or :after_call                 => plain
+  :go_now                          => good
+  :sent or :after_call             => plain
   :callers_first(_) or :from(_, _) or :awaits_return(_) => caution
-  :only_speaker(_) or :feed_is_down(_) => alarm
-  :already_on_break                    => muted
+  :no_cover(_) or :feed_is_down(_) => alarm
+  :already_on_break                => muted
 }
 
 // From across the room, green means go.

@@ -10,11 +10,14 @@ pub type Advice =
   | sent                     // The supervisor has sent the agent, who now counts as on a break.
   | after_call               // Nothing else is in the way.
   | callers_first(Language)  // A waiting caller needs the agent.
-  | from(Moment, Language)   // Until then, the language would be left without a speaker.
-  | awaits_return(Language)  // The language's other speakers are all late back from breaks.
-  | only_speaker(Language)
+  | from(Moment, Need)       // Until then, other breaks leave nobody else to meet the need.
+  | awaits_return(Need)      // It can't be met until someone who's late is back.
+  | no_cover(Need)           // It couldn't be met even if everyone else were on duty.
   | already_on_break
   | feed_is_down(Outage)
+
+// What a language has to keep while an agent is away.
+pub type Need = speaker(Language) | minimum(Language)
 
 // Why the board may no longer know what's happening in the room.
 pub type Outage = unreadable | silent
@@ -147,7 +150,7 @@ pub fn Plan.book(edit self, agent: Size, length: Duration) {
   start = match advice {
     :go_now | :after_call | :callers_first(_) | :awaits_return(_) => some(@now)
     :from(time, _) => time
-    :sent | :only_speaker(_) | :already_on_break | :feed_is_down(_) => none
+    :sent | :no_cover(_) | :already_on_break | :feed_is_down(_) => none
   }
 
   if start is some(time) { @absences[agent] = Span { start: time, end: time + length } }
@@ -177,7 +180,7 @@ pub fn Plan.advise(self, agent: Size, length: Duration) -> Advice {
 
   // There's no forecast for a language whose other speakers are all late back.
   for language in asking.languages {
-    if not @has_other_speaker(agent, language) { return :awaits_return(language) }
+    if not @has_other_speaker(agent, language) { return :awaits_return(:speaker(language)) }
   }
 
   if @remaining.duties[agent] is :covers(language) and @remaining.without(agent) is none {
@@ -213,7 +216,7 @@ fn Plan.delay(self, agent: Size, length: Duration) -> Advice? {
   var gaps = List<(Span, Language)>()
   for language in @cover.agents[agent].languages {
     others = @absences_of_others(agent, language)
-    if others.is_empty() { return :only_speaker(language) }
+    if others.is_empty() { return :no_cover(:speaker(language)) }
 
     // Nobody knows when a late agent will be back, so the break has to fit around the others.
     expected = others.filter(absence => not @is_overdue(absence))
@@ -225,7 +228,7 @@ fn Plan.delay(self, agent: Size, length: Duration) -> Advice? {
   for (gap, language) in gaps {
     if gap.start < start + length and start < gap.end {
       start = gap.end
-      advice = :from(start, language)
+      advice = :from(start, :speaker(language))
     }
   }
 

@@ -22,37 +22,37 @@ test "two speakers of a language take turns, and others needn't wait for them" {
     agent("B Somali"),
     agent("C English"),
     talking("D English"),
-  ]) == [:go_now, :from(now + 15m, "Somali"), :go_now]
+  ]) == [:go_now, :from(now + 15m, :speaker("Somali")), :go_now]
 }
 
 test "the only speaker is never sent, and holds nobody up" {
   expect advice_for(2, [agent("A English Somali"), agent("B English")])
-    == [:only_speaker("Somali"), :go_now]
+    == [:no_cover(:speaker("Somali")), :go_now]
 }
 
 test "a break waits until every one of the agent's languages has cover" {
   expect advice_for(1, [agent("A Somali Spanish"), away("B Somali", 9m), away("C Spanish", 4m)])
-    == [:from(now + 9m, "Somali")]
+    == [:from(now + 9m, :speaker("Somali"))]
 }
 
 test "someone who's late back isn't counted on" {
   expect advice_for(1, [agent("A Somali"), away("B Somali", each(0s, -1h))])
-    == [:awaits_return("Somali")]
+    == [:awaits_return(:speaker("Somali"))]
 }
 
 test "an agent who's finishing a call keeps their turn" {
   expect advice_for(2, [talking("A Somali"), agent("B Somali")])
-    == [:after_call, :from(now + 15m, "Somali")]
+    == [:after_call, :from(now + 15m, :speaker("Somali"))]
   expect advice_for(2, [talking("A Somali"), agent("B Somali"), away("C Somali", -1m)])
-    == [:after_call, :from(now + 15m, "Somali")]
+    == [:after_call, :from(now + 15m, :speaker("Somali"))]
 }
 
 test "a later request may go first only if it's over before it's needed as cover" {
   back_in = each(14m, 15m)
   agents = [agent("A Somali English"), agent("B English"), away("C Somali", back_in)]
   expect advice_for(2, agents) == [
-    :from(now + back_in, "Somali"),
-    if back_in == 15m { :go_now } else { :from(now + 29m, "English") },
+    :from(now + back_in, :speaker("Somali")),
+    if back_in == 15m { :go_now } else { :from(now + 29m, :speaker("English")) },
   ]
 }
 
@@ -63,12 +63,13 @@ test "a later request can't go first by counting on someone who's late back" {
     away("C Somali", 5m),
     away("D English", -1h),
   ]
-  expect advice_for(2, agents) == [:from(now + 5m, "Somali"), :from(now + 20m, "English")]
+  expect advice_for(2, agents)
+    == [:from(now + 5m, :speaker("Somali")), :from(now + 20m, :speaker("English"))]
 }
 
 test "a break is forecast for when a colleague is due back, though another is late" {
   expect advice_for(1, [agent("A Somali"), away("B Somali", 5m), away("C Somali", -1h)])
-    == [:from(now + 5m, "Somali")]
+    == [:from(now + 5m, :speaker("Somali"))]
 }
 
 test "a caller holds back an agent, even by way of a multilingual colleague" {
@@ -103,7 +104,8 @@ test "a busy agent is held if they'd take a caller over from someone ahead of th
 
 test "an agent who's held by callers keeps their turn" {
   agents = [talking("A Somali"), talking("B Somali"), away("C Somali", -1m)]
-  expect advice_for(2, agents, ["Somali"]) == [:callers_first("Somali"), :from(now + 15m, "Somali")]
+  expect advice_for(2, agents, ["Somali"])
+    == [:callers_first("Somali"), :from(now + 15m, :speaker("Somali"))]
 }
 
 test "there's no advice without a feed" {
@@ -154,7 +156,7 @@ test "each break is booked at the first minute that it fits, and nobody is kept 
     advice = plan.advice[i] else panic("it was just booked")
 
     start = List.filled_by(200, n => n).find_where(n => fits(agents, breaks, i, n, minutes))
-    expect (advice is :only_speaker(_)) == (start is none)
+    expect (advice is :no_cover(_)) == (start is none)
     if start is some(minute) {
       breaks.push((i, minute, minute + minutes))
       expect (if advice is :from(time, _) { time } else { now }) == now + 1m * minute
@@ -169,8 +171,9 @@ test "each break is booked at the first minute that it fits, and nobody is kept 
       }
       :callers_first(_) => expect not is_free or not can_answer_all(others, covered)
       :after_call => expect not is_free
-      :awaits_return(language) => expect has_only_late_cover(agents, asking, language)
-      :from(_, _) | :only_speaker(_) => {}
+      :awaits_return(:speaker(language)) => expect has_only_late_cover(agents, asking, language)
+      :awaits_return(:minimum(_)) => panic("there are no minimums")
+      :from(_, _) | :no_cover(_) => {}
       :sent | :already_on_break | :feed_is_down(_) => panic("none of these is so")
     }
   }

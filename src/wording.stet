@@ -51,7 +51,7 @@ pub fn verdict(advice: Advice, zone: Zone) -> Text {
     :after_call => "after call"
     :callers_first(_) | :awaits_return(_) | :feed_is_down(_) => "wait"
     :from(time, _) => "from {minute(zone, time)}"
-    :only_speaker(_) => "no cover"
+    :no_cover(_) => "no cover"
     :already_on_break => no_value
   }
 }
@@ -64,7 +64,7 @@ pub fn outlook(advice: Advice, zone: Zone) -> Text {
     :after_call => "soon"
     :callers_first(_) | :awaits_return(_) | :feed_is_down(_) => "wait"
     :from(time, _) => minute(zone, time)
-    :only_speaker(_) => "no"
+    :no_cover(_) => "no"
     :sent | :already_on_break => no_value
   }
 }
@@ -75,9 +75,12 @@ pub fn reason(advice: Advice) -> Text {
     :sent => "Counted as on a break"
     :after_call => "Once the call is done"
     :callers_first(language) => "Needed for {language} callers"
-    :from(_, language) => "Once {language} has cover"
-    :awaits_return(language) => "{language} cover is late back"
-    :only_speaker(language) => "The only {language} speaker"
+    :from(_, :speaker(language)) => "Once {language} has cover"
+    :from(_, :minimum(language)) => "Once {language} minimum has cover"
+    :awaits_return(:speaker(language)) => "{language} cover is late back"
+    :awaits_return(:minimum(language)) => "{language} minimum: cover is late back"
+    :no_cover(:speaker(language)) => "The only {language} speaker"
+    :no_cover(:minimum(language)) => "Needed for {language} minimum"
     :already_on_break => "Already on one"
     :feed_is_down(:unreadable) => "The feed can't be read"
     :feed_is_down(:silent) => "The feed is silent"

@@ -17,7 +17,7 @@ test "a break is shown at the first whole minute that's safe" (ms: u16) {
   safe = nine + 20ms * Int(ms)
   first =
     List.filled_by(30, n => n).find_where(n => nine + 1m * n >= safe) else panic("it's sooner")
-  advice = Advice.from(safe, "Somali")
+  advice = Advice.from(safe, :speaker("Somali"))
   expect verdict(advice, Zone.new_utc()) == "from 09:{first.zero_pad(2)}"
   expect outlook(advice, Zone.new_utc()) == "09:{first.zero_pad(2)}"
 }
@@ -28,16 +28,19 @@ fn words_for(advice: Advice) -> (Text, Text, Text) {
 }
 
 test words_for {
-  :go_now                    => ("GO NOW", "ok", "Others can cover")
-  :sent                      => ("sent", "–", "Counted as on a break")
-  :after_call                => ("after call", "soon", "Once the call is done")
-  :callers_first("Somali")   => ("wait", "wait", "Needed for Somali callers")
-  :from(nine, "Somali")      => ("from 09:00", "09:00", "Once Somali has cover")
-  :awaits_return("Somali")   => ("wait", "wait", "Somali cover is late back")
-  :only_speaker("Somali")    => ("no cover", "no", "The only Somali speaker")
-  :already_on_break          => ("–", "–", "Already on one")
-  :feed_is_down(:silent)     => ("wait", "wait", "The feed is silent")
-  :feed_is_down(:unreadable) => ("wait", "wait", "The feed can't be read")
+  :go_now                            => ("GO NOW", "ok", "Others can cover")
+  :sent                              => ("sent", "–", "Counted as on a break")
+  :after_call                        => ("after call", "soon", "Once the call is done")
+  :callers_first("Somali")           => ("wait", "wait", "Needed for Somali callers")
+  :from(nine, :speaker("Somali"))    => ("from 09:00", "09:00", "Once Somali has cover")
+  :awaits_return(:speaker("Somali")) => ("wait", "wait", "Somali cover is late back")
+  :no_cover(:speaker("Somali"))      => ("no cover", "no", "The only Somali speaker")
+  :from(nine, :minimum("Thai"))      => ("from 09:00", "09:00", "Once Thai minimum has cover")
+  :awaits_return(:minimum("Thai"))   => ("wait", "wait", "Thai minimum: cover is late back")
+  :no_cover(:minimum("Thai"))        => ("no cover", "no", "Needed for Thai minimum")
+  :already_on_break                  => ("–", "–", "Already on one")
+  :feed_is_down(:silent)             => ("wait", "wait", "The feed is silent")
+  :feed_is_down(:unreadable)         => ("wait", "wait", "The feed can't be read")
 }
 
 test stopwatch {
