@@ -4,7 +4,7 @@ import io
 import random
 import system { FakeDisk }
 import ./figures
-import ./helpers { any_minimums, can_answer_all, feed_text, languages }
+import ./helpers { any_minimums, can_answer_all, feed_text, filled_places, languages }
 import ./minimums { Minimums }
 import ./model { Model }
 import ./roster { Agent }
@@ -95,6 +95,7 @@ fn Pair.expect_safe_advice(self) {
   on_duty = @model.agents(@app.now.seconds()).filter(agent => agent.status is not :on_break(_))
   staying = on_duty.filter(agent => plan.advice_for(agent.name) != :go_now)
   expect can_answer_all(staying, @model.covered(@app.now.seconds()))
+  expect filled_places(staying, @model.wanted) == filled_places(on_duty, @model.wanted)
   for language in on_duty.flat_map(agent => agent.languages) {
     expect staying.any(agent => agent.languages.has(language))
   }

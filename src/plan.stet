@@ -2,6 +2,7 @@
 // and each is fitted around the breaks that are under way and those booked before it.
 import ./cover { Cover, covering, is_best }
 import ./events { Language, Name }
+import ./forecast { Forecast, Span }
 import ./minimums { Minimums }
 import ./roster { Agent }
 
@@ -22,11 +23,9 @@ pub type Need = speaker(Language) | minimum(Language)
 // Why the board may no longer know what's happening in the room.
 pub type Outage = unreadable | silent
 
-// The time from `start` up to, but not including, `end`.
-data Span { start: Moment, end: Moment }
-
 // `cover` is the matching as things stand, and `remaining` is one without those who are told to go.
-// `places` matches the same agents to the places that `minimums` gives.
+// `places` and `remaining_places` are the same for the places that `minimums` gives. In `expected`,
+// those who are late back stay away, and in `if_all_return` they're back now.
 // `advice` and `absences` have an entry for each of the cover's agents. A speaker of a `needed`
 // language who came free would go to cover an uncovered caller, or to let an earlier request go.
 pub type Plan {
@@ -36,6 +35,9 @@ pub type Plan {
   pub readonly minimums: Minimums,
   pub readonly places: Cover,
   remaining: Cover,
+  remaining_places: Cover,
+  expected: Forecast,
+  if_all_return: Forecast,
   absences: List<Span?>,
   needed: Set<Language> = Set(),
   now: Moment,
@@ -106,6 +108,13 @@ pub fn Plan.new(
 
   advice: List<Advice?> = List.filled(agents.size, none)
   places = minimums.fill(agents)
+  everyone = minimums.fill_from_everyone(agents)
+  var punctual = copy everyone, under_way = List<(Size, Span)>()
+  for i, absence in absences {
+    span = absence else continue
+    if span.end <= now { punctual.remove(i) } else { under_way.push((i, span)) }
+  }
+
   cover = Cover.new(agents, waiting)
   var plan = Plan {
     cover,
@@ -113,10 +122,18 @@ pub fn Plan.new(
     minimums,
     places,
     remaining: cover,
+    remaining_places: places,
+    expected: Forecast.new(punctual),
+    if_all_return: Forecast.new(everyone),
     absences,
     waiting,
     now,
     outage,
+  }
+
+  // With the longest first, each break changes only the forecast's first stretch.
+  for (agent, span) in reverse under_way.sorted_by(((_, each)) => each.end) {
+    plan.add_absence(agent, span)
   }
 
   for language in Set.of(plan.waiting) {
@@ -143,6 +160,7 @@ pub fn Plan.book(edit self, agent: Size, length: Duration) {
   advice = @advise(agent, length)
   if advice is :go_now {
     @remaining = @remaining.without(agent) else panic("an agent who's told to go isn't needed")
+    @remaining_places = @remaining_places.without(agent) else panic("nor is a place left empty")
   }
 
   if advice is :callers_first(language) { @remaining.add_relief(language, edit @needed) }
@@ -153,8 +171,17 @@ pub fn Plan.book(edit self, agent: Size, length: Duration) {
     :sent | :no_cover(_) | :already_on_break | :feed_is_down(_) => none
   }
 
-  if start is some(time) { @absences[agent] = Span { start: time, end: time + length } }
+  if start is some(time) {
+    @add_absence(agent, Span { start: time, end: time + length })
+  }
+
   @advice[agent] = advice
+}
+
+fn Plan.add_absence(edit self, agent: Size, absence: Span) {
+  @absences[agent] = absence
+  @expected.add_absence(agent, absence)
+  @if_all_return.add_absence(agent, absence)
 }
 
 // There's nothing to book for a request that's been sent, since its agent is given as on a break.
@@ -183,10 +210,9 @@ pub fn Plan.advise(self, agent: Size, length: Duration) -> Advice {
     if not @has_other_speaker(agent, language) { return :awaits_return(:speaker(language)) }
   }
 
-  if @remaining.duties[agent] is :covers(language) and @remaining.without(agent) is none {
-    return :callers_first(language)
-  }
-
+  // If a place would be lost now, then the break fitted only by counting on someone who's late.
+  if @remaining_places.needs(agent) is some(language) { return :awaits_return(:minimum(language)) }
+  if @remaining.needs(agent) is some(language) { return :callers_first(language) }
   if asking.is_free() { return :go_now }
 
   // The clearest reason is a language that the board shows as short.
@@ -207,8 +233,7 @@ fn Plan.has_other_speaker(self, agent: Size, language: Language) -> Bool {
   false
 }
 
-// Returns why the break can't start now, if other breaks or the lack of a second speaker rule it
-// out.
+// Returns why the break can't start now, if other breaks or the lack of cover rule it out.
 fn Plan.delay(self, agent: Size, length: Duration) -> Advice? {
   require agent < @cover.agents.size
   claim not is_leaving(result)
@@ -223,16 +248,25 @@ fn Plan.delay(self, agent: Size, length: Duration) -> Advice? {
     if overlap(expected) is some(gap) { gaps.push((gap, language)) }
   }
 
+  if @if_all_return.always_needs(agent) is some(language) { return :no_cover(:minimum(language)) }
+
+  // A break that can't fit without someone who's late keeps its turn, as if they were back.
+  forecast = if @expected.always_needs(agent) is none { @expected } else { @if_all_return }
   gaps.sort_by(((gap, _)) => gap.start)
   var start = @now, advice: Advice? = none
-  for (gap, language) in gaps {
-    if gap.start < start + length and start < gap.end {
+  loop {
+    absence = Span { start, end: start + length }
+    if gaps.first_where(((gap, _)) => gap.start < absence.end and start < gap.end)
+        is some((gap, language)) {
       start = gap.end
       advice = :from(start, :speaker(language))
+    } else if forecast.needs_until(agent, absence) is some((end, language)) {
+      start = end
+      advice = :from(start, :minimum(language))
+    } else {
+      return advice
     }
   }
-
-  advice
 }
 
 fn Plan.is_overdue(self, absence: Span?) -> Bool { absence is some(span) and span.end <= @now }

@@ -1,5 +1,8 @@
 import random
-import ./helpers { agent, answerable, any_agents, any_callers, can_answer_all }
+import ./helpers {
+  agent, answerable, any_agents, any_callers, any_minimums, can_answer_all, filled_places, keep,
+  languages,
+}
 
 const now = Moment.from_seconds(36_000)
 
@@ -10,8 +13,13 @@ fn away(words: Str, back_in: Duration) -> Agent {
 fn talking(words: Str) -> Agent { Agent { ..agent(words), calls: ["7"] } }
 
 // Books 15 minutes for each of the first `count` agents, in order.
-fn advice_for(count: Size, agents: List<Agent>, waiting: List<Language> = []) -> List<Advice> {
-  var plan = Plan.new(agents, waiting, now, outage: none)
+fn advice_for(
+  count: Size,
+  agents: List<Agent>,
+  waiting: List<Language> = [],
+  minimums: Str = "",
+) -> List<Advice> {
+  var plan = Plan.new(agents, waiting, now, outage: none, keep(minimums))
   for i in 0..count { plan.book(i, 15m) }
   plan.advice.filter_map(advice => advice)
 }
@@ -114,6 +122,34 @@ test "there's no advice without a feed" {
   expect plan.advise(0, 15m) == :feed_is_down(outage)
 }
 
+test "a shortage doesn't hold an agent whose leaving costs no place" {
+  agents = [agent("A English"), agent("B Somali"), agent("C English"), agent("D Somali")]
+  expect advice_for(2, agents, minimums: "English=3,Somali=1,Hmong=1")
+    == [:no_cover(:minimum("English")), :go_now]
+}
+
+test "a break waits for a colleague who can free another for its place" {
+  agents = [agent("A English"), agent("B English Somali"), away("C Somali", 5m)]
+  expect advice_for(1, agents, minimums: "English=1,Somali=1")
+    == [:from(now + 5m, :minimum("English"))]
+}
+
+test "a break can't begin when a colleague returns to an empty place" {
+  agents = [agent("A English"), agent("B English"), away("C English", 5m), away("D English", 9m)]
+  expect advice_for(1, agents, minimums: "English=3") == [:from(now + 9m, :minimum("English"))]
+}
+
+test "a request whose place waits for someone late keeps its turn, and shows other breaks' end" {
+  agents = [agent("A English"), agent("B English"), agent("C English"), away("D English", -1m)]
+  expect advice_for(2, agents, minimums: "English=3")
+    == [:awaits_return(:minimum("English")), :from(now + 15m, :minimum("English"))]
+}
+
+test "a break that can fit without someone who's late doesn't count on them" {
+  agents = [agent("A English"), agent("B English"), away("C English", 5m), away("D English", -1m)]
+  expect advice_for(1, agents, minimums: "English=2") == [:from(now + 5m, :minimum("English"))]
+}
+
 fn is_late(agent: Agent) -> Bool { agent.status is :on_break(due_back) and due_back <= now }
 
 // Others speak the language, but every one of them is late back.
@@ -142,12 +178,55 @@ fn fits(agents: [Agent], breaks: [(Int, Int, Int)], asking: Int, start: Int, min
   true
 }
 
-test "each break is booked at the first minute that it fits, and nobody is kept back needlessly" {
-  var rng = random.new(each(0..2000))
-  agents = any_agents(edit rng, now)
+// Whether the places would be fewer without `asking` than with them. Only `present` are on duty.
+fn costs_a_place(present: [Agent], asking: Agent, wanted: [Int]) -> Bool {
+  others = present
+    .filter(other => other.name != asking.name)
+    .map(other => Agent { ..other, status: :ready })
+  filled_places(others, wanted).size < filled_places(others + [asking], wanted).size
+}
+
+// The same model for places. Whoever is late stays away, unless the break can't fit without them.
+fn keeps_places(
+  agents: [Agent],
+  wanted: [Int],
+  breaks: [(Int, Int, Int)],
+  asking: Int,
+  minute: Int,
+) -> Bool {
+  awaits_late = costs_a_place(agents.filter(other => not is_late(other)), agents[asking], wanted)
+  var present = List<Agent>()
+  for i, other in agents {
+    is_away = (is_late(other) and not awaits_late)
+      or breaks.any(((who, from, to)) => who == i and from <= minute < to)
+      or (other.status is :on_break(due_back) and now + 1m * minute < due_back)
+    if not is_away { present.push(other) }
+  }
+
+  not costs_a_place(present, agents[asking], wanted)
+}
+
+// Half of the seeds have minimums, and more agents to meet them.
+fn any_hotline(edit rng: random.Rng, seed: Int) -> (List<Agent>, List<Language>, Minimums) {
+  var agents = any_agents(edit rng, now)
   callers = any_callers(edit rng)
+  if seed < 2000 { return (agents, callers, Minimums.new()) }
+
+  for other in any_agents(edit rng, now).first_items(3) {
+    agents.push(Agent { ..other, name: "other {other.name}" })
+  }
+
+  (agents, callers, any_minimums(edit rng))
+}
+
+test "each break is booked at the first minute that it fits, and nobody is kept back needlessly" {
+  set_time_limit(120s)
+  seed = each(0..4000)
+  var rng = random.new(seed)
+  (agents, callers, minimums) = any_hotline(edit rng, seed)
+  wanted: List<Int> = languages.map(language => minimums.wanted(language))
   covered = answerable(agents, callers)
-  var plan = Plan.new(agents, callers, now, outage: none)
+  var plan = Plan.new(agents, callers, now, outage: none, minimums)
   var breaks = List<(Int, Int, Int)>(), staying = agents
   for i, asking in agents {
     if asking.status is :on_break(_) or rng.chance(0.2) { continue }
@@ -155,8 +234,29 @@ test "each break is booked at the first minute that it fits, and nobody is kept 
     plan.book(i, 1m * minutes)
     advice = plan.advice[i] else panic("it was just booked")
 
-    start = List.filled_by(200, n => n).find_where(n => fits(agents, breaks, i, n, minutes))
+    // Nothing changes once the last break is over.
+    all_back = max(breaks.map(((_, _, to)) => to).max() else 0, 15)
+    is_safe =
+      List.filled_by(Size(all_back + minutes), n => keeps_places(agents, wanted, breaks, i, n))
+    start = List.filled_by(Size(all_back + 1), n => n).find_where(n => {
+      is_safe[n..n + minutes].all(safe => safe) and fits(agents, breaks, i, n, minutes)
+    })
+
     expect (advice is :no_cover(_)) == (start is none)
+    if advice is :from(_, :minimum(language))
+        | :awaits_return(:minimum(language))
+        | :no_cover(:minimum(language)) {
+      expect asking.languages.has(language) and minimums.wanted(language) > 0
+    }
+
+    // The reason for a time is one that still held a minute earlier.
+    if advice is :from(_, need) and start is some(minute) {
+      match need {
+        :speaker(_) => expect not fits(agents, breaks, i, minute - 1, 1)
+        :minimum(_) => expect not is_safe[minute - 1]
+      }
+    }
+
     if start is some(minute) {
       breaks.push((i, minute, minute + minutes))
       expect (if advice is :from(time, _) { time } else { now }) == now + 1m * minute
@@ -167,29 +267,39 @@ test "each break is booked at the first minute that it fits, and nobody is kept 
     match advice {
       :go_now => {
         expect is_free and can_answer_all(others, covered)
+        expect filled_places(others, wanted) == filled_places(agents, wanted)
         staying = others
       }
       :callers_first(_) => expect not is_free or not can_answer_all(others, covered)
       :after_call => expect not is_free
       :awaits_return(:speaker(language)) => expect has_only_late_cover(agents, asking, language)
-      :awaits_return(:minimum(_)) => panic("there are no minimums")
-      :from(_, _) | :no_cover(_) => {}
+      :awaits_return(:minimum(_)) =>
+        expect costs_a_place(agents.filter(other => not is_late(other)), asking, wanted)
+      :no_cover(:minimum(_)) => expect costs_a_place(agents, asking, wanted)
+      :no_cover(:speaker(language)) =>
+        expect agents.count(other => other.languages.has(language)) == 1
+      :from(_, _) => {}
       :sent | :already_on_break | :feed_is_down(_) => panic("none of these is so")
     }
   }
 }
 
 // Books 15 minutes for each agent in the queue, and returns what the last of them is told.
-fn last_advice(agents: List<Agent>, callers: List<Language>, queue: [Size]) -> Advice? {
-  var plan = Plan.new(agents, callers, now, outage: none)
+fn last_advice(
+  agents: List<Agent>,
+  callers: List<Language>,
+  minimums: Minimums,
+  queue: [Size],
+) -> Advice? {
+  var plan = Plan.new(agents, callers, now, outage: none, minimums)
   for i in queue { plan.book(i, 15m) }
   plan.advice[try queue.last()]
 }
 
 test "a busy agent is told \"after call\" just when they'd be told to go if it ended now" {
-  var rng = random.new(each(0..2000))
-  agents = any_agents(edit rng, now)
-  callers = any_callers(edit rng)
+  seed = each(0..4000)
+  var rng = random.new(seed)
+  (agents, callers, minimums) = any_hotline(edit rng, seed)
   var queue = List<Size>()
   for i, asking in agents {
     if asking.status is :on_break(_) or rng.chance(0.2) { continue }
@@ -198,8 +308,8 @@ test "a busy agent is told \"after call\" just when they'd be told to go if it e
 
     var afterward = copy agents
     afterward[i] = Agent { ..asking, status: :ready, calls: [] }
-    advice = last_advice(agents, callers, queue)
-    match last_advice(afterward, callers, queue) {
+    advice = last_advice(agents, callers, minimums, queue)
+    match last_advice(afterward, callers, minimums, queue) {
       some(:go_now) => expect advice == :after_call
       some(:callers_first(_)) => expect advice is some(:callers_first(_))
       other => expect advice == other
