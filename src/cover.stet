@@ -147,16 +147,6 @@ pub fn Cover.needs(self, agent: Size) -> Language? {
   if @duties[agent] is :covers(language) and @without(agent) is none { language } else { none }
 }
 
-// Takes the agent away, and has the others make up for them if they can.
-pub fn Cover.remove(edit self, agent: Size) {
-  require agent < @agents.size
-
-  var searched = Set<Language>()
-  if replace(edit @duties[agent], :unavailable) is :covers(language) {
-    _ = cover_one_more(@agents, edit @duties, language, edit searched)
-  }
-}
-
 // Adds the languages in which one more free speaker would help with `language`'s callers: that one,
 // and any from which its speakers could then be moved, directly or through other agents.
 pub fn Cover.add_relief(self, language: Language, edit relief: Set<Language>) {

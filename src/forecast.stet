@@ -1,37 +1,86 @@
 // Who would fill the places at each time to come, as agents leave for breaks and return.
-import ./cover { Cover }
+//
+// A long queue takes tens of thousands of searches, so this has its own matching, on numbered
+// languages, which is far quicker than a Cover. It needn't prefer one place to another, since it
+// asks only whether fewer would be filled.
 import ./events { Language }
+import ./minimums { Minimums }
+import ./roster { Agent }
 
 // The time from `start` up to, but not including, `end`.
 pub data Span { start: Moment, end: Moment }
 
+// What an agent does about places. `fills` has a position in the forecast's `languages`.
+type Role = absent | spare | fills(Size)
+
 // A time in which nobody leaves or returns. It starts at the end of the one before.
-data Stretch { end: Moment, places: Cover }
+data Stretch { end: Moment, roles: List<Role> }
 
-// `stretches` are in order of time, and `afterward` is for when all the breaks are over.
-pub type Forecast { stretches: List<Stretch> = [], afterward: Cover }
+// `speakers` lists the agents for each of `languages`. `stretches` are in order of time, and
+// `afterward` is for when all the breaks are over.
+pub type Forecast {
+  languages: List<Language>,
+  speakers: List<List<Size>>,
+  stretches: List<Stretch> = [],
+  afterward: List<Role>,
+}
 
-pub fn Forecast.new(take places: Cover) -> Forecast { Forecast { afterward: places } }
+// Starts with every agent on duty.
+pub fn Forecast.new(agents: [Agent], minimums: Minimums) -> Forecast {
+  languages = minimums.languages()
+  speakers = languages.map(language => speakers_of(agents, language))
+
+  // Those who can't fill any place are left out, so that their breaks take no work.
+  var roles = agents.map(agent => {
+    if languages.any(language => agent.speaks(language)) { Role.spare } else { Role.absent }
+  })
+
+  for number, language in languages {
+    for _ in 0..minimums.wanted(language) {
+      var searched = List.filled(speakers.size, false)
+      if not fill_one_more(speakers, edit roles, number, edit searched) { break }
+    }
+  }
+
+  Forecast { languages, speakers, afterward: roles }
+}
+
+fn speakers_of(agents: [Agent], language: Language) -> List<Size> {
+  var speakers = List<Size>()
+  for i, agent in agents {
+    if agent.speaks(language) { speakers.push(i) }
+  }
+
+  speakers
+}
+
+// Takes the agent away for good.
+pub fn Forecast.leave_out(edit self, agent: Size) {
+  _ = remove(@speakers, edit @afterward, agent)
+  for edit stretch in @stretches { _ = remove(@speakers, edit stretch.roles, agent) }
+}
 
 pub fn Forecast.add_absence(edit self, agent: Size, absence: Span) {
-  if @afterward.duties[agent] is :unavailable { return }
+  if @afterward[agent] is :absent { return }
   @split(absence.start)
   @split(absence.end)
   for edit stretch in @stretches {
-    if absence.start < stretch.end <= absence.end { stretch.places.remove(agent) }
+    if absence.start < stretch.end <= absence.end {
+      _ = remove(@speakers, edit stretch.roles, agent)
+    }
   }
 }
 
 // Makes sure that a stretch ends at this time.
 fn Forecast.split(edit self, end: Moment) {
   at = @stretches.find_where(stretch => stretch.end >= end)
-    else return @stretches.push(Stretch { end, places: @afterward })
+    else return @stretches.push(Stretch { end, roles: @afterward })
 
   if @stretches[at].end > end { @stretches.insert(at, Stretch { ..@stretches[at], end }) }
 }
 
 // Returns a language if the agent's leaving would cost a place even once all the breaks are over.
-pub fn Forecast.always_needs(self, agent: Size) -> Language? { @afterward.needs(agent) }
+pub fn Forecast.always_needs(self, agent: Size) -> Language? { @needs(@afterward, agent) }
 
 // Of the stretches that overlap `absence`, finds the last in which the agent's leaving would cost a
 // place. Returns its end, and the language whose place the agent fills then.
@@ -39,8 +88,47 @@ pub fn Forecast.needs_until(self, agent: Size, absence: Span) -> (Moment, Langua
   for i, stretch in reverse @stretches {
     if stretch.end <= absence.start { break }
     if i > 0 and @stretches[i - 1].end >= absence.end { continue }
-    if stretch.places.needs(agent) is some(language) { return (stretch.end, language) }
+    if @needs(stretch.roles, agent) is some(language) { return (stretch.end, language) }
   }
 
   none
+}
+
+fn Forecast.needs(self, roles: [Role], agent: Size) -> Language? {
+  :fills(number) = roles[agent] else return none
+  var others = copy roles
+  if remove(@speakers, edit others, agent) { none } else { @languages[number] }
+}
+
+// Takes the agent away, and returns whether the others can fill as many places.
+fn remove(speakers: [List<Size>], edit roles: List<Role>, agent: Size) -> Bool {
+  :fills(language) = replace(edit roles[agent], :absent) else return true
+  var searched = List.filled(speakers.size, false)
+  fill_one_more(speakers, edit roles, language, edit searched)
+}
+
+// Looks for a spare speaker, or else one whose own place can be filled again in the same way.
+fn fill_one_more(
+  speakers: [List<Size>],
+  edit roles: List<Role>,
+  language: Size,
+  edit searched: List<Bool>,
+) -> Bool {
+  searched[language] = true
+  for agent in speakers[language] {
+    if roles[agent] is :spare {
+      roles[agent] = :fills(language)
+      return true
+    }
+  }
+
+  for agent in speakers[language] {
+    :fills(other) = roles[agent] else continue
+    if not searched[other] and fill_one_more(speakers, edit roles, other, edit searched) {
+      roles[agent] = :fills(language)
+      return true
+    }
+  }
+
+  false
 }

@@ -50,14 +50,3 @@ pub fn Minimums.fill(self, agents: [Agent]) -> Cover {
 fn as_if_free(agent: Agent) -> Agent {
   if agent.is_on_duty() { Agent { ..agent, status: :ready, calls: [] } } else { agent }
 }
-
-// Fills the places as if nobody were on a break. Those who can't fill any place are left out, so
-// that their breaks take no work to forecast.
-pub fn Minimums.fill_from_everyone(self, agents: [Agent]) -> Cover {
-  var places = @fill(agents.map(agent => Agent { ..agent, status: :ready }))
-  for i, agent in agents {
-    if not agent.languages.any(language => @by_language.has(language)) { places.remove(i) }
-  }
-
-  places
-}

@@ -108,11 +108,11 @@ pub fn Plan.new(
 
   advice: List<Advice?> = List.filled(agents.size, none)
   places = minimums.fill(agents)
-  everyone = minimums.fill_from_everyone(agents)
-  var punctual = copy everyone, under_way = List<(Size, Span)>()
+  if_all_return = Forecast.new(agents, minimums)
+  var expected = copy if_all_return, under_way = List<(Size, Span)>()
   for i, absence in absences {
     span = absence else continue
-    if span.end <= now { punctual.remove(i) } else { under_way.push((i, span)) }
+    if span.end <= now { expected.leave_out(i) } else { under_way.push((i, span)) }
   }
 
   cover = Cover.new(agents, waiting)
@@ -123,8 +123,8 @@ pub fn Plan.new(
     places,
     remaining: cover,
     remaining_places: places,
-    expected: Forecast.new(punctual),
-    if_all_return: Forecast.new(everyone),
+    expected,
+    if_all_return,
     absences,
     waiting,
     now,
