@@ -61,14 +61,24 @@ fn agents(edit app: App, plan: Plan, columns: Size) {
   agent = everyone[selected]
   app.selected_agent = :of(agent.name)
   if plan.advice[selected] is some(advice) {
-    ui.label("{agent.name} is queued: {wording.reason(advice)}", style: muted)
+    explain("{agent.name} is queued:", advice)
   } else {
     advice = plan.advise(selected, app.board.usual_break)
-    ui.label("A break for {agent.name}? {wording.reason(advice)}", style: muted)
+    explain("A break for {agent.name}?", advice)
   }
 
   if ui.is_pressed(:char('b'), help: "queue") { app.request_break(agent.name) }
   if plan.advice[selected] is not none { request_keys(edit app, agent.name) }
+}
+
+// A reason that's about a minimum is often too long for one line.
+fn explain(lead: Str, advice: Advice) {
+  line = "{lead} {wording.reason(advice)}"
+  if advice is :from(_, :minimum(_)) | :awaits_return(:minimum(_)) | :no_cover(:minimum(_)) {
+    ui.text(line, style: muted)
+  } else {
+    ui.label(line, style: muted)
+  }
 }
 
 // Names and languages share the room that's left, and names get more than their share if they need

@@ -1,4 +1,5 @@
 import ./figures
+import ./helpers { keep }
 
 test "over a shift of constant requests, every language always has a speaker on duty" {
   set_time_limit(120s)
@@ -31,6 +32,25 @@ test "over a shift of constant requests, every language always has a speaker on 
   plan = board.plan(demo.now, outage: none)
   total = figures.measure(board.calls, plan, demo.now, :day, target: 30s).total
   expect total.waiting + total.answered + total.abandoned == demo.call_count
+}
+
+test "when everyone asks at once, all have a break, and no place is ever empty" {
+  set_time_limit(120s)
+  var board = Board.new(15m, minimums: keep("English=4,Spanish=2"))
+  var demo = Demo { now: Moment.epoch(), rng: random.new(each(1, 2)) }
+  for agent in staff {
+    demo.report(edit board, :sign_in(agent))
+    board.request_break(agent.agent)
+  }
+
+  for _ in 0..2 * 3600 {
+    demo.advance(edit board, 1s)
+    places = board.minimums.fill(board.roster.agents())
+    expect places.count("English") == 4 and places.count("Spanish") == 2
+  }
+
+  // Mei alone speaks Mandarin.
+  expect board.requests.map(request => request.agent) == ["Mei"]
 }
 
 test "an agent who's sent starts their break" {
