@@ -28,6 +28,7 @@ pub data App {
   period: Period = :hour,
   selected_agent: Selection = :unused,
   selected_request: Selection = :unused,
+  selected_language: Selection = :unused,
   notice: Text = "",
 }
 

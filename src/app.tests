@@ -76,6 +76,15 @@ fn Pair.press(edit self, key: Char, name: Name) {
   }
 }
 
+fn Pair.press_in_table(edit self, key: Char, at: Size) {
+  @model.press_in_table(key, at)
+  if key == '>' {
+    @app.board.raise_minimum(languages[at])
+  } else {
+    @app.board.lower_minimum(languages[at])
+  }
+}
+
 fn Pair.expect_same_state(self) {
   agents = @app.plan().cover.agents.map(agent => Agent { ..agent, calls: agent.calls.sorted() })
   expect agents == @model.agents(@app.now.seconds())
@@ -132,6 +141,10 @@ test "the board agrees with a plain model of the hotline" {
       pair.press('s', name)
     } else {
       pair.report("{now + clock_errors[rng.below(clock_errors.size)]} {any_event(edit rng)}", now)
+    }
+
+    if seed >= 500 and rng.chance(0.1) {
+      pair.press_in_table(if rng.chance(0.4) { '>' } else { '<' }, rng.below(4))
     }
 
     pair.app.refresh(Moment.from_seconds(now))

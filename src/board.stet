@@ -1,7 +1,7 @@
 // All that the board knows: what the feed has reported, and the supervisor's queue of breaks
 // and minimums.
 import ./calls { Call, Calls, Outcome, default_lost_after }
-import ./events { CallId, Event, Name }
+import ./events { CallId, Event, Language, Name }
 import ./minimums { Minimums }
 import ./plan { Outage, Plan }
 import ./roster { Agent, Roster, Status }
@@ -293,6 +293,10 @@ pub fn Board.shorten_break(edit self, name: Name) {
   place = @place_if_unsent(name) else return
   if @requests[place].length > length_step { @requests[place].length -= length_step }
 }
+
+pub fn Board.raise_minimum(edit self, language: Language) { @minimums.raise(language) }
+
+pub fn Board.lower_minimum(edit self, language: Language) { @minimums.lower(language) }
 
 // The agent is as the feed reported them, but has no lost calls, and is on a break if they've been
 // sent.

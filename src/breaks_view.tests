@@ -315,6 +315,24 @@ test "a later request goes first only if it's back before its place is needed" {
   expect screen.shows("1 Ana 15m from 09:20") and screen.shows("2 Ben 5m GO NOW")
 }
 
+test "a new minimum takes effect at once, but unsends nobody" {
+  script = "{english("Ana Ben Cy")}0 sign_in Dee Somali\n0 sign_in Eli Somali"
+  var screen = Screen.new(script, minimums: "English=3")
+  screen.press("b{down.repeat(3)}b")
+  expect screen.queue_text().contains("1 Ana 15m no cover Needed for English minimum")
+  expect screen.shows("2 Dee 15m GO NOW")
+
+  screen.press("\t\t<")
+  expect screen.shows("English 0 – 0 3 2/2") and screen.shows("1 Ana 15m GO NOW")
+
+  screen.press("\t\ts\t>")
+  expect screen.shows("English 0 – 0 2 2/3")
+  expect screen.shows("1 Ana 15m sent") and screen.shows("2 Dee 15m GO NOW")
+
+  screen.press("{down}>")
+  expect screen.shows("Somali 0 – 0 2 1/1")
+}
+
 test "the agents' list follows the minimums, and gives its whole reason" {
   script =
     "{english("Ana Ben Cy")}0 sign_in Dee-Dee-Margaret Kinyarwanda\n0 sign_in Eli Kinyarwanda"
@@ -398,6 +416,13 @@ test "a key acts only on the highlighted agent, and only a move highlights anoth
         others = screen.requests_apart_from(seen)
         screen.press(["b", "b", "b", "s", "x", "f", "+", "-"][rng.below(8)])
         expect screen.requests_apart_from(seen) == others
+
+        // No language is highlighted, so this does nothing.
+        if list != "languages" {
+          minimums = copy screen.app.board.minimums
+          screen.press(">")
+          expect screen.app.board.minimums == minimums
+        }
       }
       13 | 14 => screen.press("\t")
       15 | 16 => screen.add("600 {["break", "sign_out"][rng.below(2)]} {name}")

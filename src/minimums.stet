@@ -31,6 +31,18 @@ pub fn Minimums.wanted(self, language: Language) -> Size { @by_language.get(lang
 // Returns the languages that have a minimum, in order of name.
 pub fn Minimums.languages(self) -> List<Language> { @by_language.keys().sorted() }
 
+pub fn Minimums.raise(edit self, language: Language) {
+  if Minimum.of(@wanted(language) + 1) is some(minimum) { @by_language[language] = minimum }
+}
+
+pub fn Minimums.lower(edit self, language: Language) {
+  if Minimum.of(@wanted(language) - 1) is some(minimum) {
+    @by_language[language] = minimum
+  } else {
+    _ = @by_language.swap_remove(language)
+  }
+}
+
 // Returns each place's language: every first place, then every second, and so on.
 pub fn Minimums.places(self) -> List<Language> {
   var places = List<(Size, Language)>()

@@ -160,6 +160,12 @@ pub fn Model.press(edit self, key: Char, name: Name, now: Int, says_go_now: Bool
   }
 }
 
+// Does what `>` or `<` does, on the language at this position in `helpers.languages`.
+pub fn Model.press_in_table(edit self, key: Char, at: Size) {
+  if key == '>' and @wanted[at] < 99 { @wanted[at] += 1 }
+  if key == '<' and @wanted[at] > 0 { @wanted[at] -= 1 }
+}
+
 pub fn Model.is_silent(self, now: Int) -> Bool { @silent_since is some(at) and at + 1800 <= now }
 
 pub fn Model.queue(self) -> List<(Name, Duration)> {

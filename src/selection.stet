@@ -1,4 +1,4 @@
-// A list of agents or requests, whose selection never moves to another agent by itself.
+// A list of agents, requests or languages, whose selection never moves to another by itself.
 import extra/term_ui as ui
 import ./events { Name }
 

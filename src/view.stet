@@ -1,11 +1,13 @@
-// The whole screen, and the keys that work anywhere on it.
+// The whole screen, the table's keys, and those that work anywhere.
 import extra/term_ui as ui
 import extra/tui { Style }
 import ./app { App, demo_speed }
 import ./breaks_view
+import ./events { Language }
 import ./feed { Feed }
 import ./figures { Figures, Row, Tally }
 import ./numerals
+import ./selection { Selection }
 import ./styles { alarm, caution, good, muted, plain }
 import ./wording
 
@@ -43,7 +45,7 @@ pub fn show(edit app: App) {
     totals(app, measured.total, columns, is_large: rows >= rows_for_large_numerals)
     is_short = measured.total.uncovered() > 0
     ui.label(wording.headline(measured), style: if is_short { alarm } else { good }, align: :center)
-    languages(app, measured.rows, columns, max_rows: rows * 2 / 5)
+    languages(edit app, measured.rows, columns, max_rows: rows * 2 / 5)
     breaks_view.show(edit app, plan)
     lost_calls(app)
     if app.source is :feed(feed) { feed_warnings(feed) }
@@ -104,16 +106,32 @@ fn totals(app: App, total: Tally, columns: Size, is_large: Bool) {
   )
 }
 
-fn languages(app: App, rows: [Row], columns: Size, max_rows: Size) {
+fn languages(edit app: App, rows: [Row], columns: Size, max_rows: Size) {
   layout = Layout.new(columns, has_places: rows.any(row => row.wanted > 0))
   title = "Languages · answered and abandoned in the last {app.period.title}"
   ui.panel(title, height: :fixed(min(rows.size + 3, max_rows)), padding: (1, 0), () => {
     table_row(layout, column => (column.title, Style { bold: true }))
-    ui.scroll_list("languages", rows.size, i => {
+
+    // A list scrolls to keep its selection in view, which could hide the shortages at the top. So
+    // this one has a selection on show only while it has the focus.
+    names = rows.map(row => row.language)
+    has_focus = ui.has_focus("languages")
+    if has_focus or app.selected_language is not :unused { app.selected_language.follow(names) }
+    selection = if has_focus { app.selected_language } else { Selection.nothing }
+    chosen = selection.list("languages", names, i => {
       row = rows[i]
       table_row(layout, column => cell(row, column, app.target))
     })
+
+    selected = chosen else return
+    app.selected_language = :of(names[selected])
+    minimum_keys(edit app, names[selected])
   })
+}
+
+fn minimum_keys(edit app: App, language: Language) {
+  if ui.is_pressed(:char('>'), help: "raise minimum") { app.board.raise_minimum(language) }
+  if ui.is_pressed(:char('<'), help: "lower minimum") { app.board.lower_minimum(language) }
 }
 
 // The language and the number waiting share `first_width`, so a name can use the room that a short

@@ -6,6 +6,8 @@ import ./screens { Screen, morning }
 
 with Fs, Disk = FakeDisk.new()
 
+const down = "\x1b[B"
+
 test "the board shows a shortage that the head count hides" {
   var screen = Screen.new(morning)
   expect screen.shows("last event 0:10 ago 09:10:00")
@@ -109,6 +111,69 @@ test "a language of 10 columns is whole beside the widest figures" {
   screen.app.board = Board.new(15m, lost_after: 48h, minimums: keep("{language}=99"))
   screen.add(script)
   expect screen.shows("│ {language} 1000 25:10:00 901 99 99/99 0 0 –")
+}
+
+test "a minimum can be changed in the table, and outlasts the feed" {
+  script = "0 sign_in Ana English\n0 sign_in Ben English"
+  var screen = Screen.new(script, minimums: "English=1,Haitian Creole=2")
+  screen.press("b")
+  expect screen.shows("│ Haitian Creole 0 – 0 0 0/2 0 0 – │ │ English 0 – 0 2 1/1")
+  expect screen.shows("1 Ana 15m GO NOW") and not screen.shows("raise minimum")
+
+  // The queue comes before the table.
+  screen.press("\t")
+  expect screen.highlighted().contains("1 Ana")
+  screen.press("\t{down}>")
+  expect screen.text().contains("> raise minimum  < lower minimum  p period  q quit")
+  expect screen.shows("English 0 – 0 2 2/2") and screen.shows("1 Ana 15m no cover")
+
+  io.save("feed", io.read("feed"))
+  screen.wait(1s)
+  expect screen.shows("The feed was replaced") and screen.shows("English 0 – 0 2 2/2")
+
+  screen.press("\x1b[A<<")
+  expect not screen.shows("Haitian Creole") and screen.highlighted().is_empty()
+  screen.press(each("<", ">"))
+  expect screen.app.board.minimums == keep("English=2")
+}
+
+test "a minimum stays between none and 99" {
+  var screen = Screen.new("0 sign_in Ana English")
+  screen.press("\t<>")
+  expect screen.shows("English 0 – 0 1 1/1")
+  screen.press(">".repeat(100))
+  expect screen.shows("English 0 – 0 1 1/99")
+  screen.press("<".repeat(98))
+  expect screen.shows("English 0 – 0 1 1/1")
+  screen.press("<")
+  expect screen.shows("│ English 0 – 0 1 0 0 – │") and not screen.shows("Keep")
+}
+
+test "the selection follows its language when the rows move" {
+  var screen = Screen.new("0 sign_in Ana English\n0 sign_in Ben Somali")
+  screen.press("\t{down}>>>")
+  expect screen.shows("│ Somali 0 – 0 1 1/3 0 0 – │ │ English")
+
+  screen.press("\t")
+  screen.add("600 call a Hmong")
+  screen.press("<\t<")
+  expect screen.app.board.minimums == keep("Somali=2")
+}
+
+test "a click selects a language" {
+  var screen = Screen.new("0 sign_in Ana English\n0 sign_in Ben Somali")
+  screen.press(each("", "\t", "\t\t"))
+  row = screen.text().lines().find_where(line => line.contains("│ Somali"))
+    else panic("it's listed")
+  screen.press("\x1b[<0;4;{row + 1}M\x1b[<0;4;{row + 1}m>")
+  expect screen.app.board.minimums == keep("Somali=1")
+}
+
+test "without the focus, the table doesn't scroll away from shortages to follow its selection" {
+  var screen = Screen.new("0 sign_in Ana English")
+  screen.press(each("", "\t\t"))
+  for n in 0..10 { screen.add("600 call {n} L{n}") }
+  expect screen.shows("│ L0 1 0:00 1")
 }
 
 test "a shortage is red, and a wait is yellow once it's over the target" {
