@@ -187,6 +187,9 @@ pub fn Board.apply(edit self, event: Event) {
     }
   }
 
+  // Only the supervisor changes a minimum.
+  claim @minimums == old @minimums
+
   // Any event shows that the feed is alive, even one that's refused.
   claim @last_event == event.at
 
@@ -349,6 +352,7 @@ pub fn Board.plan(self, now: Moment, outage: Outage?) -> Plan {
   // It's made from the real agents and callers, so Plan's claims are about them too.
   claim @is_counted_by(result.cover.agents, now)
   claim result.waiting == @calls.waiting(now).map(caller => caller.language)
+  claim result.minimums == @minimums and result.places == @minimums.fill(result.cover.agents)
 
   // Each request is given advice, and nobody else is.
   claim every request in @requests { result.advice_for(request.agent) is not none }

@@ -2,6 +2,7 @@
 import ./calls { Caller, Calls, Outcome }
 import ./events { Language }
 import ./plan { Plan }
+import ./roster { Agent }
 
 // How far back answered and abandoned calls are counted.
 pub table Period | length: Duration | title: Str   | next: Period {
@@ -99,11 +100,55 @@ pub fn measure(calls: Calls, plan: Plan, now: Moment, period: Period, target: Du
 
   claim every row in result.rows { row.tally.covered == plan.cover.count(row.language) }
 
-  cover = plan.cover
-  var tallies = Map<Language, Tally>(), total = Tally {}
-  for language in plan.minimums.languages() { tallies[language] = Tally {} }
+  // A language with a minimum has a row, and each row has the plan's places.
+  claim every language in plan.minimums.languages() {
+    result.rows.any(row => row.language == language)
+  }
 
-  for agent in cover.agents {
+  claim every row in result.rows {
+    row.filled == plan.places.count(row.language)
+      and row.wanted == plan.minimums.wanted(row.language)
+  }
+
+  cover = plan.cover
+  var (tallies, total) = count_all(calls, cover.agents, now, period, target)
+  kept = plan.minimums.languages()
+  for at, language in kept {
+    invariant all_count(tallies, total, callers, outcomes, target)
+    invariant every each in kept[..at] { tallies.has(each) }
+
+    _ = tallies.get_or_insert(language, Tally {})
+  }
+
+  var rows = tallies.map((language, tally) => Row {
+    language,
+    tally: Tally { ..tally, covered: cover.count(language) },
+    filled: plan.places.count(language),
+    wanted: plan.minimums.wanted(language),
+  })
+
+  prove every language: Language {
+    if tallies.has(language) { rows.any(row => row.language == language) }
+  }
+
+  rows.sort_by(row => (row.group(), row.language[..]))
+  total.covered = rows.sum(row => row.tally.covered)
+  Figures { rows, total, free_agents: cover.agents.count(agent => agent.is_free()) }
+}
+
+// Returns a tally for each language that's spoken or has calls, and their total.
+fn count_all(
+  calls: Calls,
+  agents: [Agent],
+  now: Moment,
+  period: Period,
+  target: Duration,
+) -> (Map<Language, Tally>, Tally) {
+  spec callers = calls.waiting(now)
+  claim all_count(result.0, result.1, callers, calls.outcomes_since(now - period.length), target)
+
+  var tallies = Map<Language, Tally>(), total = Tally {}
+  for agent in agents {
     invariant all_count(tallies, total, [], [], target)
 
     if agent.is_on_duty() { total.on_duty += 1 }
@@ -134,14 +179,5 @@ pub fn measure(calls: Calls, plan: Plan, now: Moment, period: Period, target: Du
 
   prove seen == calls.ended.filter(outcome => outcome.at >= from) + calls.answered_since(from)
 
-  var rows = tallies.map((language, tally) => Row {
-    language,
-    tally: Tally { ..tally, covered: cover.count(language) },
-    filled: plan.places.count(language),
-    wanted: plan.minimums.wanted(language),
-  })
-
-  rows.sort_by(row => (row.group(), row.language[..]))
-  total.covered = rows.sum(row => row.tally.covered)
-  Figures { rows, total, free_agents: cover.agents.count(agent => agent.is_free()) }
+  (tallies, total)
 }

@@ -24,9 +24,28 @@ pub type Forecast {
   stretches: List<Stretch> = [],
   afterward: List<Role>,
 }
+  claim @speakers.size == @languages.size and is_in_range(@speakers, @afterward)
+  claim every stretch in @stretches {
+    stretch.roles.size == @afterward.size and is_in_range(@speakers, stretch.roles)
+  }
+
+// Each number that stands for an agent or a language is a position in its list.
+spec fn is_in_range(speakers: [List<Size>], roles: [Role]) -> Bool {
+  every agents in speakers {
+    every agent in agents { agent < roles.size }
+  }
+    and every role in roles {
+      if role is :fills(language) { language < speakers.size }
+    }
+}
+
+// The number of agents.
+pub fn Forecast.size(self) -> Size { @afterward.size }
 
 // Starts with every agent on duty.
 pub fn Forecast.new(agents: [Agent], minimums: Minimums) -> Forecast {
+  claim result.size() == agents.size
+
   languages = minimums.languages()
   speakers = languages.map(language => speakers_of(agents, language))
 
@@ -36,7 +55,11 @@ pub fn Forecast.new(agents: [Agent], minimums: Minimums) -> Forecast {
   })
 
   for number, language in languages {
+    invariant is_in_range(speakers, roles) and roles.size == agents.size
+
     for _ in 0..minimums.wanted(language) {
+      invariant is_in_range(speakers, roles) and roles.size == agents.size
+
       var searched = List.filled(speakers.size, false)
       if not fill_one_more(speakers, edit roles, number, edit searched) { break }
     }
@@ -46,6 +69,8 @@ pub fn Forecast.new(agents: [Agent], minimums: Minimums) -> Forecast {
 }
 
 fn speakers_of(agents: [Agent], language: Language) -> List<Size> {
+  claim every agent in result { agent < agents.size }
+
   var speakers = List<Size>()
   for i, agent in agents {
     if agent.speaks(language) { speakers.push(i) }
@@ -56,11 +81,17 @@ fn speakers_of(agents: [Agent], language: Language) -> List<Size> {
 
 // Takes the agent away for good.
 pub fn Forecast.leave_out(edit self, agent: Size) {
+  require agent < @size()
+  claim @size() == (old self).size()
+
   _ = remove(@speakers, edit @afterward, agent)
   for edit stretch in @stretches { _ = remove(@speakers, edit stretch.roles, agent) }
 }
 
 pub fn Forecast.add_absence(edit self, agent: Size, absence: Span) {
+  require agent < @size()
+  claim @size() == (old self).size()
+
   if @afterward[agent] is :absent { return }
   @split(absence.start)
   @split(absence.end)
@@ -80,11 +111,17 @@ fn Forecast.split(edit self, end: Moment) {
 }
 
 // Returns a language if the agent's leaving would cost a place even once all the breaks are over.
-pub fn Forecast.always_needs(self, agent: Size) -> Language? { @needs(@afterward, agent) }
+pub fn Forecast.always_needs(self, agent: Size) -> Language? {
+  require agent < @size()
+
+  @needs(@afterward, agent)
+}
 
 // Of the stretches that overlap `absence`, finds the last in which the agent's leaving would cost a
 // place. Returns its end, and the language whose place the agent fills then.
 pub fn Forecast.needs_until(self, agent: Size, absence: Span) -> (Moment, Language)? {
+  require agent < @size()
+
   for i, stretch in reverse @stretches {
     if stretch.end <= absence.start { break }
     if i > 0 and @stretches[i - 1].end >= absence.end { continue }
@@ -95,6 +132,8 @@ pub fn Forecast.needs_until(self, agent: Size, absence: Span) -> (Moment, Langua
 }
 
 fn Forecast.needs(self, roles: [Role], agent: Size) -> Language? {
+  proved require is_in_range(@speakers, roles) and agent < roles.size
+
   :fills(number) = roles[agent] else return none
   var others = copy roles
   if remove(@speakers, edit others, agent) { none } else { @languages[number] }
@@ -102,6 +141,9 @@ fn Forecast.needs(self, roles: [Role], agent: Size) -> Language? {
 
 // Takes the agent away, and returns whether the others can fill as many places.
 fn remove(speakers: [List<Size>], edit roles: List<Role>, agent: Size) -> Bool {
+  proved require is_in_range(speakers, roles) and agent < roles.size
+  claim is_in_range(speakers, roles) and roles.size == old roles.size
+
   :fills(language) = replace(edit roles[agent], :absent) else return true
   var searched = List.filled(speakers.size, false)
   fill_one_more(speakers, edit roles, language, edit searched)
@@ -114,6 +156,13 @@ fn fill_one_more(
   language: Size,
   edit searched: List<Bool>,
 ) -> Bool {
+  proved require is_in_range(speakers, roles)
+    and language < speakers.size
+    and searched.size == speakers.size
+  claim is_in_range(speakers, roles)
+    and roles.size == old roles.size
+    and searched.size == speakers.size
+
   searched[language] = true
   for agent in speakers[language] {
     if roles[agent] is :spare {

@@ -3,7 +3,7 @@
 import ./cover { Cover, covering, is_best }
 import ./events { Language, Name }
 import ./forecast { Forecast, Span }
-import ./minimums { Minimums }
+import ./minimums { Minimums, are_candidates, are_rightly_placed }
 import ./roster { Agent }
 
 pub type Advice =
@@ -44,7 +44,8 @@ pub type Plan {
   outage: Outage?,
 }
   claim @advice.size == @cover.agents.size and @absences.size == @cover.agents.size
-  claim @remaining.agents == @cover.agents
+  claim @remaining.agents == @cover.agents and @remaining_places.agents == @places.agents
+  claim @expected.size() == @cover.agents.size and @if_all_return.size() == @cover.agents.size
   claim keeps_speakers(@cover.agents, @advice)
 
   // The cover is for these callers, and leaves none of them out needlessly.
@@ -68,6 +69,20 @@ pub type Plan {
   }
   claim every i, given in @advice {
     if given == :go_now { @remaining.duties[i] is :unavailable and @outage is none }
+  }
+
+  // The places are filled by these agents, and no language has more than its minimum gives.
+  claim are_rightly_placed(@cover.agents, @places) and are_candidates(@cover.agents, @places.agents)
+  claim every language: Language {
+    covering(@places.duties, language) <= @minimums.wanted(language)
+  }
+
+  // If all who are told to go do so, those who stay can fill as many in each language as before.
+  claim every language: Language {
+    covering(@remaining_places.duties, language) == covering(@places.duties, language)
+  }
+  claim every i, given in @advice {
+    if given == :go_now { @remaining_places.duties[i] is :unavailable }
   }
 
   // Nobody is sent away from a call.
@@ -100,6 +115,7 @@ pub fn Plan.new(
   take minimums: Minimums = Minimums.new(),
 ) -> Plan {
   claim result.cover.agents == agents and result.waiting == waiting and result.outage == outage
+  claim result.minimums == minimums and result.places == minimums.fill(agents)
   claim every given in result.advice { given is none }
 
   absences: List<Span?> = agents.map(agent => {
@@ -154,6 +170,7 @@ pub fn Plan.advice_for(self, name: Name) -> Advice? { @advice[try @position_of(n
 pub fn Plan.book(edit self, agent: Size, length: Duration) {
   require agent < @cover.agents.size
   claim @cover == old @cover and @waiting == old @waiting and @outage == old @outage
+  claim @minimums == old @minimums and @places == old @places
   claim @advice[agent] is some(given) and given is not :sent
   claim every i, given in @advice { i == agent or given == (old @advice)[i] }
 
@@ -179,6 +196,14 @@ pub fn Plan.book(edit self, agent: Size, length: Duration) {
 }
 
 fn Plan.add_absence(edit self, agent: Size, absence: Span) {
+  require agent < @cover.agents.size
+  claim identical(self, Plan {
+    ..old self,
+    absences: @absences,
+    expected: @expected,
+    if_all_return: @if_all_return,
+  })
+
   @absences[agent] = absence
   @expected.add_absence(agent, absence)
   @if_all_return.add_absence(agent, absence)
@@ -195,6 +220,7 @@ pub fn Plan.mark_sent(edit self, agent: Size) {
 pub fn Plan.advise(self, agent: Size, length: Duration) -> Advice {
   require agent < @cover.agents.size
   claim if result is :go_now { @outage is none and @remaining.without(agent) is not none }
+  claim if result is :go_now { @remaining_places.without(agent) is not none }
   claim if result is :go_now { @cover.agents[agent].is_free() }
   claim if is_leaving(result) {
     every language in @cover.agents[agent].languages { @has_other_speaker(agent, language) }
