@@ -8,6 +8,8 @@ const finished_calls = 100_000
 const waiting_calls = 2000
 const lost_calls = 5000
 
+const down = "\x1b[B"
+
 fn language(n: Int) -> Text { "\"L{n % languages}\"" }
 
 fn a_large_day(now: Moment) -> Text {
@@ -48,5 +50,11 @@ fn main() {
   board.press("pb")
   board.wait_for("1500 0 75%")
   board.wait_for("1 A0 15m wait")
+
+  // With a minimum of 12 in every language, only 20 agents can be spared at once. Then 50 more ask.
+  board.press("\t\t" + (">".repeat(12) + down).repeat(languages))
+  board.press("\t" + "{down}b".repeat(50) + "\t\x1b[F")
+  board.wait_for("│51 A")
+  board.wait_for("minimum has")
   board.quit()
 }

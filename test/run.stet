@@ -1,4 +1,5 @@
-// Appends to a real feed while the built program follows it, and queues and sends a break.
+// Appends to a real feed while the built program follows it, and queues and sends a break,
+// which a minimum holds for a while.
 import io
 import ./driver { Wallboard, event, feed }
 
@@ -12,6 +13,10 @@ fn main() {
   report(`"event":"call","call":"1","language":"Spanish"`)
   board.wait_for("2 agents free, but 1 caller uncovered: Spanish 1")
   board.press("b")
+  board.wait_for("GO NOW")
+  board.press("\t\t\x1b[B>>")
+  board.wait_for("Needed for Somali minimum")
+  board.press("<<\t")
   board.wait_for("GO NOW")
   board.press("s")
   board.wait_for("1 Ana 15m sent")
