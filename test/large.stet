@@ -52,7 +52,12 @@ fn main() {
   board.wait_for("1 A0 15m wait")
 
   // With a minimum of 12 in every language, only 20 agents can be spared at once. Then 50 more ask.
-  board.press("\t\t" + (">".repeat(12) + down).repeat(languages))
+  board.press("\t\t")
+  for name in List.filled_by(languages, n => "L{n}").sorted() {
+    board.wait_for("│ {name} ")
+    board.press(">".repeat(12) + down)
+  }
+
   board.press("\t" + "{down}b".repeat(50) + "\t\x1b[F")
   board.wait_for("│51 A")
   board.wait_for("minimum has")
