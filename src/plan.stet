@@ -219,6 +219,7 @@ pub fn Plan.mark_sent(edit self, agent: Size) {
 // Returns what the agent would be told, if theirs were the next break to be booked.
 pub fn Plan.advise(self, agent: Size, length: Duration) -> Advice {
   require agent < @cover.agents.size
+  claim result is not :sent
   claim if result is :go_now { @outage is none and @remaining.without(agent) is not none }
   claim if result is :go_now { @remaining_places.without(agent) is not none }
   claim if result is :go_now { @cover.agents[agent].is_free() }
@@ -262,7 +263,7 @@ fn Plan.has_other_speaker(self, agent: Size, language: Language) -> Bool {
 // Returns why the break can't start now, if other breaks or the lack of cover rule it out.
 fn Plan.delay(self, agent: Size, length: Duration) -> Advice? {
   require agent < @cover.agents.size
-  claim not is_leaving(result)
+  claim not is_leaving(result) and result != :sent
 
   var gaps = List<(Span, Language)>()
   for language in @cover.agents[agent].languages {
