@@ -1,7 +1,7 @@
 # Notes
 
 ## Open questions
-None.
+- Should a sent request that can't come back as sent come back as an ordinary one? The ticket says only that the notice tells why. For now it stays out of the queue (see Undo, below).
 
 ## Rules that must always hold
 1. An agent is never counted as covering two calls at once, or a call in a language that they don't speak.
@@ -15,6 +15,8 @@ None.
 9. A key never acts on an agent whom the supervisor didn't see selected.
 10. If everyone who's told to go leaves at once, each language has as many places filled as before.
 11. An agent never fills two places, or one in a language that they don't speak.
+12. If nothing has happened in between, `x` and then `u` leave the queue just as it was.
+13. `u` never removes another request, reorders the others, changes their lengths, or unsends them.
 
 ## Other rules
 Calls and figures
@@ -34,6 +36,15 @@ Breaks
 - Signing out cancels a request.
 - The board writes no file, so a restart empties the queue, and forgets who was sent.
 - A sent agent is listed as on a break, and as late back once its length has passed. `ready`, `wrap_up` and `sign_in` leave them sent. When the feed reports the break, its length counts from that report.
+
+Undo
+- A request comes back just as it was, or not at all. A refused `u` changes nothing, and can be tried again.
+- It's refused while its agent is signed out, on a break or in the queue again.
+- A sent request is refused for good once its agent has answered a call, started a break or signed out, since each of those ends being sent. One that wasn't sent can come back when they're on duty again.
+- Once a colleague has been sent or gone off duty since the `x`, they may have left on the strength of this agent staying. So a sent request is then refused while its agent is a language's last speaker on duty, or is needed for a place or a waiting caller (rules 4, 5 and 10). New callers, a new minimum or a silent feed don't refuse it by themselves, as they unsend nobody.
+- "The last of the requests that were ahead" goes by the queue's present order. An agent whose request left, and who was queued again, has a new request, which wasn't ahead.
+- A request that comes back isn't selected in the queue, even if it was before `x`.
+- The help line doesn't list `u`, as it has no room at 80 columns.
 
 Minimums
 - A second `--keep` adds to the first, and can't repeat one of its languages.
