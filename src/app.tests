@@ -76,6 +76,11 @@ fn Pair.press(edit self, key: Char, name: Name) {
   }
 }
 
+fn Pair.undo(edit self) {
+  @model.undo()
+  _ = @app.board.undo_cancel() catch _ {}
+}
+
 fn Pair.press_in_table(edit self, key: Char, at: Size) {
   @model.press_in_table(key, at)
   if key == '>' {
@@ -150,6 +155,35 @@ test "the board agrees with a plain model of the hotline" {
     pair.app.refresh(Moment.from_seconds(now))
     pair.expect_same_state()
     for (period, seconds) in periods { pair.expect_same_figures(period, seconds) }
+    pair.expect_safe_advice()
+  }
+}
+
+// The feeds above seldom have a long queue, or a sent request that's canceled.
+test "undo agrees with the model, whatever happens after the cancel" {
+  set_time_limit(120s)
+  var rng = random.new(each(0..500))
+  minimums = if rng.chance(0.5) { Minimums.new() } else { any_minimums(edit rng) }
+  var pair = Pair.new(15m, minimums: minimums)
+  for name in names { pair.report("0 sign_in {name} {languages[rng.below(2)]}") }
+  pair.app.refresh(Moment.epoch())
+  for now in 0..600 by 100 {
+    for name in names { pair.press('b', name) }
+    (canceled, _) = rng.choice(pair.model.queue()) else return
+    for key in ["x", "+x", "sx", "f-sx"][rng.below(4)].chars { pair.press(key, canceled) }
+    for _ in 0..rng.below(8) {
+      match rng.below(8) {
+        0..=3 => pair.press("bssssffx".char_list()[rng.below(8)], names[rng.below(names.size)])
+        4..=6 => pair.report("{now} {any_event(edit rng)}", now)
+        else => pair.press_in_table(if rng.chance(0.5) { '>' } else { '<' }, rng.below(2))
+      }
+
+      pair.app.refresh(Moment.from_seconds(now))
+      if rng.chance(0.1) { pair.undo() }
+    }
+
+    pair.undo()
+    pair.expect_same_state()
     pair.expect_safe_advice()
   }
 }

@@ -15,6 +15,13 @@ pub table Refusal  | message: Str {
   already_queued   | "is already in the queue"
 }
 
+// `ahead` has the agents whose requests were ahead of this one, and haven't left the queue since.
+pub data Canceled { request: Request, ahead: List<Name> }
+
+pub type Undo = nothing_canceled | of(Canceled) | used_up
+
+pub type CantUndo = nothing_canceled | used_up | refused(Name, Refusal)
+
 pub type Board {
   pub readonly calls: Calls,
   pub readonly roster: Roster,
@@ -22,6 +29,7 @@ pub type Board {
   pub readonly usual_break: Duration,
   pub readonly minimums: Minimums,
   pub readonly last_event: Moment? = none,
+  pub readonly undo: Undo = :nothing_canceled,
 }
   // Each request is from a different agent, who's signed in and not on a break.
   claim @requests.all_distinct(request => request.agent)
@@ -201,11 +209,11 @@ pub fn Board.apply(edit self, event: Event) {
     :wrap_up(change) => @roster.set_status(change.agent, :wrapping_up)
     :start_break(change) => {
       due_back = at + @break_length(change.agent)
-      @cancel_break(change.agent)
+      @drop_request(change.agent)
       @roster.set_status(change.agent, :on_break(due_back))
     }
     :sign_out(change) => {
-      @cancel_break(change.agent)
+      @drop_request(change.agent)
       @roster.sign_out(change.agent)
     }
     :call(change) => {
@@ -251,15 +259,42 @@ pub fn Board.break_length(self, name: Name) -> Duration {
   if @place_in_queue(name) is some(place) { @requests[place].length } else { @usual_break }
 }
 
-pub fn Board.request_break(edit self, name: Name) {
+fn Board.check_can_queue(self, name: Name) {
   agent = @roster.get(name) else fail Refusal.not_signed_in
   if not agent.is_on_duty() { fail Refusal.already_on_break }
   if @place_in_queue(name) is not none { fail Refusal.already_queued }
+}
+
+pub fn Board.request_break(edit self, name: Name) {
+  @check_can_queue(name)
   @requests.push(Request { agent: name, length: @usual_break })
 }
 
-pub fn Board.cancel_break(edit self, name: Name) {
+// This is for a request that the feed takes out of the queue, which can't be undone.
+fn Board.drop_request(edit self, name: Name) {
   @requests.retain(request => request.agent != name)
+  if edit @undo is :of(canceled) { canceled.ahead.retain(agent => agent != name) }
+}
+
+pub fn Board.cancel_break(edit self, name: Name) {
+  place = @place_in_queue(name) else return
+  ahead = @requests[..place].map(request => request.agent)
+  @undo = :of(Canceled { request: @requests.remove(place), ahead })
+}
+
+// Puts back the request that was last canceled, and returns whose it is.
+pub fn Board.undo_cancel(edit self) -> Name {
+  :of(canceled) = @undo else {
+    fail if @undo is :used_up { CantUndo.used_up } else { CantUndo.nothing_canceled }
+  }
+
+  name = canceled.request.agent
+  @check_can_queue(name) catch refusal { fail CantUndo.refused(name, refusal) }
+
+  last_ahead = @requests.find_last_where(request => canceled.ahead.has(request.agent))
+  @requests.insert(if last_ahead is some(place) { place + 1 } else { 0 }, canceled.request)
+  @undo = :used_up
+  name
 }
 
 // Marks the request as sent, if it says GO NOW.

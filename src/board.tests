@@ -120,3 +120,69 @@ test "an agent who has answered two calls isn't free until both are over" {
   play(edit board, "7 hang_up {last_over}")
   expect board.advice("Ana", at: 7) == :go_now
 }
+
+fn four_queued() -> Board {
+  var board = board_after("")
+  for name in ["Ana", "Ben", "Cy", "Dee"] {
+    play(edit board, "0 sign_in {name} English")
+    board.request_break(name)
+  }
+
+  board
+}
+
+fn Board.order(self) -> Text { @requests.map(request => request.agent).join(" ") }
+
+test "a cancel can be undone, once" {
+  var board = four_queued()
+  expect board.undo_cancel() fails CantUndo.nothing_canceled
+  board.lengthen_break("Ben")
+  board.send("Cy", second(5), outage: none)
+  before = copy board.requests
+  name: Name = each("Ana", "Ben", "Cy", "Dee")
+  board.cancel_break(name)
+  expect board.undo_cancel() == name
+  expect board.undo_cancel() fails CantUndo.used_up
+  expect board.requests == before
+}
+
+test "a request goes back behind all that were ahead of it, in their new order" {
+  var board = four_queued()
+  board.cancel_break("Cy")
+  board.move_to_front("Ben")
+  _ = board.undo_cancel()
+  expect board.order() == "Ben Ana Cy Dee"
+}
+
+test "an agent who left the queue and joined it again isn't ahead any more" {
+  var board = four_queued()
+  board.cancel_break("Cy")
+  play(edit board, each("1 break Ben\n2 ready Ben", "1 sign_out Ben\n2 sign_in Ben English"))
+  board.request_break("Ben")
+  _ = board.undo_cancel()
+  expect board.order() == "Ana Cy Dee Ben"
+}
+
+test "a request can't come back until its agent is on duty" {
+  (leaves, refusal, returns) = each(
+    ("1 break Ben", Refusal.already_on_break, "2 ready Ben"),
+    ("1 sign_out Ben", Refusal.not_signed_in, "2 sign_in Ben English"),
+  )
+  var board = four_queued()
+  board.cancel_break("Ben")
+  play(edit board, leaves)
+  expect board.undo_cancel() fails CantUndo.refused("Ben", refusal)
+  expect board.order() == "Ana Cy Dee"
+
+  play(edit board, returns)
+  _ = board.undo_cancel()
+  expect board.order() == "Ana Ben Cy Dee"
+}
+
+test "undo leaves an agent's new request alone" {
+  var board = four_queued()
+  board.cancel_break("Ben")
+  board.request_break("Ben")
+  expect board.undo_cancel() fails CantUndo.refused("Ben", :already_queued)
+  expect board.order() == "Ana Cy Dee Ben"
+}

@@ -14,7 +14,8 @@ type End = abandoned | finished
 
 data Person { name: Name, languages: events.Languages, status: Status = :ready }
 
-pub data Ask { agent: Name, length: Duration, sent_at: Int? = none }
+// `was_ahead` is whether it stood before the request that was last canceled.
+pub data Ask { agent: Name, length: Duration, sent_at: Int? = none, was_ahead: Bool = false }
 
 // `holders` has the agent who has each call. `reports` has each `call`, `answer` and `transfer`
 // that wasn't ignored and has had no `hang_up`. `wanted` has the minimum, or 0, of each of
@@ -28,6 +29,7 @@ pub data Model {
   holders: Map<CallId, Name> = Map(),
   reports: List<(CallId, Int)> = [],
   requests: List<Ask> = [],
+  canceled: Ask? = none,
   bad_lines: Int = 0,
   silent_since: Int? = none,
 }
@@ -139,12 +141,17 @@ fn Model.call_event(edit self, at: Int, event: Str, id: CallId, other: Name?) ->
   is_agent_known
 }
 
+fn Model.is_on_duty(self, name: Name) -> Bool {
+  @people.any(person => person.name == name and person.status is not :on_break(_))
+}
+
 // Does what the supervisor's key does, with this agent selected. The model gives no advice, so it's
 // told what the screen says.
 pub fn Model.press(edit self, key: Char, name: Name, now: Int, says_go_now: Bool) {
   place = @requests.find_where(request => request.agent == name) else {
-    is_on_duty = @people.any(person => person.name == name and person.status is not :on_break(_))
-    if key == 'b' and is_on_duty { @requests.push(Ask { agent: name, length: @usual_break }) }
+    if key == 'b' and @is_on_duty(name) {
+      @requests.push(Ask { agent: name, length: @usual_break })
+    }
 
     return
   }
@@ -152,12 +159,26 @@ pub fn Model.press(edit self, key: Char, name: Name, now: Int, says_go_now: Bool
   if @requests[place].sent_at is not none and key != 'x' { return }
   match key {
     's' if says_go_now => @requests[place].sent_at = now
-    'x' => _ = @requests.remove(place)
+    'x' => {
+      for i in 0..@requests.size { @requests[i].was_ahead = i < place }
+      @canceled = @requests.remove(place)
+    }
     'f' => @requests = [@requests[place]] + @requests[..place] + @requests[place + 1..]
     '+' => @requests[place].length += 5m
     '-' if @requests[place].length > 5m => @requests[place].length -= 5m
     else => {}
   }
+}
+
+// Does what `u` does. The request joins the end, and passes each one that wasn't ahead of it.
+pub fn Model.undo(edit self) {
+  ask = copy @canceled else return
+  if not @is_on_duty(ask.agent) or @requests.any(request => request.agent == ask.agent) { return }
+
+  var place = @requests.size
+  while place > 0 and not @requests[place - 1].was_ahead { place -= 1 }
+  @requests.insert(place, ask)
+  @canceled = none
 }
 
 // Does what `>` or `<` does, on the language at this position in `helpers.languages`.
