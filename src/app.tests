@@ -77,8 +77,8 @@ fn Pair.press(edit self, key: Char, name: Name) {
 }
 
 fn Pair.undo(edit self) {
-  @model.undo()
-  _ = @app.board.undo_cancel() catch _ {}
+  @model.undo(@app.now.seconds())
+  _ = @app.board.undo_cancel(@app.now) catch _ {}
 }
 
 fn Pair.press_in_table(edit self, key: Char, at: Size) {

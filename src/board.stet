@@ -13,14 +13,23 @@ pub table Refusal  | message: Str {
   not_signed_in    | "isn't signed in"
   already_on_break | "is already on a break"
   already_queued   | "is already in the queue"
+  answered_call    | "was sent, but has since answered a call"
+  went_off_duty    | "was sent, but has since been off duty"
 }
 
 // `ahead` has the agents whose requests were ahead of this one, and haven't left the queue since.
-pub data Canceled { request: Request, ahead: List<Name> }
+// `lapse` is why the agent would no longer be sent, if they were. `has_anyone_left` is whether
+// someone has been sent or gone off duty since, perhaps because this agent was staying.
+pub data Canceled {
+  request: Request,
+  ahead: List<Name>,
+  lapse: Refusal? = none,
+  has_anyone_left: Bool = false,
+}
 
 pub type Undo = nothing_canceled | of(Canceled) | used_up
 
-pub type CantUndo = nothing_canceled | used_up | refused(Name, Refusal)
+pub type CantUndo = nothing_canceled | used_up | refused(Name, Refusal) | needed(Name, Language)
 
 pub type Board {
   pub readonly calls: Calls,
@@ -209,11 +218,11 @@ pub fn Board.apply(edit self, event: Event) {
     :wrap_up(change) => @roster.set_status(change.agent, :wrapping_up)
     :start_break(change) => {
       due_back = at + @break_length(change.agent)
-      @drop_request(change.agent)
+      @note_off_duty(change.agent)
       @roster.set_status(change.agent, :on_break(due_back))
     }
     :sign_out(change) => {
-      @drop_request(change.agent)
+      @note_off_duty(change.agent)
       @roster.sign_out(change.agent)
     }
     :call(change) => {
@@ -221,7 +230,7 @@ pub fn Board.apply(edit self, event: Event) {
       @calls.arrive(change.call, change.language, at)
     }
     :answer(change) => {
-      if @place_in_queue(change.agent) is some(place) { @requests[place].sent_at = none }
+      @note_answer(change.agent)
       @roster.take_call(change.agent, change.call) catch unknown_agent {
         @calls.answer(change.call, at)
         fail unknown_agent
@@ -270,10 +279,24 @@ pub fn Board.request_break(edit self, name: Name) {
   @requests.push(Request { agent: name, length: @usual_break })
 }
 
-// This is for a request that the feed takes out of the queue, which can't be undone.
-fn Board.drop_request(edit self, name: Name) {
+// Call this before the roster changes. The agent's request leaves the queue, with no undo.
+fn Board.note_off_duty(edit self, name: Name) {
+  was_cover = @roster.get(name) is some(agent) and @status_of(agent) is not :on_break(_)
   @requests.retain(request => request.agent != name)
-  if edit @undo is :of(canceled) { canceled.ahead.retain(agent => agent != name) }
+  if edit @undo is :of(canceled) {
+    canceled.ahead.retain(each => each != name)
+    if was_cover { canceled.has_anyone_left = true }
+    canceled.end_sending(name, :went_off_duty)
+  }
+}
+
+fn Board.note_answer(edit self, name: Name) {
+  if @place_in_queue(name) is some(place) { @requests[place].sent_at = none }
+  if edit @undo is :of(canceled) { canceled.end_sending(name, :answered_call) }
+}
+
+fn Canceled.end_sending(edit self, name: Name, reason: Refusal) {
+  if @request.agent == name and @request.sent_at is not none { @lapse = reason }
 }
 
 pub fn Board.cancel_break(edit self, name: Name) {
@@ -283,13 +306,19 @@ pub fn Board.cancel_break(edit self, name: Name) {
 }
 
 // Puts back the request that was last canceled, and returns whose it is.
-pub fn Board.undo_cancel(edit self) -> Name {
+pub fn Board.undo_cancel(edit self, now: Moment) -> Name {
   :of(canceled) = @undo else {
     fail if @undo is :used_up { CantUndo.used_up } else { CantUndo.nothing_canceled }
   }
 
   name = canceled.request.agent
   @check_can_queue(name) catch refusal { fail CantUndo.refused(name, refusal) }
+  if canceled.lapse is some(refusal) { fail CantUndo.refused(name, refusal) }
+  if canceled.request.sent_at is not none and canceled.has_anyone_left {
+    plan = @plan(now, outage: none)
+    agent = plan.position_of(name) else panic("the agent is signed in")
+    if plan.needs(agent) is some(language) { fail CantUndo.needed(name, language) }
+  }
 
   last_ahead = @requests.find_last_where(request => canceled.ahead.has(request.agent))
   @requests.insert(if last_ahead is some(place) { place + 1 } else { 0 }, canceled.request)
@@ -307,7 +336,9 @@ pub fn Board.send(edit self, name: Name, now: Moment, outage: Outage?) {
   }
 
   place = @place_in_queue(name) else return
-  if @plan(now, outage).advice_for(name) == :go_now { @requests[place].sent_at = now }
+  if @plan(now, outage).advice_for(name) != :go_now { return }
+  @requests[place].sent_at = now
+  if edit @undo is :of(canceled) { canceled.has_anyone_left = true }
 }
 
 // A request that's been sent can be canceled, but not changed.

@@ -135,14 +135,14 @@ fn Board.order(self) -> Text { @requests.map(request => request.agent).join(" ")
 
 test "a cancel can be undone, once" {
   var board = four_queued()
-  expect board.undo_cancel() fails CantUndo.nothing_canceled
+  expect board.undo_cancel(second(9)) fails CantUndo.nothing_canceled
   board.lengthen_break("Ben")
   board.send("Cy", second(5), outage: none)
   before = copy board.requests
   name: Name = each("Ana", "Ben", "Cy", "Dee")
   board.cancel_break(name)
-  expect board.undo_cancel() == name
-  expect board.undo_cancel() fails CantUndo.used_up
+  expect board.undo_cancel(second(9)) == name
+  expect board.undo_cancel(second(9)) fails CantUndo.used_up
   expect board.requests == before
 }
 
@@ -150,7 +150,7 @@ test "a request goes back behind all that were ahead of it, in their new order" 
   var board = four_queued()
   board.cancel_break("Cy")
   board.move_to_front("Ben")
-  _ = board.undo_cancel()
+  _ = board.undo_cancel(second(9))
   expect board.order() == "Ben Ana Cy Dee"
 }
 
@@ -159,7 +159,7 @@ test "an agent who left the queue and joined it again isn't ahead any more" {
   board.cancel_break("Cy")
   play(edit board, each("1 break Ben\n2 ready Ben", "1 sign_out Ben\n2 sign_in Ben English"))
   board.request_break("Ben")
-  _ = board.undo_cancel()
+  _ = board.undo_cancel(second(9))
   expect board.order() == "Ana Cy Dee Ben"
 }
 
@@ -171,11 +171,11 @@ test "a request can't come back until its agent is on duty" {
   var board = four_queued()
   board.cancel_break("Ben")
   play(edit board, leaves)
-  expect board.undo_cancel() fails CantUndo.refused("Ben", refusal)
+  expect board.undo_cancel(second(9)) fails CantUndo.refused("Ben", refusal)
   expect board.order() == "Ana Cy Dee"
 
   play(edit board, returns)
-  _ = board.undo_cancel()
+  _ = board.undo_cancel(second(9))
   expect board.order() == "Ana Ben Cy Dee"
 }
 
@@ -183,6 +183,67 @@ test "undo leaves an agent's new request alone" {
   var board = four_queued()
   board.cancel_break("Ben")
   board.request_break("Ben")
-  expect board.undo_cancel() fails CantUndo.refused("Ben", :already_queued)
+  expect board.undo_cancel(second(9)) fails CantUndo.refused("Ben", :already_queued)
   expect board.order() == "Ana Cy Dee Ben"
+}
+
+// Ana is sent, and then her request is canceled.
+fn Board.send_and_cancel(edit self) {
+  @send("Ana", second(0), outage: none)
+  expect @advice("Ana", at: 0) == :sent
+  @cancel_break("Ana")
+}
+
+test "a sent request doesn't come back after an event that would have ended it" {
+  (script, refusal) = each(
+    ("1 call a English\n2 answer a Ana", Refusal.answered_call),
+    ("1 call a English\n2 answer a Ana\n3 hang_up a\n4 ready Ana", Refusal.answered_call),
+    ("1 break Ana\n2 ready Ana", Refusal.went_off_duty),
+    ("1 sign_out Ana\n2 sign_in Ana English", Refusal.went_off_duty),
+  )
+  var board = four_queued()
+  board.send_and_cancel()
+  play(edit board, script)
+  expect board.undo_cancel(second(9)) fails CantUndo.refused("Ana", refusal)
+  expect board.order() == "Ben Cy Dee"
+}
+
+test "undo doesn't send the last speaker after a colleague has gone in their stead" {
+  var board = both_queued()
+  board.send_and_cancel()
+  match each("s", "1 break Ben", "1 sign_out Ben") {
+    "s" => board.send("Ben", second(1), outage: none)
+    line => play(edit board, line)
+  }
+
+  expect board.undo_cancel(second(9)) fails CantUndo.needed("Ana", "Somali")
+
+  play(edit board, "9 sign_in Cy Somali")
+  _ = board.undo_cancel(second(9))
+  expect board.advice("Ana", at: 9) == :sent
+}
+
+test "undo doesn't send someone whom a colleague has left to fill a place or cover a caller" {
+  var board = both_queued()
+  play(edit board, "0 sign_in Cy Somali")
+  if each(true, false) {
+    play(edit board, "0 call a Somali\n0 call b Somali")
+  } else {
+    for _ in 0..2 { board.raise_minimum("Somali") }
+  }
+
+  board.send_and_cancel()
+  board.send("Ben", second(1), outage: none)
+  expect board.undo_cancel(second(9)) fails CantUndo.needed("Ana", "Somali")
+  expect board.advice("Ben", at: 9) == :sent
+}
+
+test "a sent request comes back, though its agent is needed, if nobody has left since" {
+  var board = both_queued()
+  board.send("Ana", second(0), outage: none)
+  play(edit board, "1 break Ben")
+  board.cancel_break("Ana")
+  play(edit board, each("", "2 call a Somali", "2 wrap_up Ana", "2 break Ben"))
+  _ = board.undo_cancel(second(9))
+  expect board.requests == [Request { agent: "Ana", length: 15m, sent_at: second(0) }]
 }

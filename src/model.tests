@@ -3,7 +3,7 @@
 // works out the figures from those. Times are seconds after the epoch.
 import ./events { CallId, Language, Name }
 import ./figures { Figures, Row, Tally }
-import ./helpers { answerable, filled_places }
+import ./helpers { answerable, can_answer_all, filled_places }
 import ./roster { Agent, Status }
 
 data Spell { from: Int, to: Int? = none }
@@ -19,7 +19,8 @@ pub data Ask { agent: Name, length: Duration, sent_at: Int? = none, was_ahead: B
 
 // `holders` has the agent who has each call. `reports` has each `call`, `answer` and `transfer`
 // that wasn't ignored and has had no `hang_up`. `wanted` has the minimum, or 0, of each of
-// `helpers.languages`.
+// `helpers.languages`. Since the last cancel, those in `unsent` have had an event that ends being
+// sent, and the number on duty has fallen `departures` times.
 pub data Model {
   usual_break: Duration,
   lost_after: Int,
@@ -30,6 +31,8 @@ pub data Model {
   reports: List<(CallId, Int)> = [],
   requests: List<Ask> = [],
   canceled: Ask? = none,
+  unsent: List<Name> = [],
+  departures: Int = 0,
   bad_lines: Int = 0,
   silent_since: Int? = none,
 }
@@ -39,12 +42,15 @@ pub fn Model.take_line(edit self, line: Str, now: Int) {
   words: List<Name> = line.words().map(word => copy word)
   at = words[0].to_int() else panic("a line begins with its time")
   @silent_since = min(at, now)
+  on_duty = @on_duty(now).size
   is_good = match words[1] {
     "call" | "answer" | "transfer" | "hang_up" => @call_event(at, words[1], words[2], words.get(3))
     else => @agent_event(at, words[1], words[2], words[3..])
   }
 
   if not is_good { @bad_lines += 1 }
+  if @on_duty(now).size < on_duty { @departures += 1 }
+  if words[1] is "answer" | "break" | "sign_out" { @unsent.push(words[words.size - 1]) }
 }
 
 fn Model.agent_event(edit self, at: Int, event: Str, name: Name, languages: [Language]) -> Bool {
@@ -158,10 +164,14 @@ pub fn Model.press(edit self, key: Char, name: Name, now: Int, says_go_now: Bool
 
   if @requests[place].sent_at is not none and key != 'x' { return }
   match key {
-    's' if says_go_now => @requests[place].sent_at = now
+    's' if says_go_now => {
+      @requests[place].sent_at = now
+      @departures += 1
+    }
     'x' => {
       for i in 0..@requests.size { @requests[i].was_ahead = i < place }
       @canceled = @requests.remove(place)
+      (@unsent, @departures) = ([], 0)
     }
     'f' => @requests = [@requests[place]] + @requests[..place] + @requests[place + 1..]
     '+' => @requests[place].length += 5m
@@ -170,10 +180,28 @@ pub fn Model.press(edit self, key: Char, name: Name, now: Int, says_go_now: Bool
   }
 }
 
+// It leaves out those who are sent.
+fn Model.on_duty(self, now: Int) -> List<Agent> {
+  @agents(now).filter(agent => agent.status is not :on_break(_))
+}
+
+fn Model.can_spare(self, name: Name, now: Int) -> Bool {
+  everyone = @on_duty(now)
+  others = everyone.filter(agent => agent.name != name)
+  Set.of(others.flat_map(agent => agent.languages))
+      == Set.of(everyone.flat_map(agent => agent.languages))
+    and filled_places(others, @wanted) == filled_places(everyone, @wanted)
+    and can_answer_all(others, @covered(now))
+}
+
 // Does what `u` does. The request joins the end, and passes each one that wasn't ahead of it.
-pub fn Model.undo(edit self) {
+pub fn Model.undo(edit self, now: Int) {
   ask = copy @canceled else return
   if not @is_on_duty(ask.agent) or @requests.any(request => request.agent == ask.agent) { return }
+
+  if ask.sent_at is not none {
+    if @unsent.has(ask.agent) or (@departures > 0 and not @can_spare(ask.agent, now)) { return }
+  }
 
   var place = @requests.size
   while place > 0 and not @requests[place - 1].was_ahead { place -= 1 }

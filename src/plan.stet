@@ -248,6 +248,23 @@ pub fn Plan.advise(self, agent: Size, length: Duration) -> Advice {
   if reason is some(language) { :callers_first(language) } else { :after_call }
 }
 
+// Returns a language that would lose its last speaker on duty, a place or a caller's cover if the
+// agent left now, and everyone else stayed.
+pub fn Plan.needs(self, agent: Size) -> Language? {
+  require agent < @cover.agents.size
+
+  leaving = @cover.agents[agent]
+  for language in leaving.languages {
+    is_spoken = @cover.agents.any(other => {
+      other.name != leaving.name and other.is_on_duty() and other.speaks(language)
+    })
+
+    if not is_spoken { return language }
+  }
+
+  @places.needs(agent) else @cover.needs(agent)
+}
+
 fn Plan.is_short(self, language: Language) -> Bool {
   @cover.count(language) < @waiting.count(each => each == language)
 }
