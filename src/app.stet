@@ -7,6 +7,7 @@ import ./feed { Feed }
 import ./figures { Period }
 import ./plan { Outage, Plan }
 import ./selection { Selection }
+import ./wording
 
 pub const refresh_interval = 500ms
 
@@ -92,4 +93,19 @@ pub fn App.send(edit self, name: Name) { @board.send(name, @now, @outage()) }
 
 pub fn App.request_break(edit self, name: Name) {
   @board.request_break(name) catch refusal { @notice = "{name} {refusal.message}." }
+}
+
+pub fn App.cancel_break(edit self, name: Name) {
+  if @board.place_in_queue(name) is none { return }
+  @board.cancel_break(name)
+  @notice = "{name}'s request was canceled. Press u to put it back."
+}
+
+pub fn App.undo_cancel(edit self) {
+  name = @board.undo_cancel(@now) catch reason {
+    @notice = wording.cant_undo(reason)
+    return
+  }
+
+  @notice = "{name}'s request is back in the queue."
 }

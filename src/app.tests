@@ -69,7 +69,7 @@ fn Pair.press(edit self, key: Char, name: Name) {
   match key {
     'b' => @app.request_break(name)
     's' => @app.send(name)
-    'x' => @app.board.cancel_break(name)
+    'x' => @app.cancel_break(name)
     'f' => @app.board.move_to_front(name)
     '+' => @app.board.lengthen_break(name)
     else => @app.board.shorten_break(name)
@@ -78,7 +78,7 @@ fn Pair.press(edit self, key: Char, name: Name) {
 
 fn Pair.undo(edit self) {
   @model.undo(@app.now.seconds())
-  _ = @app.board.undo_cancel(@app.now) catch _ {}
+  @app.undo_cancel()
 }
 
 fn Pair.press_in_table(edit self, key: Char, at: Size) {

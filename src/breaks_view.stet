@@ -153,7 +153,7 @@ fn request_item(app: App, plan: Plan, place: Size, request: Request, columns: Si
 
 fn request_keys(edit app: App, name: Name) {
   if ui.is_pressed(:char('s'), help: "send") { app.send(name) }
-  if ui.is_pressed(:char('x'), help: "cancel") { app.board.cancel_break(name) }
+  if ui.is_pressed(:char('x'), help: "cancel") { app.cancel_break(name) }
   if ui.is_pressed(:char('f'), help: "first") { app.board.move_to_front(name) }
   if ui.is_pressed(:char('+'), help: "5m") { app.board.lengthen_break(name) }
   if ui.is_pressed(:char('-'), help: "5m") { app.board.shorten_break(name) }

@@ -56,6 +56,8 @@ pub fn show(edit app: App) {
     })
   })
 
+  // The help line has no room for this key, so the notice after a cancel names it.
+  if ui.is_pressed(:char('u')) { app.undo_cancel() }
   if ui.is_pressed(:char('p'), help: "period") { app.period = app.period.next }
   if ui.is_pressed(:char('q'), help: "quit") { ui.quit() }
 }

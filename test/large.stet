@@ -61,5 +61,9 @@ fn main() {
   board.press("\t" + "{down}b".repeat(50) + "\t\x1b[F")
   board.wait_for("│51 A")
   board.wait_for("minimum has")
+  board.press("x")
+  board.wait_for("Press u to put it back.")
+  board.press("u")
+  board.wait_for("request is back")
   board.quit()
 }

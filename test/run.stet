@@ -1,5 +1,5 @@
-// Appends to a real feed while the built program follows it, and queues and sends a break,
-// which a minimum holds for a while.
+// Appends to a real feed while the built program follows it, and queues, sends, cancels and puts
+// back a break, which a minimum holds for a while.
 import io
 import ./driver { Wallboard, event, feed }
 
@@ -19,6 +19,11 @@ fn main() {
   board.press("<<\t")
   board.wait_for("GO NOW")
   board.press("s")
+  board.wait_for("1 Ana 15m sent")
+  board.press("x")
+  board.wait_for("Press u to put it back.")
+  board.press("u")
+  board.wait_for("Ana's request is back")
   board.wait_for("1 Ana 15m sent")
   report(`"event":"answer","call":"1","agent":"Ana"`)
   board.wait_for("1 Ana 15m after call")
