@@ -54,6 +54,10 @@ spec fn Board.is_sent(self, name: Name) -> Bool {
   @requests.any(request => request.agent == name and request.sent_at is not none)
 }
 
+pub spec fn Undo.request(self) -> Request? {
+  if self is :of(canceled) { canceled.request } else { none }
+}
+
 const length_step = 5m
 
 pub fn Board.new(
@@ -204,6 +208,9 @@ pub fn Board.apply(edit self, event: Event) {
     }
   }
 
+  // No event gives anything to undo, takes it away, or changes the request that would come back.
+  claim @undo.request() == (old @undo).request()
+
   // Only the supervisor changes a minimum.
   claim @minimums == old @minimums
 
@@ -307,6 +314,30 @@ pub fn Board.cancel_break(edit self, name: Name) {
 
 // Puts back the request that was last canceled, and returns whose it is.
 pub fn Board.undo_cancel(edit self, now: Moment) -> Name {
+  claim if fails { identical(self, old self) }
+  claim if succeeds { @undo.request() is none }
+
+  // The canceled request is added just as it was, and the others are as they were, in order.
+  claim if succeeds {
+    (old @undo).request() is some(request)
+      and request.agent == result
+      and @place_in_queue(result) is some(place)
+      and place <= (old @requests).size
+      and @requests == (old @requests)[..place] + [request] + (old @requests)[place..]
+  }
+
+  // Once a colleague has left, a language's last speaker on duty isn't marked as sent again.
+  claim if succeeds and @is_sent(result) and old @undo is :of(before) and before.has_anyone_left {
+    @roster.get(result) is some(agent) and every language in agent.languages {
+      any other in (old self).plan(now, outage: none).cover.agents {
+        other.name != result
+          and other.languages.has(language)
+          and @is_on_duty(other.name)
+          and not (old self).is_sent(other.name)
+      }
+    }
+  }
+
   :of(canceled) = @undo else {
     fail if @undo is :used_up { CantUndo.used_up } else { CantUndo.nothing_canceled }
   }
@@ -324,6 +355,19 @@ pub fn Board.undo_cancel(edit self, now: Moment) -> Name {
   @requests.insert(if last_ahead is some(place) { place + 1 } else { 0 }, canceled.request)
   @undo = :used_up
   name
+}
+
+// Nothing calls this. It's here to prove that a cancel can always be undone at once, at any time,
+// and that the queue is then just as it was.
+pub fn undo_reverses_cancel(take board: Board, name: Name, now: Moment) -> Bool {
+  require board.place_in_queue(name) is not none
+  claim succeeds and result
+
+  before = copy board.requests
+  board.cancel_break(name)
+  was_canceled = board.place_in_queue(name) is none
+  _ = board.undo_cancel(now)
+  was_canceled and board.requests == before
 }
 
 // Marks the request as sent, if it says GO NOW.

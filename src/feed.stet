@@ -41,6 +41,8 @@ pub fn Feed.catch_up(edit self, edit board: Board, now: Moment) -> Reading {
   claim board.usual_break == old board.usual_break
   claim board.calls.lost_after == old board.calls.lost_after
   claim board.minimums == old board.minimums
+  claim board.undo.request()
+    == if result is :started_again { none } else { (old board.undo).request() }
 
   // A problem is recorded unless the file was opened and read to its end.
   claim if @problem is none { io.open returned _ and io.File.read_with returned _ }
@@ -59,7 +61,12 @@ pub fn Feed.catch_up(edit self, edit board: Board, now: Moment) -> Reading {
     }
 
     @progress.file = stat
-    file.read_with(at: @progress.offset, chunk => @take_chunk(edit board, chunk, now))
+    spec canceled = board.undo.request()
+    file.read_with(at: @progress.offset, chunk => {
+      invariant board.undo.request() == canceled
+
+      @take_chunk(edit board, chunk, now)
+    })
   } catch e {
     @problem = "{e}"
   }
@@ -74,6 +81,8 @@ fn Progress.continues_in(self, file: io.File, stat: io.Stat) -> Bool {
 
 // The phone system may be partway through a line, so one counts only when its newline has come.
 fn Feed.take_chunk(edit self, edit board: Board, chunk: [u8], now: Moment) {
+  claim board.undo.request() == (old board.undo).request()
+
   @progress.offset += chunk.size
   @progress.tail = copy (@progress.tail + chunk.last_items(tail_bytes)).last_items(tail_bytes)
 

@@ -252,6 +252,15 @@ pub fn Plan.advise(self, agent: Size, length: Duration) -> Advice {
 // agent left now, and everyone else stayed.
 pub fn Plan.needs(self, agent: Size) -> Language? {
   require agent < @cover.agents.size
+  claim if result is none {
+    every language in @cover.agents[agent].languages {
+      any other in @cover.agents {
+        other.name != @cover.agents[agent].name
+          and other.languages.has(language)
+          and other.status is not :on_break(_)
+      }
+    }
+  }
 
   leaving = @cover.agents[agent]
   for language in leaving.languages {
