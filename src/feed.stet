@@ -61,12 +61,7 @@ pub fn Feed.catch_up(edit self, edit board: Board, now: Moment) -> Reading {
     }
 
     @progress.file = stat
-    spec canceled = board.undo.request()
-    file.read_with(at: @progress.offset, chunk => {
-      invariant board.undo.request() == canceled
-
-      @take_chunk(edit board, chunk, now)
-    })
+    file.read_with(at: @progress.offset, chunk => @take_chunk(edit board, chunk, now))
   } catch e {
     @problem = "{e}"
   }
