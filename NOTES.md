@@ -1,7 +1,7 @@
 # Notes
 
 ## Open questions
-- Should a sent request that can't come back as sent come back as an ordinary one? The ticket says only that the notice tells why. For now it stays out of the queue (see Undo, below).
+- Should a sent request that can't come back as sent come back as an ordinary one? The ticket says only that the notice tells why. For now it stays out of the queue.
 
 ## Rules that must always hold
 1. An agent is never counted as covering two calls at once, or a call in a language that they don't speak.
@@ -38,10 +38,8 @@ Breaks
 - A sent agent is listed as on a break, and as late back once its length has passed. `ready`, `wrap_up` and `sign_in` leave them sent. When the feed reports the break, its length counts from that report.
 
 Undo
-- A request comes back just as it was, or not at all. A refused `u` changes nothing, and can be tried again.
-- It's refused while its agent is signed out, on a break or in the queue again.
-- A sent request is refused for good once its agent has answered a call, started a break or signed out, since each of those ends being sent. One that wasn't sent can come back when they're on duty again.
-- Once a colleague has been sent or gone off duty since the `x`, they may have left on the strength of this agent staying. So a sent request is then refused while its agent is a language's last speaker on duty, or is needed for a place or a waiting caller (rules 4, 5 and 10). New callers, a new minimum or a silent feed don't refuse it by themselves, as they unsend nobody.
+- A refused `u` isn't used up, so it can be tried again. A request that wasn't sent can come back once its agent is on duty again.
+- A colleague who leaves after the `x` may have been told to go because this agent was staying, so rules 4, 5 and 10 can then refuse a sent request. New callers, a new minimum or a silent feed don't refuse it by themselves, as they unsend nobody.
 - "The last of the requests that were ahead" goes by the queue's present order. An agent whose request left, and who was queued again, has a new request, which wasn't ahead.
 - A request that comes back isn't selected in the queue, even if it was before `x`.
 - The help line doesn't list `u`, as it has no room at 80 columns.
