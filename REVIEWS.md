@@ -31,3 +31,43 @@ Neither file speaks of these:
 13. **Lines that are sent twice count twice.** A call's `call`, `answer` and `hang_up`, repeated with the same times, are two answered calls, with no warning. A `transfer` that's repeated after the `hang_up` is a bad line, but adds a waiting caller.
 14. **A call that's dated in the future counts now.** One abandoned 30 days from now is in "the last 15 minutes", and one that arrives then is waiting, at 0:00. The header's warning goes with the next event that's rightly dated.
 15. **A repeated notice gets no new time.** Press `u` with nothing to undo, and again 7 seconds later. The notice is gone within a second of that key.
+
+## 2027-01-07, a second look (90ef6a3)
+**One bug was found.**
+
+I ran the built program in a terminal, on what the review above left out:
+- Figures and advice: 600 random hotlines, with transfers, minimums and late colleagues. I compared the table's counts, in all three periods, with a separate model, and then sent those who were told to go, in a random order. No count was wrong, and no send cost a speaker, a place or a caller's cover. It did turn up 18, below.
+- The feed: lost, swapped and torn lines, forms of RFC 3339, whether a bad line's warning shows a call's label, and a link or folder that's changed while in use.
+- The terminal: clicks, pasted text, Ctrl-Z, and redirected input and output, even into the feed.
+
+### Bug: lost hang-ups make a long feed take minutes to open
+**Input.** A month of the hotline that README.md gives as its large case, with 500 agents and 100,000 calls a day, in which 1% of the calls have lost their `hang_up`. This prints it (933 MB):
+
+    import json, time
+    def say(ago, event, **fields):
+        at = time.strftime("%FT%TZ", time.gmtime(time.time() - ago))
+        print(json.dumps(dict(at=at, event=event, **fields)))
+    calls = 3_000_000
+    for i in range(500): say(calls, "sign_in", agent=f"A{i}", languages=["English"])
+    for i in range(calls):
+        ago, call, agent = (calls - i) * 0.864, f"call-{i:07}", f"A{i % 500}"
+        say(ago, "call", call=call, language="English")
+        say(ago, "answer", call=call, agent=agent)
+        if i % 101: say(ago, "hang_up", call=call)
+        say(ago, "ready", agent=agent)
+
+**The right answer.** It should open in about 9 seconds, as the same feed does with every `hang_up`. README.md says that a feed can lose one, and it neither limits the file's size nor requires rotating it.
+
+**What it did.** The release build showed nothing for 357 seconds, and then the board, with 29,625 calls set aside. A week of such calls took 2 s with none lost, 12 s with 1%, and 61 s with 5%. When that last file replaced the feed of a running board, the screen froze for about a minute. It still showed the old feed's GO NOW and "last event 0:00 ago", and `q` and Ctrl-C had to wait.
+
+### For the owner to decide
+I saw each of these too. They're numbered on from the list above, and start from the same Ana and Ben. The rules in README.md and NOTES.md allow them all. Worst first:
+
+16. **An agent who never signs out is cover for good.** Ben's only event is a `sign_in` three days ago. He's listed as free, and Ana is told GO NOW, with no warning. A lost `hang_up` has a time limit, but a lost `sign_out` has none.
+17. **Showing that the feed is alive can invent cover.** README.md suggests repeating a signed-in agent's `sign_in`. If Ben's is repeated just after his `sign_out`, he's free again, and Ana is told GO NOW.
+18. **Sending one GO NOW can take away another.** Ana speaks Somali, Ben Somali and English, and Cy English. Queue them in that order: Ana and Cy both say GO NOW. Press `s` on Ana, and within a second Cy reads "from" 30 minutes on, since he'd now delay Ben by that second. `s` on Cy then does nothing, so if he's been told to go, he isn't counted as gone. Ana's `break` does the same. If Cy is sent first, both can go.
+19. **A `wrap_up` ends a break.** Ben reports `break` during a call, and its `hang_up` is followed by his `wrap_up`, as a phone might report by itself. He's on duty again, and Ana is told GO NOW.
+20. **Two swapped lines give a wrong answer that lasts.** If Ben's `break` is followed by a `ready` dated a second earlier, Ana is told GO NOW, with no warning. If an `answer` comes just before its `call`, there's one bad line, but the caller is shown as waiting while Ben talks to them, and then counts as abandoned.
+21. **An agent can be their own cover.** With only "Ana" and "Ana " signed in, the list has two rows that look alike, and Ana is told GO NOW.
+22. **A colleague who never returns holds up people who don't need them.** Ana also speaks Somali, and its other speaker began a break a day ago. Queue Ana, then Ben. She reads "wait", and he reads "from" 15 minutes on, which moves with the clock. His reason is "Once English has cover", though she's free and staying.
+23. **`x` on a sent request doesn't say that it was sent.** Send Ana, press `x`, and queue Ben. He's told GO NOW while she may be leaving, and the notice is the same as for any cancel. `u` mends it.
