@@ -1,7 +1,7 @@
 # Notes
 
 ## Open questions
-- Should a sent request that can't come back as sent come back as an ordinary one? The ticket says only that the notice tells why. For now it stays out of the queue.
+None.
 
 ## Rules that must always hold
 1. An agent is never counted as covering two calls at once, or a call in a language that they don't speak.
@@ -38,6 +38,7 @@ Breaks
 - A sent agent is listed as on a break, and as late back once its length has passed. `ready`, `wrap_up` and `sign_in` leave them sent. When the feed reports the break, its length counts from that report.
 
 Undo
+- `u` restores a request as it was, or not at all, so a sent one never comes back as an ordinary one.
 - A refused `u` isn't used up, so it can be tried again. A request that wasn't sent can come back once its agent is on duty again.
 - A colleague who leaves after the `x` may have been told to go because this agent was staying, so rules 4, 5 and 10 can then refuse a sent request. New callers, a new minimum or a silent feed don't refuse it by themselves, as they unsend nobody.
 - "The last of the requests that were ahead" goes by the queue's present order. An agent whose request left, and who was queued again, has a new request, which wasn't ahead.
