@@ -264,6 +264,24 @@ fn english(names: Str) -> Text {
   names.words().map(name => "0 sign_in {name} English\n").join("")
 }
 
+test "a wrap_up leaves an agent on their break, due back at the same time" {
+  var screen = Screen.new(
+    english("Ana Ben") + """
+      0 call a English
+      0 answer a Ben
+      300 break Ben
+      540 hang_up a
+      540 wrap_up Ben
+      """
+  )
+  screen.press("b")
+  expect screen.shows("Ben back 09:20") and screen.shows("1 Ana 15m from 09:20")
+  expect screen.shows("│ English 0 – 0 1 1 0 100% │") and not screen.shows("bad line")
+
+  screen.add("600 ready Ben")
+  expect screen.shows("1 Ana 15m GO NOW")
+}
+
 test "only as many are told to go as the minimum can spare" {
   var screen = Screen.new(english("Ana Ben Cy Dee"), minimums: "English=2")
   screen.press("b{down}b{down}b{down}b")
