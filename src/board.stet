@@ -198,6 +198,14 @@ pub fn Board.apply(edit self, event: Event) {
     event.change.agent_name() == name or @is_on_duty(name) == (old self).is_on_duty(name)
   }
 
+  // A break lasts, with the same time due back, until its agent is ready, answers or signs out.
+  claim every name: Name {
+    if (old @roster).get(name) is some(before) and before.status is :on_break(_) {
+      (event.change is :ready(_) | :answer(_) | :sign_out(_) and event.change.agent_name() == name)
+        or (@roster.get(name) is some(after) and after.status == before.status)
+    }
+  }
+
   // An agent stays sent until they start the break, sign out or answer a call.
   claim every name: Name {
     if event.change is :start_break(_) | :sign_out(_) | :answer(_)
