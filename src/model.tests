@@ -63,7 +63,7 @@ fn Model.agent_event(edit self, at: Int, event: Str, name: Name, languages: [Lan
   match event {
     "sign_in" => @people[place].languages = copy languages
     "ready" => @people[place].status = :ready
-    "wrap_up" => @people[place].status = :wrapping_up
+    "wrap_up" => if @is_on_duty(name) { @people[place].status = :wrapping_up }
     "break" => if @people[place].status is not :on_break(_) {
       @people[place].status = :on_break(Moment.from_seconds(at) + length)
     }

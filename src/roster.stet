@@ -56,8 +56,8 @@ pub fn Roster.sign_out(edit self, name: Name) {
 pub fn Roster.set_status(edit self, name: Name, status: Status) {
   edit agent = @by_name.get(name) else fail NotSignedIn { agent: name }
 
-  // A break that's reported twice still ends when it was first due to.
-  if agent.is_on_duty() or status is not :on_break(_) { agent.status = status }
+  // A break outlasts a wrap-up, and if it's reported twice, it still ends when it was first due to.
+  if agent.is_on_duty() or status is :ready { agent.status = status }
 }
 
 // The agent takes the call from whoever had it, and will be wrapping up once it's over.
