@@ -94,6 +94,19 @@ test "--keep sets minimums, even after the feed is replaced" with scenarios {
   })
 }
 
+test "spaces around a name or a number in --keep don't lose its minimum" with scenarios {
+  scenarios.run(main, autostart: false, () => {
+    write_file("feed", feed_text(Clock.now(), "-60 sign_in Ana Spanish\n-60 sign_in Ben Spanish"))
+    program = start_command(`feed --keep "English=2, Spanish = 2"`, has_terminal: true)
+    expect comes_to_show(
+      program,
+      "Prompt │ │ English 0 – 0 0 0/2 0 0 – │ │ Spanish 0 – 0 2 2/2 0 0 – │ ╰",
+    )
+    program.type_text("b")
+    expect comes_to_show(program, "1 Ana 15m no cover")
+  })
+}
+
 test "--keep works with the demo" with scenarios {
   scenarios.run(main, autostart: false, () => {
     program = start_command("--demo --keep Mandarin=2", has_terminal: true)
@@ -167,6 +180,9 @@ test "a bad --keep is refused in one line" with scenarios {
       "English=100",
       "English=2,English=3",
       "English=2 --keep English=3",
+      `"Spanish=2, Spanish=3"`,
+      `Spanish=2 --keep "Spanish =3"`,
+      `" =2"`,
     )
     ended = run_command("{each("feed", "--demo")} --keep {list}")
     expect ended.exit_code == 2 and ended.stderr.trim().lines().size == 1

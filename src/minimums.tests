@@ -10,7 +10,12 @@ test parsed {
   "Spanish=99,English=1" => "<English> 1 <Spanish> 99"
   "Haitian Creole=2"     => "<Haitian Creole> 2"
   "English=2,english=3"  => "<English> 2 <english> 3"
-  "English=2, English=3" => "< English> 3 <English> 2"
+  " Haitian Creole=1"    => "<Haitian Creole> 1"
+  " Thai = 2 ,  Lao= 3 " => "<Lao> 3 <Thai> 2"
+  "Thai=2,\u{a0}Lao=3"   => "<Lao> 3 <Thai> 2"
+  "English=2, English=3" => none
+  "English=1 2"          => none
+  "English= "            => none
   ""                     => none
   "English"              => none
   "English="             => none
