@@ -47,7 +47,7 @@ Undo
 
 Minimums
 - A second `--keep` adds to the first, and can't repeat one of its languages.
-- Spaces in `--keep` are part of a name, even after a comma. A name with a comma or an equals sign can be given a minimum only in the table.
+- A name with a comma or an equals sign, or a space at either end, can be given a minimum only in the table.
 - A break must cost no place at any moment of its length, compared with the agent staying. So a colleague who returns to an empty place doesn't let anyone go.
 - A request that would cost a place until someone who's late returns keeps its turn. It's forecast as if all who are late were back now, so it shows a time if other breaks would still be in its way, and otherwise "wait".
 - The minimum that's named as a reason is one whose place the agent would be filling. If the lack of a speaker holds the break just as long, either may be given.

@@ -1,5 +1,6 @@
 // How many agents the supervisor wants each language to keep. A minimum of 4 gives a language
 // four places, which are matched to agents just as callers are.
+import unicode
 import ./cover { Cover, covering, is_best }
 import ./events { Language }
 import ./roster { Agent }
@@ -12,14 +13,15 @@ pub type Minimums { by_language: Map<Language, Minimum> }
 
 pub fn Minimums.new() -> Minimums { Minimums { by_language: Map() } }
 
-// Reads a list such as "English=4,Haitian Creole=2".
+// Reads a list such as "English=4,Haitian Creole=2". Spaces around a name or a number are
+// ignored.
 pub fn Minimums.parse(text: Str) -> Minimums? {
   var by_language = Map<Language, Minimum>()
   for entry in text.split(',') {
     (name, some(digits)) = entry.cut('=') else return none
-    language = try Language.of(name)
+    language = try Language.of(unicode.trim(name))
     if by_language.has(language) { return none }
-    by_language[language] = try Minimum.of(try digits.parse_digits(10))
+    by_language[language] = try Minimum.of(try unicode.trim(digits).parse_digits(10))
   }
 
   Minimums { by_language }
