@@ -1,6 +1,7 @@
 import io
 import random
 import system { FakeDisk }
+import ./board { Board }
 import ./screens { Screen, morning }
 
 with Fs, Disk = FakeDisk.new()
@@ -154,6 +155,49 @@ test "a sent request can't be changed, outlasts its length, and can be canceled"
 
   screen.press("x")
   expect screen.shows("Ben free") and screen.shows("2 Cy 15m GO NOW")
+}
+
+// Ben can go only while both Ana and Cy are there.
+const ben_in_between = "0 sign_in Ana Somali\n0 sign_in Ben Somali English\n0 sign_in Cy English"
+
+test "sending one GO NOW leaves another for two minutes" {
+  (pause, cy_back) = each((1s, "09:26"), (1m, "09:26"), (2m, "09:27"))
+  var screen = Screen.new(ben_in_between)
+  screen.press("b{down}b{down}b")
+  expect screen.shows("1 Ana 15m GO NOW") and screen.shows("3 Cy 15m GO NOW")
+  expect screen.shows("2 Ben 15m from 09:25")
+
+  screen.press("\ts")
+  screen.wait(pause)
+  expect screen.shows("3 Cy 15m GO NOW") and screen.shows("2 Ben 15m from 09:25")
+
+  if each(true, false) {
+    screen.press("{down}{down}s")
+    expect screen.shows("3 Cy 15m sent")
+  } else {
+    screen.add("{600 + pause.seconds()} break Cy")
+  }
+
+  expect screen.shows("Cy back {cy_back}") and screen.shows("2 Ben 15m from {cy_back}")
+}
+
+test "a break that would run over two minutes into an earlier request's waits for it" {
+  var screen = Screen.new(ben_in_between)
+  screen.press("b{down}b{down}b+")
+  expect screen.shows("3 Cy 20m from 09:40")
+
+  screen.press("-\ts")
+  screen.wait(each(2m + 1ms, 3m))
+  expect screen.shows("3 Cy 15m from 09:40")
+}
+
+test "a break of under two minutes still needs cover now" {
+  var screen = Screen.new("")
+  screen.app.board = Board.new(usual_break: 1m)
+  screen.add(ben_in_between)
+  screen.press("b{down}b{down}b")
+  expect screen.shows("1 Ana 1m GO NOW") and screen.shows("3 Cy 1m GO NOW")
+  expect screen.shows("2 Ben 1m from 09:11")
 }
 
 test "the selection stays on its agent when another signs in" {
