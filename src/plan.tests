@@ -239,7 +239,9 @@ test "each break is booked at the first minute that it fits, and nobody is kept 
     is_safe =
       List.filled_by(Size(all_back + minutes), n => keeps_places(agents, wanted, breaks, i, n))
     start = List.filled_by(Size(all_back + 1), n => n).find_where(n => {
-      is_safe[n..n + minutes].all(safe => safe) and fits(agents, breaks, i, n, minutes)
+      // A break that begins now needn't fit in its last two minutes, but must in its first.
+      checked = if n == 0 { max(minutes - 2, 1) } else { minutes }
+      is_safe[n..n + checked].all(safe => safe) and fits(agents, breaks, i, n, checked)
     })
 
     expect (advice is :no_cover(_)) == (start is none)
@@ -313,6 +315,29 @@ test "a busy agent is told \"after call\" just when they'd be told to go if it e
       some(:go_now) => expect advice == :after_call
       some(:callers_first(_)) => expect advice is some(:callers_first(_))
       other => expect advice == other
+    }
+  }
+}
+
+// The breaks are all of one length, and none is under way, so none has used any of its two minutes.
+test "all who are told to go can be sent within two minutes, in any order" {
+  set_time_limit(120s)
+  seed = each(0..4000)
+  var rng = random.new(seed)
+  (everyone, callers, minimums) = any_hotline(edit rng, seed)
+  var agents = everyone.filter(each => each.status is not :on_break(_)), told = List<Size>()
+  for step in 0..10 {
+    time = now + 2m * step / 9
+    var plan = Plan.new(agents, callers, time, outage: none, minimums)
+    for i, asking in agents {
+      if asking.status is not :on_break(_) { plan.book(i, 15m) }
+      if step == 0 and plan.advice[i] == :go_now { told.push(i) }
+    }
+
+    expect told.all(i => plan.advice[i] == :go_now)
+    if told.is_empty() { return }
+    if rng.chance(0.7) {
+      agents[told.remove(rng.below(told.size))].status = :on_break(time + 15m)
     }
   }
 }
