@@ -17,6 +17,7 @@ None.
 11. An agent never fills two places, or one in a language that they don't speak.
 12. If nothing has happened in between, `x` and then `u` leave the queue just as it was.
 13. `u` never removes another request, reorders the others, changes their lengths, or unsends them.
+14. The two minutes that a break may run into an earlier request's never let a GO NOW break rule 4, 5 or 10.
 
 ## Other rules
 Calls and figures
@@ -30,7 +31,8 @@ Calls and figures
 Breaks
 - On duty means signed in and not on a break, even if on a call. One agent may be the speaker on duty for several languages.
 - A break is never recommended for the only speaker of a language. The board says why, and leaves the decision to the supervisor.
-- Requests are booked in order. A later one goes first only if it doesn't delay an earlier one, and an agent who's held by a call or by callers keeps their turn.
+- Requests are booked in order. A later one goes first only if it doesn't delay an earlier one, apart from README.md's two minutes, and an agent who's held by a call or by callers keeps their turn.
+- A request that's held only by a call, by callers or by someone who's late is booked from now, so it gets the two minutes too.
 - A break is due to end after the length that was requested, or the usual length if there was no request or the board has been restarted since.
 - Someone who's late back doesn't count as cover until the feed reports them back. A request that has only late cover for a language keeps its turn, and if other breaks are in its way too, it shows when those will be over.
 - Signing out cancels a request.

@@ -23,6 +23,10 @@ pub type Need = speaker(Language) | minimum(Language)
 // Why the board may no longer know what's happening in the room.
 pub type Outage = unreadable | silent
 
+// A break that begins now may run this far into those forecast for earlier requests. Otherwise a
+// GO NOW that only just fits would be gone before the supervisor could send it.
+const allowance = 2m
+
 // `cover` is the matching as things stand, and `remaining` is one without those who are told to go.
 // `places` and `remaining_places` are the same for the places that `minimums` gives. In `expected`,
 // those who are late back stay away, and in `if_all_return` they're back now.
@@ -308,7 +312,9 @@ fn Plan.delay(self, agent: Size, length: Duration) -> Advice? {
   gaps.sort_by(((gap, _)) => gap.start)
   var start = @now, advice: Advice? = none
   loop {
-    absence = Span { start, end: start + length }
+    // However short a break is, its first instant has to fit.
+    must_fit = if start == @now { max(length - allowance, 1us) } else { length }
+    absence = Span { start, end: start + must_fit }
     if gaps.first_where(((gap, _)) => gap.start < absence.end and start < gap.end)
         is some((gap, language)) {
       start = gap.end

@@ -55,13 +55,24 @@ test "an agent who's finishing a call keeps their turn" {
     == [:after_call, :from(now + 15m, :speaker("Somali"))]
 }
 
-test "a later request may go first only if it's over before it's needed as cover" {
-  back_in = each(14m, 15m)
+test "a later request may go first only if it's over within two minutes of being needed as cover" {
+  back_in = each(13m - 1us, 13m, 14m, 15m)
   agents = [agent("A Somali English"), agent("B English"), away("C Somali", back_in)]
   expect advice_for(2, agents) == [
     :from(now + back_in, :speaker("Somali")),
-    if back_in == 15m { :go_now } else { :from(now + 29m, :speaker("English")) },
+    if back_in >= 13m { :go_now } else { :from(now + back_in + 15m, :speaker("English")) },
   ]
+}
+
+test "a break that can't begin now has to be over before it's needed as cover" {
+  agents = [
+    agent("A Somali English"),
+    agent("B English Thai"),
+    away("C Somali", 15m),
+    away("D Thai", 1s),
+  ]
+  expect advice_for(2, agents)
+    == [:from(now + 15m, :speaker("Somali")), :from(now + 30m, :speaker("English"))]
 }
 
 test "a later request can't go first by counting on someone who's late back" {
