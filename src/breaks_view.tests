@@ -191,6 +191,21 @@ test "a break that would run over two minutes into an earlier request's waits fo
   expect screen.shows("3 Cy 15m from 09:40")
 }
 
+test "s says when it hasn't sent the agent, until it has" {
+  var screen = Screen.new(ben_in_between)
+  screen.press("bs{down}b{down}b" + each("", "\t{down}{down}"))
+  screen.wait(3m)
+  before = copy screen.app.board
+  screen.press("s")
+  expect screen.app.board == before
+    and screen.shows("Cy wasn't sent, as their break can't begin now.")
+
+  screen.press("-s")
+  expect screen.shows("3 Cy 10m sent") and not screen.shows("wasn't sent")
+  screen.press("s")
+  expect screen.app.notice == ""
+}
+
 test "a break of under two minutes still needs cover now" {
   var screen = Screen.new("")
   screen.app.board = Board.new(usual_break: 1m)
