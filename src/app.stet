@@ -89,7 +89,14 @@ fn App.outage(self) -> Outage? {
 
 fn App.is_long_ago(self, time: Moment?) -> Bool { time is some(at) and @now - at >= dead_silence }
 
-pub fn App.send(edit self, name: Name) { @board.send(name, @now, @outage()) }
+pub fn App.send(edit self, name: Name) {
+  // A request is never left unsent without a notice.
+  claim every request in @board.requests {
+    if request.agent == name and request.sent_at is none { @notice == wording.not_sent(name) }
+  }
+
+  @board.send(name, @now, @outage())
+}
 
 pub fn App.request_break(edit self, name: Name) {
   @board.request_break(name) catch refusal { @notice = "{name} {refusal.message}." }

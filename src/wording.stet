@@ -88,6 +88,8 @@ pub fn reason(advice: Advice) -> Text {
   }
 }
 
+pub fn not_sent(name: Str) -> Text { "{name} wasn't sent, as their break can't begin now." }
+
 pub fn cant_undo(why: CantUndo) -> Text {
   match why {
     :nothing_canceled => "There's nothing to undo: you haven't canceled a request on this feed."
