@@ -96,6 +96,12 @@ pub fn App.send(edit self, name: Name) {
   }
 
   @board.send(name, @now, @outage())
+  not_sent = wording.not_sent(name)
+  if @board.place_if_unsent(name) is not none {
+    @notice = not_sent
+  } else if @notice == not_sent {
+    @notice.clear()
+  }
 }
 
 pub fn App.request_break(edit self, name: Name) {

@@ -394,7 +394,7 @@ pub fn Board.send(edit self, name: Name, now: Moment, outage: Outage?) {
 }
 
 // A request that's been sent can be canceled, but not changed.
-fn Board.place_if_unsent(self, name: Name) -> Size? {
+pub fn Board.place_if_unsent(self, name: Name) -> Size? {
   place = try @place_in_queue(name)
   if @requests[place].sent_at is none { place } else { none }
 }
