@@ -323,6 +323,36 @@ fn english(names: Str) -> Text {
   names.words().map(name => "0 sign_in {name} English\n").join("")
 }
 
+const day = 86_400
+
+test "an agent who never signed out is absent, and isn't cover until their next event" {
+  var screen = Screen.new("{600 - 3 * day} sign_in Ben English\n540 sign_in Ana English")
+  screen.press("b{down}b")
+  expect screen.shows("1 Ana 15m no cover") and screen.order() == "Ana"
+  expect screen.shows("│Ben absent English – │") and screen.shows("Ben is absent.")
+  expect screen.shows("│ English 0 – 0 1 0 0 – │") and screen.shows("1 agent free")
+
+  screen.add("600 ready Ben")
+  expect screen.shows("Ben free") and not screen.shows("bad line")
+  expect screen.shows("1 Ana 15m GO NOW")
+}
+
+test "nobody waits for an agent who never came back from a break, until their new shift" {
+  var screen = Screen.new("""
+    {600 - day - 3600} sign_in Zoe Somali
+    {600 - day} break Zoe
+    540 sign_in Ana English Somali
+    540 sign_in Ben English
+    """)
+  screen.press("b{down}b")
+  expect screen.shows("1 Ana 15m no cover") and screen.shows("2 Ben 15m GO NOW")
+  expect screen.shows("Zoe absent")
+
+  screen.add("600 sign_in Zoe Somali")
+  expect screen.shows("1 Ana 15m GO NOW") and screen.shows("2 Ben 15m from 09:25")
+  expect screen.shows("Zoe free")
+}
+
 test "a wrap_up leaves an agent on their break, due back at the same time" {
   var screen = Screen.new(
     english("Ana Ben") + """
