@@ -64,6 +64,11 @@ fn Pair.report(edit self, line: Str, now: Int = 0) {
   @model.take_line(line, now)
 }
 
+fn Pair.refresh(edit self, now: Moment) {
+  @app.refresh(now)
+  @model.pass_time(now.seconds())
+}
+
 fn Pair.press(edit self, key: Char, name: Name) {
   @model.press(key, name, @app.now.seconds(), @app.plan().advice_for(name) == :go_now)
   match key {
@@ -137,7 +142,7 @@ test "the board agrees with a plain model of the hotline" {
     pair.report("0 sign_in {name} {languages[rng.below(2)]}")
   }
 
-  pair.app.refresh(Moment.epoch())
+  pair.refresh(Moment.epoch())
   for _ in 0..70 {
     now += pauses[rng.below(pauses.size)]
     if rng.chance(0.3) {
@@ -152,7 +157,7 @@ test "the board agrees with a plain model of the hotline" {
       pair.press_in_table(if rng.chance(0.4) { '>' } else { '<' }, rng.below(4))
     }
 
-    pair.app.refresh(Moment.from_seconds(now))
+    pair.refresh(Moment.from_seconds(now))
     pair.expect_same_state()
     for (period, seconds) in periods { pair.expect_same_figures(period, seconds) }
     pair.expect_safe_advice()
@@ -166,7 +171,7 @@ test "undo agrees with the model, whatever happens after the cancel" {
   minimums = if rng.chance(0.5) { Minimums.new() } else { any_minimums(edit rng) }
   var pair = Pair.new(15m, minimums: minimums)
   for name in names { pair.report("0 sign_in {name} {languages[rng.below(2)]}") }
-  pair.app.refresh(Moment.epoch())
+  pair.refresh(Moment.epoch())
   for now in 0..600 by 100 {
     for name in names { pair.press('b', name) }
     (canceled, _) = rng.choice(pair.model.queue()) else return
@@ -178,7 +183,7 @@ test "undo agrees with the model, whatever happens after the cancel" {
         else => pair.press_in_table(if rng.chance(0.5) { '>' } else { '<' }, rng.below(2))
       }
 
-      pair.app.refresh(Moment.from_seconds(now))
+      pair.refresh(Moment.from_seconds(now))
       if rng.chance(0.1) { pair.undo() }
     }
 
@@ -192,23 +197,23 @@ test "a finished call is forgotten after a day, so memory doesn't grow for ever"
   var pair = Pair.new(usual_break: 15m)
   pair.report("0 call a Somali")
   pair.report("10 hang_up a")
-  pair.app.refresh(Moment.from_seconds(10) + 24h)
+  pair.refresh(Moment.from_seconds(10) + 24h)
   expect pair.app.board.calls.ended.size == 1
-  pair.app.refresh(Moment.from_seconds(11) + 24h)
+  pair.refresh(Moment.from_seconds(11) + 24h)
   expect pair.app.board.calls.ended.is_empty()
 }
 
 test "a bad line doesn't withdraw advice, but a long silence or a failed read does" {
   var pair = Pair.new(usual_break: 15m)
   for line in ["0 sign_in Ana Somali", "0 sign_in Ben Somali", "0 ready Zed"] { pair.report(line) }
-  pair.app.refresh(Moment.epoch() + 29m)
+  pair.refresh(Moment.epoch() + 29m)
   pair.press('b', "Ana")
   expect pair.app.plan().advice_for("Ana") == :go_now
 
-  pair.app.refresh(Moment.epoch() + 5h)
+  pair.refresh(Moment.epoch() + 5h)
   expect pair.app.plan().advice_for("Ana") == :feed_is_down(:silent)
 
   io.remove("feed")
-  pair.app.refresh(Moment.epoch() + 6h)
+  pair.refresh(Moment.epoch() + 6h)
   expect pair.app.plan().advice_for("Ana") == :feed_is_down(:unreadable)
 }

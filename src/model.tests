@@ -12,7 +12,13 @@ data Record { id: CallId, language: Language, spells: List<Spell>, end: End? = n
 
 type End = abandoned | finished
 
-data Person { name: Name, languages: events.Languages, status: Status = :ready }
+data Person {
+  name: Name,
+  languages: events.Languages,
+  named_at: Int,
+  status: Status = :ready,
+  is_absent: Bool = false,
+}
 
 // `was_ahead` is whether it stood before the request that was last canceled.
 pub data Ask { agent: Name, length: Duration, sent_at: Int? = none, was_ahead: Bool = false }
@@ -24,6 +30,7 @@ pub data Ask { agent: Name, length: Duration, sent_at: Int? = none, was_ahead: B
 pub data Model {
   usual_break: Duration,
   lost_after: Int,
+  absent_after: Int = 8 * 3600,
   wanted: List<Int>,
   records: List<Record> = [],
   people: List<Person> = [],
@@ -42,6 +49,12 @@ pub fn Model.take_line(edit self, line: Str, now: Int) {
   words: List<Name> = line.words().map(word => copy word)
   at = words[0].to_int() else panic("a line begins with its time")
   @silent_since = min(at, now)
+  match words[1] {
+    "call" | "transfer" | "hang_up" => {}
+    "answer" => @bring_back(words[3], words[1], at, now)
+    else => @bring_back(words[2], words[1], at, now)
+  }
+
   on_duty = @on_duty(now).size
   is_good = match words[1] {
     "call" | "answer" | "transfer" | "hang_up" => @call_event(at, words[1], words[2], words.get(3))
@@ -53,9 +66,35 @@ pub fn Model.take_line(edit self, line: Str, now: Int) {
   if words[1] is "answer" | "break" | "sign_out" { @unsent.push(words[words.size - 1]) }
 }
 
+fn Model.bring_back(edit self, name: Name, event: Str, at: Int, now: Int) {
+  place = @people.find_where(person => person.name == name) else return
+  absent_from = @people[place].named_at + @absent_after
+  if absent_from <= at and absent_from <= now { @make_absent(place, now) }
+  if absent_from <= at and event == "sign_in" { @people[place].status = :ready }
+  @people[place].named_at = at
+  @people[place].is_absent = false
+}
+
+// Call this when the board has read all the lines so far, and its clock says `now`.
+pub fn Model.pass_time(edit self, now: Int) {
+  for place in 0..@people.size {
+    if @people[place].named_at + @absent_after <= now { @make_absent(place, now) }
+  }
+}
+
+fn Model.make_absent(edit self, place: Size, now: Int) {
+  name = copy @people[place].name
+  if @on_duty(now).any(agent => agent.name == name) { @departures += 1 }
+  @people[place].is_absent = true
+  @requests.retain(request => request.agent != name)
+  @unsent.push(name)
+}
+
+fn Model.present(self) -> List<Person> { @people.filter(person => not person.is_absent) }
+
 fn Model.agent_event(edit self, at: Int, event: Str, name: Name, languages: [Language]) -> Bool {
   place = @people.find_where(person => person.name == name) else {
-    if event == "sign_in" { @people.push(Person { name, languages: copy languages }) }
+    if event == "sign_in" { @people.push(Person { name, languages: copy languages, named_at: at }) }
     return event == "sign_in"
   }
 
@@ -148,7 +187,7 @@ fn Model.call_event(edit self, at: Int, event: Str, id: CallId, other: Name?) ->
 }
 
 fn Model.is_on_duty(self, name: Name) -> Bool {
-  @people.any(person => person.name == name and person.status is not :on_break(_))
+  @present().any(person => person.name == name and person.status is not :on_break(_))
 }
 
 // Does what the supervisor's key does, with this agent selected. The model gives no advice, so it's
@@ -230,7 +269,7 @@ fn Model.status(self, person: Person) -> Status {
 
 // In order of name, and each one's calls are in order too.
 pub fn Model.agents(self, now: Int) -> List<Agent> {
-  @people.sorted_by(person => person.name[..]).map(person => Agent {
+  @present().sorted_by(person => person.name[..]).map(person => Agent {
     name: person.name,
     languages: person.languages,
     status: @status(person),
@@ -268,7 +307,7 @@ fn Model.tally(self, only: Language?, now: Int, period: Int, target: Int) -> Tal
     waiting: waits.size,
     covered: @covered(now).count(language => only is none or language == only),
     longest_wait: waits.max().map(seconds => 1s * seconds),
-    on_duty: @people.count(person => {
+    on_duty: @present().count(person => {
       @status(person) is not :on_break(_)
         and person.languages.any(each => only is none or each == only)
     }),
@@ -278,7 +317,7 @@ fn Model.tally(self, only: Language?, now: Int, period: Int, target: Int) -> Tal
   }
 }
 
-// A language has a row if it has a minimum, someone who's signed in speaks it, or it has anything
+// A language has a row if it has a minimum, someone who's present speaks it, or it has anything
 // to count.
 pub fn Model.figures(self, now: Int, period: Int, target: Int) -> Figures {
   places = filled_places(@agents(now), @wanted)
@@ -297,7 +336,7 @@ pub fn Model.figures(self, now: Int, period: Int, target: Int) -> Figures {
       unfilled.push(row)
     } else if row.wanted > 0
         or row.tally != Tally {}
-        or @people.any(each => each.languages.has(language)) {
+        or @present().any(each => each.languages.has(language)) {
       rest.push(row)
     }
   }
