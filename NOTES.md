@@ -18,6 +18,7 @@ None.
 12. If nothing has happened in between, `x` and then `u` leave the queue just as it was.
 13. `u` never removes another request, reorders the others, changes their lengths, or unsends them.
 14. The two minutes that a break may run into an earlier request's never let a GO NOW break rule 4, 5 or 10.
+15. No GO NOW relies on a colleague who's absent or on a break.
 
 ## Other rules
 Calls and figures
@@ -29,7 +30,7 @@ Calls and figures
 - A call that's known only from its `answer` is set aside like any other. A call stays set aside, and is counted on the screen, until an event brings it back, ends it or replaces it, or the file is replaced.
 
 Breaks
-- On duty means signed in and not on a break, even if on a call. One agent may be the speaker on duty for several languages.
+- On duty means signed in, and not absent or on a break, even if on a call. One agent may be the speaker on duty for several languages.
 - A break is never recommended for the only speaker of a language. The board says why, and leaves the decision to the supervisor.
 - Requests are booked in order. A later one goes first only if it doesn't delay an earlier one, apart from README.md's two minutes, and an agent who's held by a call or by callers keeps their turn.
 - A request that's held only by a call, by callers or by someone who's late is booked from now, so it gets the two minutes too.
@@ -42,7 +43,7 @@ Breaks
 Undo
 - `u` restores a request as it was, or not at all, so a sent one never comes back as an ordinary one.
 - A refused `u` isn't used up, so it can be tried again. A request that wasn't sent can come back once its agent is on duty again.
-- A colleague who leaves after the `x` may have been told to go because this agent was staying, so rules 4, 5 and 10 can then refuse a sent request. New callers, a new minimum or a silent feed don't refuse it by themselves, as they unsend nobody.
+- A colleague who leaves or becomes absent after the `x` may have been told to go because this agent was staying, so rules 4, 5 and 10 can then refuse a sent request. New callers, a new minimum or a silent feed don't refuse it by themselves, as they unsend nobody.
 - "The last of the requests that were ahead" goes by the queue's present order. An agent whose request left, and who was queued again, has a new request, which wasn't ahead.
 - A request that comes back isn't selected in the queue, even if it was before `x`.
 - The help line doesn't list `u`, as it has no room at 80 columns.
@@ -66,7 +67,9 @@ The feed
 - The last event is the last line that could be parsed, even if it names an unknown call or agent. Its age is in yellow from five minutes. The header's age always counts from the event's date, so a feed whose clock is ahead is silent before it shows 30:00.
 - Bad lines are counted on the screen, but don't stop the advice. Nor does a last line with no newline.
 - Names of agents and languages are compared exactly, so "spanish" isn't "Spanish".
-- Signing in again changes only an agent's languages. Answering a call that another agent has takes it over.
+- An agent's last event is the last in the file that names them, even if an earlier line has a later date. An `answer` names its agent even if the call is unknown, but a `hang_up` or `transfer` of their call doesn't.
+- An absence that begins and ends between two reads of the feed still takes the agent's request. An event that's dated in the future doesn't, unless they're absent by the board's clock too.
+- Answering a call that another agent has takes it over.
 - An agent on a call isn't free until it ends, is transferred, is taken over or is set aside, even if they report `ready`. If they've answered several, they keep them all, as if on hold.
 - Signing out clears an agent's calls, so one whose phone signs out and in during a call counts as free.
 - An event about an unknown call or agent is a bad line, but the rest of it applies: the agent who answered is busy, the caller who was answered stops waiting, and a transferred caller starts waiting. A second `call` for one in progress is ignored, unless the first was lost by then.

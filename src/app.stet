@@ -48,6 +48,7 @@ pub fn App.refresh(edit self, clock: Moment) {
     }
   }
 
+  @board.note_absences(@now)
   @board.forget_before(@now - Period.day.length)
 }
 

@@ -1,16 +1,17 @@
 // All that the board knows: what the feed has reported, and the supervisor's queue of breaks
 // and minimums.
 import ./calls { Call, Calls, Outcome, default_lost_after }
-import ./events { CallId, Event, Language, Name }
+import ./events { Answer, ByAgent, CallId, Event, Language, Name, SignIn }
 import ./minimums { Minimums }
 import ./plan { Outage, Plan }
-import ./roster { Agent, Roster, Status }
+import ./roster { Agent, Roster, Status, default_absent_after }
 
 // `sent_at` is when the supervisor sent the agent, who may be leaving before the feed reports it.
 pub data Request { agent: Name, length: Duration, sent_at: Moment? = none }
 
 pub table Refusal  | message: Str {
   not_signed_in    | "isn't signed in"
+  absent           | "is absent"
   already_on_break | "is already on a break"
   already_queued   | "is already in the queue"
   answered_call    | "was sent, but has since answered a call"
@@ -64,13 +65,20 @@ pub fn Board.new(
   usual_break: Duration,
   lost_after: Duration = default_lost_after,
   take minimums: Minimums = Minimums.new(),
+  absent_after: Duration = default_absent_after,
 ) -> Board {
-  Board { calls: Calls.new(lost_after), roster: Roster.new(), requests: [], usual_break, minimums }
+  Board {
+    calls: Calls.new(lost_after),
+    roster: Roster.new(absent_after),
+    requests: [],
+    usual_break,
+    minimums,
+  }
 }
 
 // Fails if the event names a call or an agent that isn't known. What it says about the rest still
 // takes effect, or else a busy agent could look free, or a waiting caller be left off the board.
-pub fn Board.apply(edit self, event: Event) {
+pub fn Board.apply(edit self, event: Event, read_at: Moment) {
   // A `call` takes the label of one that was lost by then. Otherwise a second one is a repeat.
   spec replaces = event.change is :call(arrival) and (old @calls).is_lost(arrival.call, event.at)
   spec is_repeat =
@@ -227,14 +235,25 @@ pub fn Board.apply(edit self, event: Event) {
 
   at = event.at
   @last_event = at
+
+  // The agent may have become absent since `note_absences` was called. But an event that's dated in
+  // the future doesn't cost them their request.
+  if event.change is :sign_in(SignIn { agent, .. })
+      | :answer(Answer { agent, .. })
+      | :ready(ByAgent { agent })
+      | :wrap_up(ByAgent { agent })
+      | :start_break(ByAgent { agent }) {
+    if @roster.is_absent_by(agent, min(at, read_at)) { @mark_absent(agent) }
+  }
+
   match event.change {
-    :sign_in(change) => @roster.sign_in(change.agent, change.languages)
-    :ready(change) => @roster.set_status(change.agent, :ready)
-    :wrap_up(change) => @roster.set_status(change.agent, :wrapping_up)
+    :sign_in(change) => @roster.sign_in(change.agent, change.languages, at)
+    :ready(change) => @roster.set_status(change.agent, :ready, at)
+    :wrap_up(change) => @roster.set_status(change.agent, :wrapping_up, at)
     :start_break(change) => {
       due_back = at + @break_length(change.agent)
       @note_off_duty(change.agent)
-      @roster.set_status(change.agent, :on_break(due_back))
+      @roster.set_status(change.agent, :on_break(due_back), at)
     }
     :sign_out(change) => {
       @note_off_duty(change.agent)
@@ -246,7 +265,7 @@ pub fn Board.apply(edit self, event: Event) {
     }
     :answer(change) => {
       @note_answer(change.agent)
-      @roster.take_call(change.agent, change.call) catch unknown_agent {
+      @roster.take_call(change.agent, change.call, at) catch unknown_agent {
         @calls.answer(change.call, at)
         fail unknown_agent
       }
@@ -267,6 +286,18 @@ pub fn Board.apply(edit self, event: Event) {
   }
 }
 
+// Call this whenever the clock moves or events have been applied, before the board is used.
+pub fn Board.note_absences(edit self, now: Moment) {
+  for name in @roster.last_named.keys() {
+    if @roster.is_absent_by(name, now) { @mark_absent(name) }
+  }
+}
+
+fn Board.mark_absent(edit self, name: Name) {
+  @note_off_duty(name)
+  @roster.mark_absent(name)
+}
+
 pub fn Board.forget_before(edit self, from: Moment) {
   // Only finished calls from before then are forgotten, however long a caller has waited.
   claim @calls.live == (old @calls).live and @calls.last_heard == (old @calls).last_heard
@@ -285,6 +316,7 @@ pub fn Board.break_length(self, name: Name) -> Duration {
 
 fn Board.check_can_queue(self, name: Name) {
   agent = @roster.get(name) else fail Refusal.not_signed_in
+  if @roster.absent.has(name) { fail Refusal.absent }
   if not agent.is_on_duty() { fail Refusal.already_on_break }
   if @place_in_queue(name) is not none { fail Refusal.already_queued }
 }
@@ -296,7 +328,9 @@ pub fn Board.request_break(edit self, name: Name) {
 
 // Call this before the roster changes. The agent's request leaves the queue, with no undo.
 fn Board.note_off_duty(edit self, name: Name) {
-  was_cover = @roster.get(name) is some(agent) and @status_of(agent) is not :on_break(_)
+  was_cover = @roster.get(name) is some(agent)
+    and not @roster.absent.has(name)
+    and @status_of(agent) is not :on_break(_)
   @requests.retain(request => request.agent != name)
   if edit @undo is :of(canceled) {
     canceled.ahead.retain(each => each != name)
@@ -446,7 +480,7 @@ pub spec fn Board.is_counted_by(self, agents: [Agent], now: Moment) -> Bool {
 fn Board.agents(self, now: Moment) -> List<Agent> {
   claim @is_counted_by(result, now)
 
-  @roster.agents().map(agent => Agent {
+  @roster.agents().filter(agent => not @roster.absent.has(agent.name)).map(agent => Agent {
     ..agent,
     status: @status_of(agent),
     calls: agent.calls.filter(id => not @calls.is_lost(id, now)),

@@ -238,6 +238,30 @@ test "undo doesn't send someone whom a colleague has left to fill a place or cov
   expect board.advice("Ben", at: 9) == :sent
 }
 
+test "undo counts an absent agent as signed out" {
+  (script, refusal) = each(
+    ("9 ready Ana", CantUndo.needed("Ana", "Somali")),
+    ("9 ready Ben", CantUndo.refused("Ana", :absent)),
+    ("9 ready Ben\n28800 ready Ana", CantUndo.refused("Ana", :went_off_duty)),
+  )
+  var board = both_queued()
+  board.send_and_cancel()
+  play(edit board, script)
+  board.note_absences(second(28_800))
+  expect board.undo_cancel(second(28_800)) fails reason and reason == refusal
+}
+
+test "a colleague who was absent before the cancel hasn't left since" {
+  var board = both_queued()
+  board.send("Ana", second(0), outage: none)
+  play(edit board, "9 ready Ana")
+  board.note_absences(second(28_800))
+  board.cancel_break("Ana")
+  play(edit board, each("", "28801 sign_out Ben", "28801 break Ben"))
+  board.note_absences(second(28_801))
+  expect board.undo_cancel(second(28_801)) == "Ana"
+}
+
 test "a sent request comes back, though its agent is needed, if nobody has left since" {
   var board = both_queued()
   board.send("Ana", second(0), outage: none)

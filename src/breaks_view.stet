@@ -40,7 +40,9 @@ pub fn show(edit app: App, plan: Plan) {
 }
 
 fn agents(edit app: App, plan: Plan, columns: Size) {
-  everyone = plan.cover.agents
+  // Those who are absent are listed too, though they aren't in the plan.
+  absent = app.board.roster.absent.filter_map(name => app.board.roster.get(name))
+  everyone = (absent + plan.cover.agents[..]).sorted_by(agent => agent.name[..])
   names = everyone.map(agent => agent.name)
   app.selected_agent.follow(names)
 
@@ -52,23 +54,24 @@ fn agents(edit app: App, plan: Plan, columns: Size) {
       0 => ui.label(agent.name)
       1 => state_label(app, agent)
       2 => ui.label(agent.languages.join(", "))
-      else => break_label(app, plan, row)
+      else => break_label(app, plan, agent.name)
     }
   }))
 
   if everyone.is_empty() { return ui.label("Nobody is signed in.", style: muted) }
   selected = chosen else return ui.label("Nobody is selected.", style: muted)
-  agent = everyone[selected]
-  app.selected_agent = :of(agent.name)
-  if plan.advice[selected] is some(advice) {
-    explain("{agent.name} is queued:", advice)
+  name = names[selected]
+  app.selected_agent = :of(name)
+  if plan.advice_for(name) is some(advice) {
+    explain("{name} is queued:", advice)
+  } else if plan.position_of(name) is some(agent) {
+    explain("A break for {name}?", plan.advise(agent, app.board.usual_break))
   } else {
-    advice = plan.advise(selected, app.board.usual_break)
-    explain("A break for {agent.name}?", advice)
+    ui.label("{name} counts as signed out.", style: muted)
   }
 
-  if ui.is_pressed(:char('b'), help: "queue") { app.request_break(agent.name) }
-  if plan.advice[selected] is not none { request_keys(edit app, agent.name) }
+  if ui.is_pressed(:char('b'), help: "queue") { app.request_break(name) }
+  if plan.advice_for(name) is not none { request_keys(edit app, name) }
 }
 
 // A reason that's about a minimum is often too long for one line.
@@ -99,6 +102,7 @@ fn agent_row(widths: [Int], cell: fn(Size)) {
 
 fn state_label(app: App, agent: Agent) {
   match agent.status {
+    _ if app.board.roster.absent.has(agent.name) => ui.label("absent", style: caution)
     :on_break(due_back) if due_back <= app.now => ui.label("late back", style: alarm)
     :on_break(due_back) => ui.label("back {wording.minute(app.zone, due_back)}", style: caution)
     _ if not agent.calls.is_empty() => ui.label("on a call")
@@ -108,11 +112,12 @@ fn state_label(app: App, agent: Agent) {
 }
 
 // Shows the agent's place in the queue, or else what they'd be told if they joined it.
-fn break_label(app: App, plan: Plan, agent: Size) {
-  if app.board.place_in_queue(plan.cover.agents[agent].name) is some(place) {
+fn break_label(app: App, plan: Plan, name: Name) {
+  if app.board.place_in_queue(name) is some(place) {
     return ui.label("#{place + 1}", style: Style { bold: true })
   }
 
+  agent = plan.position_of(name) else return ui.label(wording.no_value, style: muted)
   advice = plan.advise(agent, app.board.usual_break)
   ui.label(wording.outlook(advice, app.zone), style: Style { ..advice_style(advice), bold: false })
 }

@@ -353,6 +353,34 @@ test "nobody waits for an agent who never came back from a break, until their ne
   expect screen.shows("Zoe free")
 }
 
+test "an agent who becomes absent leaves the queue, and comes back without their request" {
+  var screen = Screen.new("")
+  screen.app.board = Board.new(15m, absent_after: 1m)
+  screen.add("570 sign_in Ana English\n600 sign_in Ben English")
+  screen.press("b{down}b{up}")
+  screen.wait(30s - 1ms)
+  expect screen.shows("1 Ana 15m GO NOW")
+
+  screen.press(each("", "s"))
+  screen.wait(1ms)
+  expect screen.shows("Ana absent") and screen.shows("Ana counts as signed out.")
+  expect screen.order() == "Ben" and screen.shows("1 Ben 15m no cover")
+
+  screen.wait(5s)
+  screen.add("635 ready Ana")
+  expect screen.shows("Ana free") and screen.order() == "Ben" and screen.shows("1 Ben 15m GO NOW")
+}
+
+test "an absence between two reads ends a request, but an event from the future doesn't" {
+  (read_at, dated, queue) =
+    each((28_801, 28_799, "Ana"), (28_801, 28_800, ""), (28_799, 28_800, "Ana"))
+  var screen = Screen.new(english("Ana"))
+  screen.press("b")
+  screen.app.now += 1s * (read_at - 600)
+  screen.add("{dated} ready Ana")
+  expect screen.shows("Ana free") and screen.order() == queue
+}
+
 test "a wrap_up leaves an agent on their break, due back at the same time" {
   var screen = Screen.new(
     english("Ana Ben") + """
@@ -505,7 +533,9 @@ test "a sent request comes back sent, and due back when it was" {
 }
 
 test "undo has no time limit, and works while the feed is silent" {
-  var screen = Screen.new(english("Ana Ben"))
+  var screen = Screen.new("")
+  screen.app.board = Board.new(15m, absent_after: 100h)
+  screen.add(english("Ana Ben"))
   screen.press("bsx")
   screen.wait(48h)
   screen.press("u")

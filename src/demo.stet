@@ -119,5 +119,7 @@ fn Demo.next_change(edit self, board: Board, agent: Agent, is_told_to_go: Bool) 
 fn Demo.happens(edit self, mean_time: Duration) -> Bool { @rng.below(mean_time.seconds()) == 0 }
 
 fn Demo.report(self, edit board: Board, take change: Change) {
-  board.apply(Event { at: @now, change }) catch _ { panic("the demo names only what it has made") }
+  board.apply(Event { at: @now, change }, @now) catch _ {
+    panic("the demo names only what it has made")
+  }
 }

@@ -99,7 +99,7 @@ fn Feed.take_line(edit self, edit board: Board, line: [u8], now: Moment) {
   {
     event = events.parse(text)
     @last_event_read_at = now
-    board.apply(event)
+    board.apply(event, now)
   } catch e {
     reason: Text = match e {
       json.Error(problem) => "{problem}"

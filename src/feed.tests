@@ -105,7 +105,8 @@ test "a new file that begins as README.md says keeps the agents' states and the 
     3600 sign_in Ben Somali
     """))
   expect feed.catch_up(edit board, now) == :started_again and feed.bad_lines == 0
-  expect board.roster == before.roster and board.calls.live == before.calls.live
+  expect board.roster.agents() == before.roster.agents() and board.calls.live == before.calls.live
+  expect board.roster.last_named.values().map(at => at.seconds()) == [41, 3600, 31]
   expect board.calls.last_heard == before.calls.last_heard
   expect board.last_event == Moment.from_seconds(3600)
 }

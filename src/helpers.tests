@@ -109,9 +109,12 @@ pub fn feed_text(start: Moment, script: Str) -> Text {
   feed
 }
 
-// The script's times count from the epoch.
+// The script's times count from the epoch, and each event is read at its own time.
 pub fn play(edit board: Board, script: Str) {
-  for line in feed_text(Moment.epoch(), script).lines() { board.apply(events.parse(line)) }
+  for line in feed_text(Moment.epoch(), script).lines() {
+    event = events.parse(line)
+    board.apply(event, read_at: event.at)
+  }
 }
 
 pub fn board_after(script: Str) -> Board {

@@ -49,13 +49,13 @@ pub fn Model.take_line(edit self, line: Str, now: Int) {
   words: List<Name> = line.words().map(word => copy word)
   at = words[0].to_int() else panic("a line begins with its time")
   @silent_since = min(at, now)
+  on_duty = @on_duty(now).size
   match words[1] {
     "call" | "transfer" | "hang_up" => {}
     "answer" => @bring_back(words[3], words[1], at, now)
     else => @bring_back(words[2], words[1], at, now)
   }
 
-  on_duty = @on_duty(now).size
   is_good = match words[1] {
     "call" | "answer" | "transfer" | "hang_up" => @call_event(at, words[1], words[2], words.get(3))
     else => @agent_event(at, words[1], words[2], words[3..])
@@ -90,11 +90,18 @@ fn Model.make_absent(edit self, place: Size, now: Int) {
   @unsent.push(name)
 }
 
+pub fn Model.absent(self) -> Set<Name> {
+  Set.of(@people.filter(person => person.is_absent).map(person => person.name))
+}
+
 fn Model.present(self) -> List<Person> { @people.filter(person => not person.is_absent) }
 
 fn Model.agent_event(edit self, at: Int, event: Str, name: Name, languages: [Language]) -> Bool {
   place = @people.find_where(person => person.name == name) else {
-    if event == "sign_in" { @people.push(Person { name, languages: copy languages, named_at: at }) }
+    if event == "sign_in" {
+      @people.push(Person { name, languages: copy languages, named_at: at })
+    }
+
     return event == "sign_in"
   }
 

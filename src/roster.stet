@@ -1,4 +1,4 @@
-// The agents who are signed in, and what each is doing.
+// The agents who are signed in, what each is doing, and who has probably gone without signing out.
 import ./events { CallId, Language, Languages, Name }
 
 pub type Status = ready | wrapping_up | on_break(due_back: Moment)
@@ -14,7 +14,16 @@ pub data Agent {
 
 pub data NotSignedIn { agent: Name }
 
-pub type Roster { by_name: Map<Name, Agent> }
+pub const default_absent_after = 8h
+
+// An absent agent stays in `by_name`, so that they can come back as they were. `last_named` has the
+// date of the last event that named each agent.
+pub type Roster {
+  by_name: Map<Name, Agent> = Map(),
+  pub readonly last_named: Map<Name, Moment> = Map(),
+  pub readonly absent: Set<Name> = Set(),
+  pub readonly absent_after: Duration,
+}
   claim every name, agent in @by_name { agent.name == name }
 
 pub fn Agent.speaks(self, language: Language) -> Bool { @languages.has(language) }
@@ -24,11 +33,13 @@ pub fn Agent.is_on_duty(self) -> Bool { @status is not :on_break(_) }
 
 pub fn Agent.is_free(self) -> Bool { @status is :ready and @calls.is_empty() }
 
-pub fn Roster.new() -> Roster { Roster { by_name: Map() } }
+pub fn Roster.new(absent_after: Duration = default_absent_after) -> Roster {
+  Roster { absent_after }
+}
 
 pub fn Roster.get(self, name: Name) -> Agent? { @by_name.get(name) }
 
-// Returns the agents in order of name.
+// Returns the agents in order of name, including those who are absent.
 pub fn Roster.agents(self) -> List<Agent> {
   claim @is_listed_by(result)
 
@@ -44,28 +55,47 @@ pub spec fn Roster.is_listed_by(self, agents: [Agent]) -> Bool {
     }
 }
 
-// Signing in again changes only the agent's languages.
-pub fn Roster.sign_in(edit self, name: Name, languages: Languages) {
-  @by_name.get_or_insert(name, Agent { name, languages }).languages = languages
+pub fn Roster.is_absent_by(self, name: Name, time: Moment) -> Bool {
+  @last_named.get(name) is some(at) and time - at >= @absent_after
+}
+
+pub fn Roster.mark_absent(edit self, name: Name) { @absent.add(name) }
+
+fn Roster.hear_from(edit self, name: Name, at: Moment) {
+  @last_named[name] = at
+  @absent.swap_remove(name)
+}
+
+// Signing in again changes only the agent's languages, unless it's a new shift after an absence.
+pub fn Roster.sign_in(edit self, name: Name, languages: Languages, at: Moment) {
+  is_new_shift = @is_absent_by(name, at)
+  @hear_from(name, at)
+  edit agent = @by_name.get_or_insert(name, Agent { name, languages })
+  agent.languages = languages
+  if is_new_shift { agent.status = :ready }
 }
 
 pub fn Roster.sign_out(edit self, name: Name) {
   if @by_name.swap_remove(name) is none { fail NotSignedIn { agent: name } }
+  @last_named.swap_remove(name)
+  @absent.swap_remove(name)
 }
 
-pub fn Roster.set_status(edit self, name: Name, status: Status) {
+pub fn Roster.set_status(edit self, name: Name, status: Status, at: Moment) {
   edit agent = @by_name.get(name) else fail NotSignedIn { agent: name }
 
   // A break outlasts a wrap-up, and if it's reported twice, it still ends when it was first due to.
   if agent.is_on_duty() or status is :ready { agent.status = status }
+  @hear_from(name, at)
 }
 
 // The agent takes the call from whoever had it, and will be wrapping up once it's over.
-pub fn Roster.take_call(edit self, name: Name, id: CallId) {
+pub fn Roster.take_call(edit self, name: Name, id: CallId, at: Moment) {
   @release_call(id)
   edit agent = @by_name.get(name) else fail NotSignedIn { agent: name }
   agent.status = :wrapping_up
   agent.calls.push(id)
+  @hear_from(name, at)
 }
 
 pub fn Roster.release_call(edit self, id: CallId) {

@@ -201,8 +201,8 @@ test "the feed's age is marked after five minutes, or if its clock is over a min
 test "the earliest and latest times, and names with control codes, can be shown" {
   var screen = Screen.new("", size: (80, each(24, 30)))
 
-  // The earliest caller still waits.
-  screen.app.board = Board.new(15m, lost_after: 24h * 365 * 3000)
+  // The earliest caller still waits, and the earliest agents are still there.
+  screen.app.board = Board.new(15m, lost_after: 24h * 365 * 3000, absent_after: 24h * 365 * 3000)
   at = each("0000-01-01T00:00:00+23:59", "9999-12-31T23:59:59-23:59")
   for fields in [
     `"event":"sign_in","agent":"A\u001b[2J\nna","languages":["\u009bSomali"]`,
