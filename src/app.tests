@@ -19,6 +19,7 @@ const call_ids = ["a", "b", "c", "d"]
 const pauses = [0, 0, 0, 0, 0, 1, 1, 10, 10, 20, 20, 30, 900, 3600, 86_400]
 const clock_errors = [0, 0, 0, 0, 0, 0, 0, 0, 0, 0, 0, 0, 0, 0, -10, 10, -90_000, 90_000]
 const lost_limits = [30, 7200, 10_000_000]
+const absent_limits = [30, 3600, 28_800]
 const periods = [(Period.quarter_hour, 900), (Period.hour, 3600), (Period.day, 86_400)]
 
 fn any_event(edit rng: random.Rng) -> Text {
@@ -44,10 +45,11 @@ fn Pair.new(
   usual_break: Duration,
   lost_after: Int = 7200,
   minimums: Minimums = Minimums.new(),
+  absent_after: Int = 28_800,
 ) -> Pair {
   io.save("feed", "", durable: false)
   app = App {
-    board: Board.new(usual_break, 1s * lost_after, minimums),
+    board: Board.new(usual_break, 1s * lost_after, minimums, 1s * absent_after),
     source: :feed(Feed.new("feed")),
     zone: Zone.new_utc(),
     target: 30s,
@@ -55,7 +57,7 @@ fn Pair.new(
   }
 
   wanted: List<Int> = languages.map(language => minimums.wanted(language))
-  Pair { app, model: Model { usual_break, lost_after, wanted } }
+  Pair { app, model: Model { usual_break, lost_after, absent_after, wanted } }
 }
 
 // `now` is the time of the next refresh.
@@ -135,10 +137,14 @@ fn Pair.expect_safe_advice(self) {
 
 test "the board agrees with a plain model of the hotline" {
   set_time_limit(120s)
-  seed = each(0..1000)
+  seed = each(0..1500)
   var rng = random.new(seed), now = 0
   minimums = if seed < 500 { Minimums.new() } else { any_minimums(edit rng) }
-  var pair = Pair.new(1m * rng.between(1, 20), lost_limits[rng.below(lost_limits.size)], minimums)
+
+  // Absences keep the queue short, so most of the feeds have none.
+  absent_after = if seed < 1000 { 10_000_000 } else { absent_limits[rng.below(absent_limits.size)] }
+  usual_break = 1m * rng.between(1, 20)
+  var pair = Pair.new(usual_break, lost_limits[rng.below(lost_limits.size)], minimums, absent_after)
   for name in names[..rng.below(names.size + 1)] {
     pair.report("0 sign_in {name} {languages[rng.below(2)]}")
   }
@@ -168,15 +174,23 @@ test "the board agrees with a plain model of the hotline" {
 // The feeds above seldom have a long queue, or a sent request that's canceled.
 test "undo agrees with the model, whatever happens after the cancel" {
   set_time_limit(120s)
-  var rng = random.new(each(0..500))
+  seed = each(0..1000)
+  var rng = random.new(seed)
   minimums = if rng.chance(0.5) { Minimums.new() } else { any_minimums(edit rng) }
-  var pair = Pair.new(15m, minimums: minimums)
+  var pair = Pair.new(15m, minimums: minimums, absent_after: if seed < 500 { 28_800 } else { 200 })
   for name in names { pair.report("0 sign_in {name} {languages[rng.below(2)]}") }
   pair.refresh(Moment.epoch())
   for now in 0..600 by 100 {
     for name in names { pair.press('b', name) }
     (canceled, _) = rng.choice(pair.model.queue()) else return
     for key in ["x", "+x", "sx", "f-sx"][rng.below(4)].chars { pair.press(key, canceled) }
+
+    // Some agents are heard from, and some of the rest become absent.
+    if seed >= 500 {
+      for name in names.filter(_ => rng.chance(0.6)) { pair.report("{now} ready {name}", now) }
+      pair.refresh(Moment.from_seconds(now))
+    }
+
     for _ in 0..rng.below(8) {
       match rng.below(8) {
         0..=3 => pair.press("bssssffx".char_list()[rng.below(8)], names[rng.below(names.size)])

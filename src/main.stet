@@ -15,6 +15,7 @@ import ./calls { default_lost_after }
 import ./demo { Demo }
 import ./feed { Feed }
 import ./minimums { Minimums }
+import ./roster { default_absent_after }
 import ./view
 
 // Shows a hotline's waiting callers by language, and when each requested break can begin.
@@ -24,6 +25,7 @@ data Options {
   target: PositiveTime = 30s,  // the longest wait that counts as prompt
   usual_break: PositiveTime = 15m,  // how long a break lasts, unless you change it in the queue
   lost: PositiveTime = default_lost_after,  // how long until a call with no news is set aside
+  absent: PositiveTime = default_absent_after,  // how long until an agent with no event is absent
   keep: MinimumLists,  // how many agents each language must keep, as in English=4,Spanish=2
 } where demo == (feed is none), "give either a FEED or --demo"
 
@@ -64,7 +66,7 @@ fn main() -> u8 {
   local_zone = zone.local(system.time_zone()) catch e { return io.report(2, "wallboard: {e}") }
   now = Clock.now()
   minimums = minimums_in(options.keep) else panic("the option's type has checked it")
-  var board = Board.new(options.usual_break, options.lost, minimums)
+  var board = Board.new(options.usual_break, options.lost, minimums, options.absent)
   source: Source = match options.feed {
     some(file) => :feed(Feed.new(file.path()))
     none => :demo(Demo.start(edit board, now, seed: Random.below(Int.max_value())))

@@ -82,6 +82,29 @@ test "--lost sets when a call is set aside, even after the feed is replaced" wit
   })
 }
 
+test "--absent sets when an agent is absent, even after the feed is replaced" with scenarios {
+  scenarios.run(main, autostart: false, () => {
+    (option, state, advice) =
+      each(("", "Ben absent", "no cover"), ("--absent 100h", "Ben free", "GO NOW"))
+    ben = feed_text(Clock.now() - 72h, "0 sign_in Ben English")
+    write_file("feed", ben + feed_text(Clock.now(), "-60 sign_in Ana English"))
+    program = start_command("feed {option}", has_terminal: true)
+    expect comes_to_show(program, state)
+    program.type_text("b")
+    expect comes_to_show(program, "1 Ana 15m {advice}")
+
+    write_file("feed", ben)
+    expect comes_to_show(program, "The feed was replaced") and comes_to_show(program, state)
+  })
+}
+
+test "--absent works with the demo" with scenarios {
+  scenarios.run(main, autostart: false, () => {
+    program = start_command("--demo --absent {each("1s", "5m")}", has_terminal: true)
+    expect comes_to_show(program, " absent ")
+  })
+}
+
 test "--keep sets minimums, even after the feed is replaced" with scenarios {
   scenarios.run(main, autostart: false, () => {
     write_file("feed", feed_text(Clock.now(), "0 sign_in Ana English"))
@@ -164,6 +187,7 @@ test "it says why it can't start" with scenarios {
       ("feed --demo", 2, "give either a FEED or --demo"),
       ("feed --break 0s", 2, "must be longer than 0s"),
       ("feed --lost 0s", 2, "must be longer than 0s"),
+      ("feed --absent 0s", 2, "must be longer than 0s"),
     )
     ended = run_command(arguments)
     expect ended.exit_code == exit_code and ended.stderr.contains(reason)

@@ -30,7 +30,7 @@ pub data Ask { agent: Name, length: Duration, sent_at: Int? = none, was_ahead: B
 pub data Model {
   usual_break: Duration,
   lost_after: Int,
-  absent_after: Int = 8 * 3600,
+  absent_after: Int,
   wanted: List<Int>,
   records: List<Record> = [],
   people: List<Person> = [],
