@@ -1,22 +1,39 @@
 // Times the built program on long feeds, which must open about as fast when they've lost hang-ups.
 import io
+import random
 import ./driver { Wallboard, event, feed }
 
-// The agents take the calls in turn, at 100,000 a day.
-fn history(agents: Int, calls: Int, loses_hang_ups: Bool) -> Text {
-  now = Clock.now()
-  var lines = ""
-  for n in 0..agents {
-    lines.add(
-      event(now - 192h, "\"event\":\"sign_in\",\"agent\":\"A{n}\",\"languages\":[\"English\"]")
-    )
-  }
+// The agents take the calls in turn, at 100,000 a day. If the feed `is_varied`, it has every kind
+// of event. `set_aside` is what the screen shows if one `hang_up` in 20 is lost.
+data Hotline { agents: Int, calls: Int, is_varied: Bool, set_aside: Text }
 
-  for n in 0..calls {
-    (call, agent) = ("\"call\":\"{n}\"", "\"agent\":\"A{n % agents}\"")
-    at = now - 864ms * (calls - n)
+fn sign_in(n: Int) -> Text {
+  "\"event\":\"sign_in\",\"agent\":\"A{n}\",\"languages\":[\"English\"]"
+}
+
+fn Hotline.history(self, loses_hang_ups: Bool) -> Text {
+  now = Clock.now()
+  var lines = "", rng = random.new(1)
+  for n in 0..@agents { lines.add(event(now - 192h, sign_in(n))) }
+  for n in 0..@calls {
+    (call, agent) = ("\"call\":\"{n}\"", "\"agent\":\"A{n % @agents}\"")
+    at = now - 864ms * (@calls - n)
     lines.add(event(at, "\"event\":\"call\",{call},\"language\":\"English\""))
     lines.add(event(at, "\"event\":\"answer\",{call},{agent}"))
+    if @is_varied {
+      lines.add(event(at, match rng.below(7) {
+        0 => "\"event\":\"transfer\",{call},\"language\":\"Somali\""
+        1 => "\"event\":\"answer\",{call},\"agent\":\"A0\""
+        2 => "\"event\":\"wrap_up\",{agent}"
+        3 => "\"event\":\"break\",{agent}"
+        4 => sign_in(n % @agents)
+
+        // Signing out clears an agent's calls, so this one takes none.
+        5 => sign_in(@agents)
+        else => "\"event\":\"sign_out\",\"agent\":\"A{@agents}\""
+      }))
+    }
+
     if not (loses_hang_ups and n % 20 == 0) { lines.add(event(at, "\"event\":\"hang_up\",{call}")) }
     lines.add(event(at, "\"event\":\"ready\",{agent}"))
   }
@@ -24,29 +41,47 @@ fn history(agents: Int, calls: Int, loses_hang_ups: Bool) -> Text {
   lines
 }
 
-fn time_to_open(file: Path, expected: Str) -> Duration {
+// Returns how long the file takes to open, and then to replace the feed of the running board.
+fn times_to_show(file: Path, expected: Str) -> (Duration, Duration) {
   io.rename(file, feed, durable: false)
-  start = Clock.monotonic()
+  started = Clock.monotonic()
   var board = Wallboard.start()
   board.wait_for(expected)
-  time = Clock.monotonic() - start
+  to_open = Clock.monotonic() - started
+
+  io.rename(feed, file, durable: false)
+  io.save(feed, "", durable: false)
+  board.wait_for("no events yet")
+  board.wait_for("The feed was replaced")
+  io.rename(file, feed, durable: false)
+  replaced = Clock.monotonic()
+  board.wait_for(expected)
+  to_replace = Clock.monotonic() - replaced
+
   board.quit()
   io.rename(feed, file, durable: false)
-  time
+  (to_open, to_replace)
+}
+
+fn Hotline.compare(self) {
+  io.save("whole", @history(loses_hang_ups: false), durable: false)
+  io.save("lossy", @history(loses_hang_ups: true), durable: false)
+
+  // Other scripts run beside this one, and can slow any one try.
+  for _ in 0..3 {
+    whole = times_to_show("whole", "A0 free")
+    lossy = times_to_show("lossy", @set_aside)
+    Console.print("{@agents} agents: {whole} with every hang_up, and {lossy} with some lost")
+    if lossy.0 <= whole.0 * 2 and lossy.1 <= whole.1 * 2 { return }
+  }
+
+  panic("lost hang-ups more than doubled the time")
 }
 
 fn main() {
-  io.save("whole", history(500, 700_000, loses_hang_ups: false), durable: false)
-  io.save("lossy", history(500, 700_000, loses_hang_ups: true), durable: false)
+  // About 34,580 calls are set aside, and one more every 17 seconds.
+  Hotline { agents: 500, calls: 700_000, is_varied: false, set_aside: "34,5" }.compare()
 
-  // Other scripts run beside this one, and can slow any one try.
-  var times = List<(Duration, Duration)>()
-  for _ in 0..3 {
-    whole = time_to_open("whole", "agents free")
-    lossy = time_to_open("lossy", "34,5")
-    if lossy <= whole * 2 { return }
-    times.push((whole, lossy))
-  }
-
-  panic("lost hang-ups more than doubled the time: {times}")
+  // Here one agent holds thousands of lost calls, so any event that goes through them will show.
+  Hotline { agents: 2, calls: 300_000, is_varied: true, set_aside: "calls set aside" }.compare()
 }
