@@ -7,7 +7,6 @@ import ./figures
 import ./helpers { any_minimums, can_answer_all, feed_text, filled_places, languages }
 import ./minimums { Minimums }
 import ./model { Model }
-import ./roster { Agent }
 
 with Fs, Disk = FakeDisk.new()
 
@@ -98,8 +97,7 @@ fn Pair.press_in_table(edit self, key: Char, at: Size) {
 }
 
 fn Pair.expect_same_state(self) {
-  agents = @app.plan().cover.agents.map(agent => Agent { ..agent, calls: agent.calls.sorted() })
-  expect agents == @model.agents(@app.now.seconds())
+  expect @app.plan().cover.agents[..] == @model.agents(@app.now.seconds())
   expect @app.board.roster.absent == @model.absent()
   expect @app.board.requests.map(request => (request.agent, request.length)) == @model.queue()
   expect @app.board.calls.count_lost(@app.now) == @model.set_aside(@app.now.seconds())

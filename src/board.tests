@@ -61,9 +61,9 @@ test "an answer takes effect on whichever of its call and its agent is known" {
   expect board.calls.waiting(second(2)).is_empty()
 
   expect play(edit board, "3 answer b Ana") fails calls.CallProblem.unknown_call
-  expect board.roster.get("Ana")?.calls == ["b"]
+  expect board.roster.get("Ana")?.calls.keys() == ["b"]
   expect play(edit board, "4 hang_up b") fails calls.CallProblem.unknown_call
-  expect board.roster.get("Ana")?.calls == []
+  expect board.roster.get("Ana")?.calls.keys() == []
 }
 
 test "a lost call frees its agent once they're ready, even if only its answer was reported" {

@@ -41,8 +41,8 @@ pub fn show(edit app: App, plan: Plan) {
 
 fn agents(edit app: App, plan: Plan, columns: Size) {
   // Those who are absent are listed too, though they aren't in the plan.
-  absent = app.board.roster.absent.filter_map(name => app.board.roster.get(name))
-  everyone = (absent + plan.cover.agents[..]).sorted_by(agent => agent.name[..])
+  absent = app.board.roster.absent.filter_map(name => copy try app.board.roster.get(name))
+  everyone = (plan.cover.agents[..] + absent).sorted_by(agent => agent.name[..])
   names = everyone.map(agent => agent.name)
   app.selected_agent.follow(names)
 

@@ -92,7 +92,7 @@ fn Demo.move_callers(edit self, edit board: Board) {
 
 // Returns what the agent does in this second, if anything.
 fn Demo.next_change(edit self, board: Board, agent: Agent, is_told_to_go: Bool) -> Change? {
-  if agent.calls.first() is some(call) {
+  if agent.calls.keys().first() is some(call) {
     if @happens(time_to_finish_call) { return :hang_up(HangUp { call }) }
     if not @happens(time_to_transfer) { return none }
     return :transfer(Transfer { call, language: demand[@rng.below(demand.size)].0 })

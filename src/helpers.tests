@@ -27,7 +27,7 @@ pub fn any_agents(edit rng: random.Rng, now: Moment) -> List<Agent> {
     spoken: List<Language> = [languages[rng.below(4)], languages[rng.below(4)]]
     free = Agent { name: "agent {i}", languages: spoken }
     match rng.below(9) {
-      5 => Agent { ..free, calls: ["call {i}"] }
+      5 => Agent { ..free, calls: Set.of(["call {i}"]) }
       6 => Agent { ..free, status: :wrapping_up }
       7 | 8 => Agent { ..free, status: :on_break(now + 5m * (rng.below(5) - 1)) }
       else => free

@@ -274,15 +274,15 @@ fn Model.status(self, person: Person) -> Status {
   :on_break(Moment.from_seconds(sent_at) + request.length)
 }
 
-// In order of name, and each one's calls are in order too.
+// In order of name.
 pub fn Model.agents(self, now: Int) -> List<Agent> {
   @present().sorted_by(person => person.name[..]).map(person => Agent {
     name: person.name,
     languages: person.languages,
     status: @status(person),
-    calls: @holders.keys()
-      .filter(id => @holders[id] == person.name and not @is_lost(id, now))
-      .sorted(),
+    calls: Set.of(
+      @holders.keys().filter(id => @holders[id] == person.name and not @is_lost(id, now))
+    ),
   })
 }
 

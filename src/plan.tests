@@ -10,7 +10,7 @@ fn away(words: Str, back_in: Duration) -> Agent {
   Agent { ..agent(words), status: :on_break(now + back_in) }
 }
 
-fn talking(words: Str) -> Agent { Agent { ..agent(words), calls: ["7"] } }
+fn talking(words: Str) -> Agent { Agent { ..agent(words), calls: Set.of(["7"]) } }
 
 // Books 15 minutes for each of the first `count` agents, in order.
 fn advice_for(
@@ -320,7 +320,7 @@ test "a busy agent is told \"after call\" just when they'd be told to go if it e
     if asking.status is :ready and asking.calls.is_empty() { continue }
 
     var afterward = copy agents
-    afterward[i] = Agent { ..asking, status: :ready, calls: [] }
+    afterward[i] = Agent { ..asking, status: :ready, calls: Set() }
     advice = last_advice(agents, callers, minimums, queue)
     match last_advice(afterward, callers, minimums, queue) {
       some(:go_now) => expect advice == :after_call

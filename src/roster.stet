@@ -9,7 +9,7 @@ pub data Agent {
   name: Name,
   languages: Languages,
   status: Status = :ready,
-  calls: List<CallId> = [],
+  calls: Set<CallId> = Set(),
 }
 
 pub data NotSignedIn { agent: Name }
@@ -17,14 +17,21 @@ pub data NotSignedIn { agent: Name }
 pub const default_absent_after = 8h
 
 // An absent agent stays in `by_name`, so that they can come back as they were. `last_named` has the
-// date of the last event that named each agent.
+// date of the last event that named each agent. Lost calls pile up, so no event may go through an
+// agent's calls, and `taken_by` has the only agent who could have each one.
 pub type Roster {
   by_name: Map<Name, Agent> = Map(),
+  taken_by: Map<CallId, Name> = Map(),
   pub readonly last_named: Map<Name, Moment> = Map(),
   pub readonly absent: Set<Name> = Set(),
   pub readonly absent_after: Duration,
 }
   claim every name, agent in @by_name { agent.name == name }
+  claim every name, agent in @by_name {
+    every id: CallId {
+      if agent.calls.has(id) { @taken_by.get(id) == name }
+    }
+  }
 
 pub fn Agent.speaks(self, language: Language) -> Bool { @languages.has(language) }
 
@@ -37,7 +44,7 @@ pub fn Roster.new(absent_after: Duration = default_absent_after) -> Roster {
   Roster { absent_after }
 }
 
-pub fn Roster.get(self, name: Name) -> Agent? { @by_name.get(name) }
+pub fn Roster.get(self, name: Name) -> read Agent? { @by_name.get(name) }
 
 // Returns the agents in order of name, including those who are absent.
 pub fn Roster.agents(self) -> List<Agent> {
@@ -94,7 +101,8 @@ pub fn Roster.take_call(edit self, name: Name, id: CallId, at: Moment) {
   @release_call(id)
   edit agent = @by_name.get(name) else fail NotSignedIn { agent: name }
   agent.status = :wrapping_up
-  agent.calls.push(id)
+  agent.calls.add(id)
+  @taken_by[id] = name
   @hear_from(name, at)
 }
 
@@ -110,5 +118,6 @@ pub fn Roster.release_call(edit self, id: CallId) {
     }
   }
 
-  for _, edit agent in @by_name { agent.calls.retain(call => call != id) }
+  name = @taken_by.swap_remove(id) else return
+  if edit @by_name.get(name) is some(agent) { agent.calls.swap_remove(id) }
 }

@@ -30,7 +30,7 @@ test "a call that's handed over belongs to the second agent alone" {
   var roster = ana_and_ben()
   roster.take_call("Ana", "7", at)
   roster.take_call("Ben", "7", at)
-  expect roster.get("Ana")?.calls == [] and roster.get("Ben")?.calls == ["7"]
+  expect roster.get("Ana")?.calls.keys() == [] and roster.get("Ben")?.calls.keys() == ["7"]
 }
 
 test "signing in again changes the languages, but doesn't end a call" {
