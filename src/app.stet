@@ -35,6 +35,11 @@ pub data App {
 
 // Call this once in each `refresh_interval`.
 pub fn App.refresh(edit self, clock: Moment) {
+  // Nobody is left to count as cover once the limit has passed since their last event.
+  claim every name: Name {
+    not (@board.is_present(name) and @board.is_unheard_of(name, @now))
+  }
+
   match edit @source {
     :feed(feed) => {
       @now = clock

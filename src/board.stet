@@ -41,14 +41,24 @@ pub type Board {
   pub readonly last_event: Moment? = none,
   pub readonly undo: Undo = :nothing_canceled,
 }
-  // Each request is from a different agent, who's signed in and not on a break.
+  // Each request is from a different agent, who's signed in, and isn't absent or on a break.
   claim @requests.all_distinct(request => request.agent)
   claim every request in @requests {
     @roster.get(request.agent) is some(agent) and agent.status is not :on_break(_)
   }
+  claim every request in @requests { not @roster.absent.has(request.agent) }
+
+pub spec fn Board.is_present(self, name: Name) -> Bool {
+  @roster.get(name) is not none and not @roster.absent.has(name)
+}
+
+// The limit has passed since the date of the last event that named the agent.
+pub spec fn Board.is_unheard_of(self, name: Name, time: Moment) -> Bool {
+  @roster.last_named.get(name) is some(at) and time - at >= @roster.absent_after
+}
 
 spec fn Board.is_on_duty(self, name: Name) -> Bool {
-  @roster.get(name) is some(agent) and agent.status is not :on_break(_)
+  @is_present(name) and @roster.get(name) is some(agent) and agent.status is not :on_break(_)
 }
 
 spec fn Board.is_sent(self, name: Name) -> Bool {
@@ -188,12 +198,38 @@ pub fn Board.apply(edit self, event: Event, read_at: Moment) {
     }
   }
 
-  // An agent becomes ready only by reporting it, or by signing in when they were signed out.
+  // An event that names an agent brings them back, and starts the time until they're absent again.
+  claim @roster.absent_after == (old @roster).absent_after
+  claim every name: Name {
+    if event.change.agent_name() == name {
+      @roster.get(name) is none or (@is_present(name) and @roster.last_named.get(name) == event.at)
+    } else {
+      @is_present(name) == (old self).is_present(name)
+        and @roster.last_named.get(name) == (old @roster).last_named.get(name)
+    }
+  }
+
+  // Someone who was absent comes back without their request.
+  spec was_absent = event.change.agent_name() is some(name)
+    and (old self).is_unheard_of(name, min(event.at, read_at))
+  claim if was_absent {
+    every request in @requests { event.change.agent_name() != request.agent }
+  }
+
+  // A `sign_in` that's dated when the agent was already absent begins a new shift.
+  spec is_new_shift =
+    event.change is :sign_in(change) and (old self).is_unheard_of(change.agent, event.at)
+  claim if is_new_shift and event.change is :sign_in(change) {
+    @roster.get(change.agent) is some(agent) and agent.status is :ready
+  }
+
+  // An agent becomes ready only by reporting it, or by signing in when they were signed out or
+  // absent.
   claim every name: Name {
     if @roster.get(name) is some(after) and after.status is :ready {
       (old @roster).get(name) is none
         or ((old @roster).get(name) is some(before) and before.status is :ready)
-        or (event.change is :ready(change) and change.agent == name)
+        or ((event.change is :ready(_) or is_new_shift) and event.change.agent_name() == name)
     }
   }
 
@@ -206,17 +242,19 @@ pub fn Board.apply(edit self, event: Event, read_at: Moment) {
     event.change.agent_name() == name or @is_on_duty(name) == (old self).is_on_duty(name)
   }
 
-  // A break lasts, with the same time due back, until its agent is ready, answers or signs out.
+  // A break lasts, with the same time due back, until its agent is ready, answers, signs out or
+  // begins a new shift.
+  spec ends_break = event.change is :ready(_) | :answer(_) | :sign_out(_) or is_new_shift
   claim every name: Name {
     if (old @roster).get(name) is some(before) and before.status is :on_break(_) {
-      (event.change is :ready(_) | :answer(_) | :sign_out(_) and event.change.agent_name() == name)
+      (ends_break and event.change.agent_name() == name)
         or (@roster.get(name) is some(after) and after.status == before.status)
     }
   }
 
-  // An agent stays sent until they start the break, sign out or answer a call.
+  // An agent stays sent until they start the break, sign out, answer a call or are absent.
   claim every name: Name {
-    if event.change is :start_break(_) | :sign_out(_) | :answer(_)
+    if (event.change is :start_break(_) | :sign_out(_) | :answer(_) or was_absent)
         and event.change.agent_name() == name {
       not @is_sent(name)
     } else {
@@ -288,12 +326,30 @@ pub fn Board.apply(edit self, event: Event, read_at: Moment) {
 
 // Call this whenever the clock moves or events have been applied, before the board is used.
 pub fn Board.note_absences(edit self, now: Moment) {
-  for name in @roster.last_named.keys() {
+  claim every name: Name {
+    @is_present(name) == ((old self).is_present(name) and not @is_unheard_of(name, now))
+  }
+
+  // Everyone stays in the roster as they were, and those who are present keep their requests.
+  claim @roster.last_named == (old @roster).last_named
+  claim every name: Name { @roster.get(name) == (old @roster).get(name) }
+  claim every request in old @requests { @requests.has(request) == @is_present(request.agent) }
+
+  names = @roster.last_named.keys()
+  for at, name in names {
+    invariant every each: Name {
+      @roster.absent.has(each)
+        == ((old @roster).absent.has(each)
+          or (names[..at].has(each) and (old self).is_unheard_of(each, now)))
+    }
+
     if @roster.is_absent_by(name, now) { @mark_absent(name) }
   }
 }
 
 fn Board.mark_absent(edit self, name: Name) {
+  proved require @roster.get(name) is not none
+
   @note_off_duty(name)
   @roster.mark_absent(name)
 }
@@ -456,9 +512,12 @@ pub fn Board.lower_minimum(edit self, language: Language) { @minimums.lower(lang
 // The agent is as the feed reported them, but has no lost calls, and is on a break if they've been
 // sent.
 spec fn Board.is_counted_as(self, agent: Agent, now: Moment) -> Bool {
-  @roster.get(agent.name) is some(reported)
+  @is_present(agent.name)
+    and @roster.get(agent.name) is some(reported)
     and agent.languages == reported.languages
-    and agent.calls == reported.calls.filter(id => not @calls.is_lost(id, now))
+    and every id: CallId {
+      agent.calls.has(id) == (reported.calls.has(id) and not @calls.is_lost(id, now))
+    }
     and (agent.status == reported.status or @is_sent(agent.name))
     and every request in @requests {
       if request.agent == agent.name and request.sent_at is some(at) {
@@ -467,12 +526,12 @@ spec fn Board.is_counted_as(self, agent: Agent, now: Moment) -> Bool {
     }
 }
 
-// The list has everyone who's signed in, once each, and nobody else.
+// The list has everyone who's signed in and not absent, once each, and nobody else.
 pub spec fn Board.is_counted_by(self, agents: [Agent], now: Moment) -> Bool {
   agents.all_distinct(agent => agent.name)
     and every agent in agents { @is_counted_as(agent, now) }
     and every name: Name {
-      if @roster.get(name) is not none { agents.any(agent => agent.name == name) }
+      if @is_present(name) { agents.any(agent => agent.name == name) }
     }
 }
 

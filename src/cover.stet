@@ -61,7 +61,7 @@ pub spec fn is_best(agents: [Agent], duties: [Duty], waiting: [Language]) -> Boo
 // `waiting` has each caller's language, with the longest wait first. Covers as many callers as can
 // be covered at once, and where there's a choice, those who have waited longest.
 pub fn Cover.new(take agents: List<Agent>, waiting: [Language]) -> Cover {
-  claim result.agents == agents
+  claim identical(result.agents[..], agents[..])
   claim every language: Language {
     covering(result.duties, language) <= waiting.count(each => each == language)
   }

@@ -118,7 +118,8 @@ pub fn Plan.new(
   outage: Outage?,
   take minimums: Minimums = Minimums.new(),
 ) -> Plan {
-  claim result.cover.agents == agents and result.waiting == waiting and result.outage == outage
+  claim identical(result.cover.agents[..], agents[..])
+  claim result.waiting == waiting and result.outage == outage
   claim result.minimums == minimums and result.places == minimums.fill(agents)
   claim every given in result.advice { given is none }
 
@@ -173,7 +174,7 @@ pub fn Plan.advice_for(self, name: Name) -> Advice? { @advice[try @position_of(n
 // Books a break for an agent who hasn't got one booked.
 pub fn Plan.book(edit self, agent: Size, length: Duration) {
   require agent < @cover.agents.size
-  claim @cover == old @cover and @waiting == old @waiting and @outage == old @outage
+  claim identical(@cover, old @cover) and @waiting == old @waiting and @outage == old @outage
   claim @minimums == old @minimums and @places == old @places
   claim @advice[agent] is some(given) and given is not :sent
   claim every i, given in @advice { i == agent or given == (old @advice)[i] }

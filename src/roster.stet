@@ -27,6 +27,9 @@ pub type Roster {
   pub readonly absent_after: Duration,
 }
   claim every name, agent in @by_name { agent.name == name }
+  claim every name: Name {
+    if @last_named.has(name) or @absent.has(name) { @by_name.has(name) }
+  }
   claim every name, agent in @by_name {
     every id: CallId {
       if agent.calls.has(id) { @taken_by.get(id) == name }
@@ -66,9 +69,15 @@ pub fn Roster.is_absent_by(self, name: Name, time: Moment) -> Bool {
   @last_named.get(name) is some(at) and time - at >= @absent_after
 }
 
-pub fn Roster.mark_absent(edit self, name: Name) { @absent.add(name) }
+pub fn Roster.mark_absent(edit self, name: Name) {
+  proved require @get(name) is not none
+
+  @absent.add(name)
+}
 
 fn Roster.hear_from(edit self, name: Name, at: Moment) {
+  proved require @by_name.has(name)
+
   @last_named[name] = at
   @absent.swap_remove(name)
 }
@@ -76,10 +85,10 @@ fn Roster.hear_from(edit self, name: Name, at: Moment) {
 // Signing in again changes only the agent's languages, unless it's a new shift after an absence.
 pub fn Roster.sign_in(edit self, name: Name, languages: Languages, at: Moment) {
   is_new_shift = @is_absent_by(name, at)
-  @hear_from(name, at)
   edit agent = @by_name.get_or_insert(name, Agent { name, languages })
   agent.languages = languages
   if is_new_shift { agent.status = :ready }
+  @hear_from(name, at)
 }
 
 pub fn Roster.sign_out(edit self, name: Name) {
