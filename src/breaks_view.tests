@@ -104,6 +104,20 @@ test "a request can be changed from either list" {
   expect screen.shows("1 Ana 15m GO NOW") and not screen.shows("2 Ben")
 }
 
+test "- shortens a break by five minutes, unless that would leave nothing" {
+  var screen = Screen.new("")
+  screen.app.board = Board.new(usual_break: 7m)
+  screen.add("540 sign_in Ana English\n540 sign_in Ben English")
+  screen.press("b{down}b{up}")
+  for _ in 0..2 {
+    screen.press("-")
+    expect screen.shows("1 Ana 2m GO NOW") and screen.shows("2 Ben 7m from 09:12")
+  }
+
+  screen.press("+")
+  expect screen.shows("1 Ana 7m GO NOW") and screen.shows("2 Ben 7m from 09:17")
+}
+
 test "an agent who's sent is counted as gone, though a colleague comes back early" {
   var screen = Screen.new("""
     0 sign_in Ana English Somali
@@ -155,6 +169,15 @@ test "a sent request can't be changed, outlasts its length, and can be canceled"
 
   screen.press("x")
   expect screen.shows("Ben free") and screen.shows("2 Cy 15m GO NOW")
+}
+
+test "a sent request stays sent when its cover signs out" {
+  var screen = Screen.new("540 sign_in Ana English\n540 sign_in Ben English")
+  screen.press("bs")
+  screen.wait(1m)
+  screen.add("660 sign_out Ben")
+  expect screen.shows("1 Ana 15m sent") and screen.shows("Ana back 09:25")
+  expect screen.shows("│ English 0 – 0 0 0 0 – │") and screen.shows("0 agents free")
 }
 
 // Ben can go only while both Ana and Cy are there.
@@ -369,6 +392,34 @@ test "an agent who becomes absent leaves the queue, and comes back without their
   screen.wait(5s)
   screen.add("635 ready Ana")
   expect screen.shows("Ana free") and screen.order() == "Ben" and screen.shows("1 Ben 15m GO NOW")
+}
+
+test "an agent on a long call becomes absent, and only an event that names them ends that" {
+  var screen = Screen.new("")
+  screen.app.board = Board.new(15m, absent_after: 10m)
+  screen.add("""
+    -600 sign_in Ben English Somali
+    -600 call a English
+    -600 answer a Ben
+    540 sign_in Ana English
+    """)
+  screen.press("b")
+  expect screen.shows("Ben absent") and screen.shows("1 Ana 15m no cover")
+  expect screen.shows("│ English 0 – 0 1 1 0 100% │") and not screen.shows("│ Somali")
+
+  has_hung_up = each(true, false)
+  if has_hung_up {
+    screen.add("600 hang_up a")
+    expect screen.shows("Ben absent") and not screen.shows("bad line")
+  }
+
+  screen.add("600 ready Ben")
+  expect screen.shows("│ Somali 0 – 0 1 0 0 – │") and screen.shows("1 Ana 15m GO NOW")
+  if has_hung_up {
+    expect screen.shows("Ben free") and screen.shows("2 agents free")
+  } else {
+    expect screen.shows("Ben on a call") and screen.shows("1 agent free")
+  }
 }
 
 test "an absence between two reads ends a request, but an event from the future doesn't" {
