@@ -97,13 +97,13 @@ fn App.is_long_ago(self, time: Moment?) -> Bool { time is some(at) and @now - at
 
 pub fn App.send(edit self, name: Name) {
   // A request is never left unsent without a notice.
-  claim every request in @board.requests {
+  claim every request in @board.queue.requests {
     if request.agent == name and request.sent_at is none { @notice == wording.not_sent(name) }
   }
 
   @board.send(name, @now, @outage())
   not_sent = wording.not_sent(name)
-  if @board.place_if_unsent(name) is not none {
+  if @board.queue.position_if_unsent(name) is not none {
     @notice = not_sent
   } else if @notice == not_sent {
     @notice.clear()
@@ -115,7 +115,7 @@ pub fn App.request_break(edit self, name: Name) {
 }
 
 pub fn App.cancel_break(edit self, name: Name) {
-  if @board.place_in_queue(name) is none { return }
+  if @board.queue.position_of(name) is none { return }
   @board.cancel_break(name)
   @notice = "{name}'s request was canceled. Press u to put it back."
 }

@@ -99,7 +99,7 @@ fn Pair.press_in_table(edit self, key: Char, at: Size) {
 fn Pair.expect_same_state(self) {
   expect @app.plan().cover.agents[..] == @model.agents(@app.now.seconds())
   expect @app.board.roster.absent == @model.absent()
-  expect @app.board.requests.map(request => (request.agent, request.length)) == @model.queue()
+  expect @app.board.queue.requests.map(request => (request.agent, request.length)) == @model.queue()
   expect @app.board.calls.count_lost(@app.now) == @model.set_aside(@app.now.seconds())
   expect @app.source is :feed(feed) and feed.bad_lines == @model.bad_lines
 }

@@ -1,13 +1,11 @@
 // All that the board knows: what the feed has reported, and the supervisor's queue of breaks
 // and minimums.
+import ./break_queue { BreakQueue, Request }
 import ./calls { Call, Calls, Outcome, default_lost_after }
 import ./events { Answer, ByAgent, CallId, Event, Language, Name, SignIn }
 import ./minimums { Minimums }
 import ./plan { Outage, Plan }
 import ./roster { Agent, Roster, Status, default_absent_after }
-
-// `sent_at` is when the supervisor sent the agent, who may be leaving before the feed reports it.
-pub data Request { agent: Name, length: Duration, sent_at: Moment? = none }
 
 pub table Refusal  | message: Str {
   not_signed_in    | "isn't signed in"
@@ -35,18 +33,17 @@ pub type CantUndo = nothing_canceled | used_up | refused(Name, Refusal) | needed
 pub type Board {
   pub readonly calls: Calls,
   pub readonly roster: Roster,
-  pub readonly requests: List<Request>,
+  pub readonly queue: BreakQueue,
   pub readonly usual_break: Duration,
   pub readonly minimums: Minimums,
   pub readonly last_event: Moment? = none,
   pub readonly undo: Undo = :nothing_canceled,
 }
-  // Each request is from a different agent, who's signed in, and isn't absent or on a break.
-  claim @requests.all_distinct(request => request.agent)
-  claim every request in @requests {
+  // Each request is from an agent who's signed in, and isn't absent or on a break.
+  claim every request in @queue.requests {
     @roster.get(request.agent) is some(agent) and agent.status is not :on_break(_)
   }
-  claim every request in @requests { not @roster.absent.has(request.agent) }
+  claim every request in @queue.requests { not @roster.absent.has(request.agent) }
 
 pub spec fn Board.is_present(self, name: Name) -> Bool {
   @roster.get(name) is not none and not @roster.absent.has(name)
@@ -61,15 +58,9 @@ spec fn Board.is_on_duty(self, name: Name) -> Bool {
   @is_present(name) and @roster.get(name) is some(agent) and agent.status is not :on_break(_)
 }
 
-spec fn Board.is_sent(self, name: Name) -> Bool {
-  @requests.any(request => request.agent == name and request.sent_at is not none)
-}
-
 pub spec fn Undo.request(self) -> Request? {
   if self is :of(canceled) { canceled.request } else { none }
 }
-
-const length_step = 5m
 
 pub fn Board.new(
   usual_break: Duration,
@@ -80,7 +71,7 @@ pub fn Board.new(
   Board {
     calls: Calls.new(lost_after),
     roster: Roster.new(absent_after),
-    requests: [],
+    queue: BreakQueue.new(),
     usual_break,
     minimums,
   }
@@ -213,7 +204,7 @@ pub fn Board.apply(edit self, event: Event, read_at: Moment) {
   spec was_absent = event.change.agent_name() is some(name)
     and (old self).is_unheard_of(name, min(event.at, read_at))
   claim if was_absent {
-    every request in @requests { event.change.agent_name() != request.agent }
+    every request in @queue.requests { event.change.agent_name() != request.agent }
   }
 
   // A `sign_in` that's dated when the agent was already absent begins a new shift.
@@ -256,9 +247,9 @@ pub fn Board.apply(edit self, event: Event, read_at: Moment) {
   claim every name: Name {
     if (event.change is :start_break(_) | :sign_out(_) | :answer(_) or was_absent)
         and event.change.agent_name() == name {
-      not @is_sent(name)
+      not @queue.is_sent(name)
     } else {
-      @is_sent(name) == (old self).is_sent(name)
+      @queue.is_sent(name) == (old @queue).is_sent(name)
     }
   }
 
@@ -289,7 +280,7 @@ pub fn Board.apply(edit self, event: Event, read_at: Moment) {
     :ready(change) => @roster.set_status(change.agent, :ready, at)
     :wrap_up(change) => @roster.set_status(change.agent, :wrapping_up, at)
     :start_break(change) => {
-      due_back = at + @break_length(change.agent)
+      due_back = at + (@queue.length_for(change.agent) else @usual_break)
       @note_off_duty(change.agent)
       @roster.set_status(change.agent, :on_break(due_back), at)
     }
@@ -333,7 +324,9 @@ pub fn Board.note_absences(edit self, now: Moment) {
   // Everyone stays in the roster as they were, and those who are present keep their requests.
   claim @roster.last_named == (old @roster).last_named
   claim every name: Name { @roster.get(name) == (old @roster).get(name) }
-  claim every request in old @requests { @requests.has(request) == @is_present(request.agent) }
+  claim every request in old @queue.requests {
+    @queue.requests.has(request) == @is_present(request.agent)
+  }
 
   names = @roster.last_named.keys()
   for at, name in names {
@@ -362,32 +355,24 @@ pub fn Board.forget_before(edit self, from: Moment) {
   @calls.forget_before(from)
 }
 
-pub fn Board.place_in_queue(self, name: Name) -> Size? {
-  @requests.find_where(request => request.agent == name)
-}
-
-pub fn Board.break_length(self, name: Name) -> Duration {
-  if @place_in_queue(name) is some(place) { @requests[place].length } else { @usual_break }
-}
-
 fn Board.check_can_queue(self, name: Name) {
   agent = @roster.get(name) else fail Refusal.not_signed_in
   if @roster.absent.has(name) { fail Refusal.absent }
   if not agent.is_on_duty() { fail Refusal.already_on_break }
-  if @place_in_queue(name) is not none { fail Refusal.already_queued }
+  if @queue.position_of(name) is not none { fail Refusal.already_queued }
 }
 
 pub fn Board.request_break(edit self, name: Name) {
   @check_can_queue(name)
-  @requests.push(Request { agent: name, length: @usual_break })
+  @queue.insert(@queue.requests.size, Request { agent: name, length: @usual_break })
 }
 
 // Call this before the roster changes. The agent's request leaves the queue, with no undo.
 fn Board.note_off_duty(edit self, name: Name) {
   was_cover = @roster.get(name) is some(agent)
     and not @roster.absent.has(name)
-    and @status_of(agent) is not :on_break(_)
-  @requests.retain(request => request.agent != name)
+    and @queue.status_of(agent) is not :on_break(_)
+  @queue.remove(name)
   if edit @undo is :of(canceled) {
     canceled.ahead.retain(each => each != name)
     if was_cover { canceled.has_anyone_left = true }
@@ -396,7 +381,7 @@ fn Board.note_off_duty(edit self, name: Name) {
 }
 
 fn Board.note_answer(edit self, name: Name) {
-  if @place_in_queue(name) is some(place) { @requests[place].sent_at = none }
+  @queue.unsend(name)
   if edit @undo is :of(canceled) { canceled.end_sending(name, :answered_call) }
 }
 
@@ -405,9 +390,10 @@ fn Canceled.end_sending(edit self, name: Name, reason: Refusal) {
 }
 
 pub fn Board.cancel_break(edit self, name: Name) {
-  place = @place_in_queue(name) else return
-  ahead = @requests[..place].map(request => request.agent)
-  @undo = :of(Canceled { request: @requests.remove(place), ahead })
+  position = @queue.position_of(name) else return
+  ahead = @queue.requests[..position].map(request => request.agent)
+  @undo = :of(Canceled { request: @queue.requests[position], ahead })
+  @queue.remove(name)
 }
 
 // Puts back the request that was last canceled, and returns whose it is.
@@ -419,19 +405,23 @@ pub fn Board.undo_cancel(edit self, now: Moment) -> Name {
   claim if succeeds {
     (old @undo).request() is some(request)
       and request.agent == result
-      and @place_in_queue(result) is some(place)
-      and place <= (old @requests).size
-      and @requests == (old @requests)[..place] + [request] + (old @requests)[place..]
+      and @queue.position_of(result) is some(position)
+      and position <= (old @queue.requests).size
+      and @queue.requests
+        == (old @queue.requests)[..position] + [request] + (old @queue.requests)[position..]
   }
 
   // Once a colleague has left, a language's last speaker on duty isn't marked as sent again.
-  claim if succeeds and @is_sent(result) and old @undo is :of(before) and before.has_anyone_left {
+  claim if succeeds
+      and @queue.is_sent(result)
+      and old @undo is :of(before)
+      and before.has_anyone_left {
     @roster.get(result) is some(agent) and every language in agent.languages {
       any other in (old self).plan(now, outage: none).cover.agents {
         other.name != result
           and other.languages.has(language)
           and @is_on_duty(other.name)
-          and not (old self).is_sent(other.name)
+          and not (old @queue).is_sent(other.name)
       }
     }
   }
@@ -449,8 +439,8 @@ pub fn Board.undo_cancel(edit self, now: Moment) -> Name {
     if plan.needs(agent) is some(language) { fail CantUndo.needed(name, language) }
   }
 
-  last_ahead = @requests.find_last_where(request => canceled.ahead.has(request.agent))
-  @requests.insert(if last_ahead is some(place) { place + 1 } else { 0 }, canceled.request)
+  last_ahead = @queue.requests.find_last_where(request => canceled.ahead.has(request.agent))
+  @queue.insert(if last_ahead is some(position) { position + 1 } else { 0 }, canceled.request)
   @undo = :used_up
   name
 }
@@ -458,52 +448,36 @@ pub fn Board.undo_cancel(edit self, now: Moment) -> Name {
 // Nothing calls this. It's here to prove that a cancel can always be undone at once, at any time,
 // and that the queue is then just as it was.
 pub fn undo_reverses_cancel(take board: Board, name: Name, now: Moment) -> Bool {
-  require board.place_in_queue(name) is not none
+  require board.queue.position_of(name) is not none
   claim succeeds and result
 
-  before = copy board.requests
+  before = copy board.queue.requests
   board.cancel_break(name)
-  was_canceled = board.place_in_queue(name) is none
+  was_canceled = board.queue.position_of(name) is none
   _ = board.undo_cancel(now)
-  was_canceled and board.requests == before
+  was_canceled and board.queue.requests == before
 }
 
 // Marks the request as sent, if it says GO NOW.
 pub fn Board.send(edit self, name: Name, now: Moment, outage: Outage?) {
   spec may_go = (old self).plan(now, outage).advice_for(name) == :go_now
-  claim @requests.size == (old @requests).size
-  claim every i, before in old @requests {
-    @requests[i]
+  claim @queue.requests.size == (old @queue.requests).size
+  claim every i, before in old @queue.requests {
+    @queue.requests[i]
       == if may_go and before.agent == name { Request { ..before, sent_at: now } } else { before }
   }
 
-  place = @place_in_queue(name) else return
+  if @queue.position_of(name) is none { return }
   if @plan(now, outage).advice_for(name) != :go_now { return }
-  @requests[place].sent_at = now
+  @queue.mark_sent(name, now)
   if edit @undo is :of(canceled) { canceled.has_anyone_left = true }
 }
 
-// A request that's been sent can be canceled, but not changed.
-pub fn Board.place_if_unsent(self, name: Name) -> Size? {
-  place = try @place_in_queue(name)
-  if @requests[place].sent_at is none { place } else { none }
-}
+pub fn Board.move_to_front(edit self, name: Name) { @queue.move_to_front(name) }
 
-pub fn Board.move_to_front(edit self, name: Name) {
-  place = @place_if_unsent(name) else return
-  request = @requests.remove(place)
-  @requests.insert(0, request)
-}
+pub fn Board.lengthen_break(edit self, name: Name) { @queue.lengthen(name) }
 
-pub fn Board.lengthen_break(edit self, name: Name) {
-  place = @place_if_unsent(name) else return
-  @requests[place].length += length_step
-}
-
-pub fn Board.shorten_break(edit self, name: Name) {
-  place = @place_if_unsent(name) else return
-  if @requests[place].length > length_step { @requests[place].length -= length_step }
-}
+pub fn Board.shorten_break(edit self, name: Name) { @queue.shorten(name) }
 
 pub fn Board.raise_minimum(edit self, language: Language) { @minimums.raise(language) }
 
@@ -518,8 +492,8 @@ spec fn Board.is_counted_as(self, agent: Agent, now: Moment) -> Bool {
     and every id: CallId {
       agent.calls.has(id) == (reported.calls.has(id) and not @calls.is_lost(id, now))
     }
-    and (agent.status == reported.status or @is_sent(agent.name))
-    and every request in @requests {
+    and (agent.status == reported.status or @queue.is_sent(agent.name))
+    and every request in @queue.requests {
       if request.agent == agent.name and request.sent_at is some(at) {
         agent.status == :on_break(at + request.length)
       }
@@ -541,19 +515,9 @@ fn Board.agents(self, now: Moment) -> List<Agent> {
 
   @roster.agents().filter(agent => not @roster.absent.has(agent.name)).map(agent => Agent {
     ..agent,
-    status: @status_of(agent),
+    status: @queue.status_of(agent),
     calls: agent.calls.filter(id => not @calls.is_lost(id, now)),
   })
-}
-
-fn Board.status_of(self, agent: Agent) -> Status {
-  for request in @requests {
-    if request.sent_at is some(at) and request.agent == agent.name {
-      return :on_break(at + request.length)
-    }
-  }
-
-  agent.status
 }
 
 // Makes the plan from scratch, so no advice outlasts the facts that it was based on.
@@ -566,13 +530,13 @@ pub fn Board.plan(self, now: Moment, outage: Outage?) -> Plan {
   claim result.minimums == @minimums and result.places == @minimums.fill(result.cover.agents)
 
   // Each request is given advice, and nobody else is.
-  claim every request in @requests { result.advice_for(request.agent) is not none }
+  claim every request in @queue.requests { result.advice_for(request.agent) is not none }
   claim every i, agent in result.cover.agents {
-    result.advice[i] is none or @requests.any(request => request.agent == agent.name)
+    result.advice[i] is none or @queue.requests.any(request => request.agent == agent.name)
   }
 
   // A request reads "sent" just if it is, whatever its place and the state of the feed.
-  claim every request in @requests {
+  claim every request in @queue.requests {
     (result.advice_for(request.agent) == :sent) == (request.sent_at is not none)
   }
 
@@ -589,12 +553,12 @@ pub fn Board.plan(self, now: Moment, outage: Outage?) -> Plan {
   // If they all go, along with all who've been sent, none of them leaves a language without a
   // speaker on duty.
   claim every name: Name {
-    if @roster.get(name) is some(agent) and @is_on_duty(name) and not @is_sent(name) {
+    if @roster.get(name) is some(agent) and @is_on_duty(name) and not @queue.is_sent(name) {
       every language in agent.languages {
         any other in result.cover.agents {
           other.languages.has(language)
             and @is_on_duty(other.name)
-            and not @is_sent(other.name)
+            and not @queue.is_sent(other.name)
             and result.advice_for(other.name) != :go_now
         }
       }
@@ -603,7 +567,7 @@ pub fn Board.plan(self, now: Moment, outage: Outage?) -> Plan {
 
   waiting = @calls.waiting(now).map(caller => caller.language)
   var plan = Plan.new(@agents(now), waiting, now, outage, @minimums)
-  for request in @requests {
+  for request in @queue.requests {
     agent = plan.position_of(request.agent) else panic("a request is dropped at sign-out")
     if request.sent_at is none { plan.book(agent, request.length) } else { plan.mark_sent(agent) }
   }

@@ -34,7 +34,8 @@ test "advice is taken back when a caller arrives or the cover leaves" {
   expect board.advice("Ana", at: 2) == :callers_first("Somali")
 
   play(edit board, "3 sign_out Ben")
-  expect board.advice("Ana", at: 3) == :no_cover(:speaker("Somali")) and board.requests.size == 1
+  expect board.advice("Ana", at: 3) == :no_cover(:speaker("Somali"))
+    and board.queue.requests.size == 1
 }
 
 test "the supervisor can reorder, shorten and cancel requests" {
@@ -131,19 +132,19 @@ fn four_queued() -> Board {
   board
 }
 
-fn Board.order(self) -> Text { @requests.map(request => request.agent).join(" ") }
+fn Board.order(self) -> Text { @queue.requests.map(request => request.agent).join(" ") }
 
 test "a cancel can be undone, once" {
   var board = four_queued()
   expect board.undo_cancel(second(9)) fails CantUndo.nothing_canceled
   board.lengthen_break("Ben")
   board.send("Cy", second(5), outage: none)
-  before = copy board.requests
+  before = copy board.queue.requests
   name: Name = each("Ana", "Ben", "Cy", "Dee")
   board.cancel_break(name)
   expect board.undo_cancel(second(9)) == name
   expect board.undo_cancel(second(9)) fails CantUndo.used_up
-  expect board.requests == before
+  expect board.queue.requests == before
 }
 
 test "a request goes back behind all that were ahead of it, in their new order" {
@@ -269,5 +270,5 @@ test "a sent request comes back, though its agent is needed, if nobody has left 
   board.cancel_break("Ana")
   play(edit board, each("", "2 call a Somali", "2 wrap_up Ana", "2 break Ben"))
   _ = board.undo_cancel(second(9))
-  expect board.requests == [Request { agent: "Ana", length: 15m, sent_at: second(0) }]
+  expect board.queue.requests == [Request { agent: "Ana", length: 15m, sent_at: second(0) }]
 }

@@ -2,7 +2,7 @@
 import extra/term_ui as ui
 import extra/tui { Style }
 import ./app { App }
-import ./board { Request }
+import ./break_queue { Request }
 import ./events { Name }
 import ./plan { Advice, Plan }
 import ./roster { Agent }
@@ -27,7 +27,7 @@ const request_margins = 3
 pub fn show(edit app: App, plan: Plan) {
   // A key can change the queue partway through a pass. These are the requests that `plan` has
   // booked.
-  requests = copy app.board.requests
+  requests = copy app.board.queue.requests
 
   ui.autofocus("agents")
   ui.row(height: :fill, () => {
@@ -113,7 +113,7 @@ fn state_label(app: App, agent: Agent) {
 
 // Shows the agent's place in the queue, or else what they'd be told if they joined it.
 fn break_label(app: App, plan: Plan, name: Name) {
-  if app.board.place_in_queue(name) is some(place) {
+  if app.board.queue.position_of(name) is some(place) {
     return ui.label("#{place + 1}", style: Style { bold: true })
   }
 

@@ -696,14 +696,14 @@ fn Screen.seen_selected(edit self) -> Name? {
 fn Screen.names_in(self, list: Str) -> List<Name> {
   match list {
     "agents" => @app.board.roster.agents().map(agent => agent.name)
-    "queue" => @app.board.requests.map(request => request.agent)
+    "queue" => @app.board.queue.requests.map(request => request.agent)
     "languages" => []
     else => panic("there are three lists")
   }
 }
 
 fn Screen.requests_apart_from(self, name: Name?) -> List<Request> {
-  @app.board.requests.filter(request => request.agent != name)
+  @app.board.queue.requests.filter(request => request.agent != name)
 }
 
 test "a key acts only on the highlighted agent, and only a move highlights another" {

@@ -50,7 +50,7 @@ test "when everyone asks at once, all have a break, and no place is ever empty" 
   }
 
   // Mei alone speaks Mandarin.
-  expect board.requests.map(request => request.agent) == ["Mei"]
+  expect board.queue.requests.map(request => request.agent) == ["Mei"]
 }
 
 test "an agent who's sent starts their break" {
@@ -58,8 +58,8 @@ test "an agent who's sent starts their break" {
   for agent in staff { demo.report(edit board, :sign_in(agent)) }
   board.request_break("Ben")
   board.send("Ben", demo.now, outage: none)
-  expect board.requests[0].sent_at == demo.now
+  expect board.queue.requests[0].sent_at == demo.now
 
   demo.advance(edit board, 10m)
-  expect board.requests.is_empty() and board.roster.get("Ben")?.status is some(:on_break(_))
+  expect board.queue.requests.is_empty() and board.roster.get("Ben")?.status is some(:on_break(_))
 }

@@ -60,7 +60,7 @@ test "starting again empties the break queue, but keeps the usual length of a br
 
   io.save("feed", lines(script))
   expect feed.catch_up(edit board, now) == :started_again
-  expect board.requests.is_empty() and board.usual_break == 7m
+  expect board.queue.requests.is_empty() and board.usual_break == 7m
 }
 
 test "starting again keeps the minimums" {
