@@ -1,5 +1,7 @@
 // All that the board knows: what the feed has reported, and the supervisor's queue of breaks
 // and minimums.
+part board_undo
+
 import ./break_queue { BreakQueue, Request }
 import ./calls { Call, Calls, Outcome, default_lost_after }
 import ./events { Answer, ByAgent, CallId, Event, Language, Name, SignIn }
@@ -15,20 +17,6 @@ pub table Refusal  | message: Str {
   answered_call    | "was sent, but has since answered a call"
   went_off_duty    | "was sent, but has since been off duty"
 }
-
-// `ahead` has the agents whose requests were ahead of this one, and haven't left the queue since.
-// `lapse` is why the agent would no longer be sent, if they were. `has_anyone_left` is whether
-// someone has been sent or gone off duty since, perhaps because this agent was staying.
-pub data Canceled {
-  request: Request,
-  ahead: List<Name>,
-  lapse: Refusal? = none,
-  has_anyone_left: Bool = false,
-}
-
-pub type Undo = nothing_canceled | of(Canceled) | used_up
-
-pub type CantUndo = nothing_canceled | used_up | refused(Name, Refusal) | needed(Name, Language)
 
 pub type Board {
   pub readonly calls: Calls,
@@ -56,10 +44,6 @@ pub spec fn Board.is_unheard_of(self, name: Name, time: Moment) -> Bool {
 
 spec fn Board.is_on_duty(self, name: Name) -> Bool {
   @is_present(name) and @roster.get(name) is some(agent) and agent.status is not :on_break(_)
-}
-
-pub spec fn Undo.request(self) -> Request? {
-  if self is :of(canceled) { canceled.request } else { none }
 }
 
 pub fn Board.new(
@@ -293,7 +277,8 @@ pub fn Board.apply(edit self, event: Event, read_at: Moment) {
       @calls.arrive(change.call, change.language, at)
     }
     :answer(change) => {
-      @note_answer(change.agent)
+      @queue.unsend(change.agent)
+      @undo.note(change.agent, :answered_call)
       @roster.take_call(change.agent, change.call, at) catch unknown_agent {
         @calls.answer(change.call, at)
         fail unknown_agent
@@ -355,15 +340,15 @@ pub fn Board.forget_before(edit self, from: Moment) {
   @calls.forget_before(from)
 }
 
-fn Board.check_can_queue(self, name: Name) {
-  agent = @roster.get(name) else fail Refusal.not_signed_in
-  if @roster.absent.has(name) { fail Refusal.absent }
-  if not agent.is_on_duty() { fail Refusal.already_on_break }
-  if @queue.position_of(name) is not none { fail Refusal.already_queued }
+fn Board.refusal_to_queue(self, name: Name) -> Refusal? {
+  agent = @roster.get(name) else return :not_signed_in
+  if @roster.absent.has(name) { return :absent }
+  if not agent.is_on_duty() { return :already_on_break }
+  if @queue.position_of(name) is not none { :already_queued } else { none }
 }
 
 pub fn Board.request_break(edit self, name: Name) {
-  @check_can_queue(name)
+  if @refusal_to_queue(name) is some(refusal) { fail refusal }
   @queue.insert(@queue.requests.size, Request { agent: name, length: @usual_break })
 }
 
@@ -373,89 +358,7 @@ fn Board.note_off_duty(edit self, name: Name) {
     and not @roster.absent.has(name)
     and @queue.status_of(agent) is not :on_break(_)
   @queue.remove(name)
-  if edit @undo is :of(canceled) {
-    canceled.ahead.retain(each => each != name)
-    if was_cover { canceled.has_anyone_left = true }
-    canceled.end_sending(name, :went_off_duty)
-  }
-}
-
-fn Board.note_answer(edit self, name: Name) {
-  @queue.unsend(name)
-  if edit @undo is :of(canceled) { canceled.end_sending(name, :answered_call) }
-}
-
-fn Canceled.end_sending(edit self, name: Name, reason: Refusal) {
-  if @request.agent == name and @request.sent_at is not none { @lapse = reason }
-}
-
-pub fn Board.cancel_break(edit self, name: Name) {
-  position = @queue.position_of(name) else return
-  ahead = @queue.requests[..position].map(request => request.agent)
-  @undo = :of(Canceled { request: @queue.requests[position], ahead })
-  @queue.remove(name)
-}
-
-// Puts back the request that was last canceled, and returns whose it is.
-pub fn Board.undo_cancel(edit self, now: Moment) -> Name {
-  claim if fails { identical(self, old self) }
-  claim if succeeds { @undo.request() is none }
-
-  // The canceled request is added just as it was, and the others are as they were, in order.
-  claim if succeeds {
-    (old @undo).request() is some(request)
-      and request.agent == result
-      and @queue.position_of(result) is some(position)
-      and position <= (old @queue.requests).size
-      and @queue.requests
-        == (old @queue.requests)[..position] + [request] + (old @queue.requests)[position..]
-  }
-
-  // Once a colleague has left, a language's last speaker on duty isn't marked as sent again.
-  claim if succeeds
-      and @queue.is_sent(result)
-      and old @undo is :of(before)
-      and before.has_anyone_left {
-    @roster.get(result) is some(agent) and every language in agent.languages {
-      any other in (old self).plan(now, outage: none).cover.agents {
-        other.name != result
-          and other.languages.has(language)
-          and @is_on_duty(other.name)
-          and not (old @queue).is_sent(other.name)
-      }
-    }
-  }
-
-  :of(canceled) = @undo else {
-    fail if @undo is :used_up { CantUndo.used_up } else { CantUndo.nothing_canceled }
-  }
-
-  name = canceled.request.agent
-  @check_can_queue(name) catch refusal { fail CantUndo.refused(name, refusal) }
-  if canceled.lapse is some(refusal) { fail CantUndo.refused(name, refusal) }
-  if canceled.request.sent_at is not none and canceled.has_anyone_left {
-    plan = @plan(now, outage: none)
-    agent = plan.position_of(name) else panic("the agent is signed in")
-    if plan.needs(agent) is some(language) { fail CantUndo.needed(name, language) }
-  }
-
-  last_ahead = @queue.requests.find_last_where(request => canceled.ahead.has(request.agent))
-  @queue.insert(if last_ahead is some(position) { position + 1 } else { 0 }, canceled.request)
-  @undo = :used_up
-  name
-}
-
-// Nothing calls this. It's here to prove that a cancel can always be undone at once, at any time,
-// and that the queue is then just as it was.
-pub fn undo_reverses_cancel(take board: Board, name: Name, now: Moment) -> Bool {
-  require board.queue.position_of(name) is not none
-  claim succeeds and result
-
-  before = copy board.queue.requests
-  board.cancel_break(name)
-  was_canceled = board.queue.position_of(name) is none
-  _ = board.undo_cancel(now)
-  was_canceled and board.queue.requests == before
+  @undo.note(name, :went_off_duty(was_cover))
 }
 
 // Marks the request as sent, if it says GO NOW.
@@ -470,7 +373,7 @@ pub fn Board.send(edit self, name: Name, now: Moment, outage: Outage?) {
   if @queue.position_of(name) is none { return }
   if @plan(now, outage).advice_for(name) != :go_now { return }
   @queue.mark_sent(name, now)
-  if edit @undo is :of(canceled) { canceled.has_anyone_left = true }
+  @undo.note(name, :was_sent)
 }
 
 pub fn Board.move_to_front(edit self, name: Name) { @queue.move_to_front(name) }
