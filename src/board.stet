@@ -3,7 +3,8 @@
 part board_plan, board_undo
 
 import ./break_queue { BreakQueue, Request }
-import ./calls { Call, Calls, Outcome, default_lost_after }
+import ./call_rules
+import ./calls { Calls, default_lost_after }
 import ./events { Answer, ByAgent, CallId, Event, Language, Name, SignIn }
 import ./minimums { Minimums }
 import ./plan { Outage, Plan }
@@ -64,84 +65,14 @@ pub fn Board.new(
 // Fails if the event names a call or an agent that isn't known. What it says about the rest still
 // takes effect, or else a busy agent could look free, or a waiting caller be left off the board.
 pub fn Board.apply(edit self, event: Event, read_at: Moment) {
-  // A `call` takes the label of one that was lost by then. Otherwise a second one is a repeat.
-  spec replaces = event.change is :call(arrival) and (old @calls).is_lost(arrival.call, event.at)
-  spec is_repeat =
-    event.change is :call(arrival) and (old @calls).live.has(arrival.call) and not replaces
-
-  // A new caller starts waiting, from nothing.
-  claim if event.change is :call(change) and not is_repeat {
-    @calls.live.get(change.call)
-      == Call { language: change.language, earlier_wait: 0s, stage: :waiting(event.at) }
-  }
-
-  // A repeat changes nothing about the call, not even when it will be lost.
-  claim if is_repeat { @calls == old @calls }
-
-  // Any other `call`, `answer` or `transfer` starts the time until it's lost again.
+  claim call_rules.call_starts_a_wait(old @calls, event, @calls)
+  claim call_rules.answer_ends_the_wait(old @calls, event, @calls)
+  claim call_rules.transfer_keeps_the_wait(old @calls, event, @calls)
+  claim call_rules.news_puts_off_loss(old @calls, event, @calls)
+  claim call_rules.callers_stay_until_hang_up(old @calls, event, @calls)
+  claim call_rules.other_calls_are_unchanged(old @calls, event, @calls)
+  claim call_rules.each_call_is_held_once(old @calls, event, @calls)
   claim @calls.lost_after == (old @calls).lost_after
-  claim if event.change.call_id() is some(id) and not is_repeat {
-    every now: Moment {
-      @calls.is_lost(id, now)
-        == (event.change is not :hang_up(_) and now - event.at >= @calls.lost_after)
-    }
-  }
-
-  // A caller who's answered stops waiting, even if the agent is unknown.
-  claim if event.change is :answer(change) and (old @calls).live.get(change.call) is some(before) {
-    @calls.live.get(change.call) is some(after)
-      and after.language == before.language
-      and after.stage == :answered(event.at)
-  }
-
-  // A transfer puts the caller in the new queue at once, and never sets their wait back.
-  claim if event.change is :transfer(change) {
-    @calls.live.get(change.call) is some(after)
-      and after.language == change.language
-      and after.stage is :waiting(_)
-      and if (old @calls).live.get(change.call) is some(before) {
-        (before.stage is :waiting(_) or after.stage == :waiting(event.at))
-          and every now: Moment { after.wait(now) >= before.wait(now) }
-      }
-  }
-
-  // A caller is kept, even if they're lost, until they hang up or are replaced. No event changes
-  // the wait so far.
-  claim if event.change is :hang_up(change) { not @calls.live.has(change.call) }
-  claim every id: CallId {
-    if event.change is not :hang_up(_)
-        and not replaces
-        and (old @calls).live.get(id) is some(before) {
-      @calls.live.get(id) is some(after) and after.wait(event.at) == before.wait(event.at)
-    }
-  }
-
-  // An event leaves all other calls as they were.
-  claim every id: CallId {
-    event.change.call_id() == id
-      or (@calls.live.get(id) == (old @calls).live.get(id)
-        and @calls.last_heard.get(id) == (old @calls).last_heard.get(id))
-  }
-
-  // Each call is held once: it's added when it's first heard of, and moves to `ended` at its
-  // hang-up, with its whole wait. One that's replaced moves there only if it was answered.
-  spec known = if event.change.call_id() is some(id) { (old @calls).live.get(id) } else { none }
-  spec ends = event.change is :hang_up(_) or (replaces and known?.stage is some(:answered(_)))
-  spec is_new = event.change is :call(_) | :transfer(_) and (known is none or ends)
-  claim @calls.total() == (old @calls).total() + if is_new { 1 } else { 0 }
-  claim if ends and known is some(call) {
-    @calls.ended
-      == (old @calls).ended + [
-        Outcome {
-          at: if call.stage is :answered(at) { at } else { event.at },
-          language: call.language,
-          wait: call.wait(event.at),
-          is_answered: call.stage is :answered(_),
-        },
-      ]
-  } else {
-    @calls.ended == (old @calls).ended
-  }
 
   // An agent who answers has the call, until an event about that call or their own sign-out.
   claim if event.change is :answer(change) and @roster.get(change.agent) is some(agent) {
@@ -156,7 +87,9 @@ pub fn Board.apply(edit self, event: Event, read_at: Moment) {
 
   // A new caller doesn't make anyone busy who had a lost call with the same label.
   claim every name: Name {
-    if replaces and event.change is :call(change) and @roster.get(name) is some(agent) {
+    if call_rules.replaces_lost_call(old @calls, event)
+        and event.change is :call(change)
+        and @roster.get(name) is some(agent) {
       not agent.calls.has(change.call)
     }
   }
