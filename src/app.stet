@@ -37,7 +37,7 @@ pub data App {
 pub fn App.refresh(edit self, clock: Moment) {
   // Nobody is left to count as cover once the limit has passed since their last event.
   claim every name: Name {
-    not (@board.is_present(name) and @board.is_unheard_of(name, @now))
+    not (@board.roster.is_present(name) and @board.roster.is_unheard_of(name, @now))
   }
 
   match edit @source {

@@ -2,6 +2,7 @@
 // and minimums.
 part board_plan, board_undo
 
+import ./agent_rules
 import ./break_queue { BreakQueue, Request }
 import ./call_rules
 import ./calls { Calls, default_lost_after }
@@ -34,19 +35,6 @@ pub type Board {
   }
   claim every request in @queue.requests { not @roster.absent.has(request.agent) }
 
-pub spec fn Board.is_present(self, name: Name) -> Bool {
-  @roster.get(name) is not none and not @roster.absent.has(name)
-}
-
-// The limit has passed since the date of the last event that named the agent.
-pub spec fn Board.is_unheard_of(self, name: Name, time: Moment) -> Bool {
-  @roster.last_named.get(name) is some(at) and time - at >= @roster.absent_after
-}
-
-spec fn Board.is_on_duty(self, name: Name) -> Bool {
-  @is_present(name) and @roster.get(name) is some(agent) and agent.status is not :on_break(_)
-}
-
 pub fn Board.new(
   usual_break: Duration,
   lost_after: Duration = default_lost_after,
@@ -74,101 +62,20 @@ pub fn Board.apply(edit self, event: Event, read_at: Moment) {
   claim call_rules.each_call_is_held_once(old @calls, event, @calls)
   claim @calls.lost_after == (old @calls).lost_after
 
-  // An agent who answers has the call, until an event about that call or their own sign-out.
-  claim if event.change is :answer(change) and @roster.get(change.agent) is some(agent) {
-    agent.calls.has(change.call)
-  }
-
-  claim every name: Name {
-    if (old @roster).get(name) is some(before) and @roster.get(name) is some(after) {
-      every id in before.calls { event.change.call_id() == id or after.calls.has(id) }
-    }
-  }
-
-  // A new caller doesn't make anyone busy who had a lost call with the same label.
-  claim every name: Name {
-    if call_rules.replaces_lost_call(old @calls, event)
-        and event.change is :call(change)
-        and @roster.get(name) is some(agent) {
-      not agent.calls.has(change.call)
-    }
-  }
-
-  // An agent counts as a speaker of just the languages that they last signed in with.
-  claim if event.change is :sign_in(change) {
-    @roster.get(change.agent) is some(agent) and agent.languages == change.languages
-  }
-
-  claim every name: Name {
-    if @roster.get(name) is some(after) {
-      (event.change is :sign_in(change) and change.agent == name)
-        or ((old @roster).get(name) is some(before) and after.languages == before.languages)
-    }
-  }
-
-  // An event that names an agent brings them back, and starts the time until they're absent again.
+  claim agent_rules.answer_takes_the_call(event, @roster)
+  claim agent_rules.agents_keep_their_calls(old @roster, event, @roster)
+  claim agent_rules.new_caller_has_no_agent(old @calls, event, @roster)
+  claim agent_rules.only_sign_in_sets_languages(old @roster, event, @roster)
+  claim agent_rules.news_puts_off_absence(old @roster, event, @roster)
+  claim agent_rules.new_shift_begins_ready(old @roster, event, @roster)
+  claim agent_rules.nobody_else_becomes_ready(old @roster, event, @roster)
+  claim agent_rules.those_who_go_stay_off_duty(old @roster, event, @roster)
+  claim agent_rules.breaks_last_until_ended(old @roster, event, @roster)
   claim @roster.absent_after == (old @roster).absent_after
-  claim every name: Name {
-    if event.change.agent_name() == name {
-      @roster.get(name) is none or (@is_present(name) and @roster.last_named.get(name) == event.at)
-    } else {
-      @is_present(name) == (old self).is_present(name)
-        and @roster.last_named.get(name) == (old @roster).last_named.get(name)
-    }
-  }
 
-  // Someone who was absent comes back without their request.
-  spec was_absent = event.change.agent_name() is some(name)
-    and (old self).is_unheard_of(name, min(event.at, read_at))
-  claim if was_absent {
-    every request in @queue.requests { event.change.agent_name() != request.agent }
-  }
-
-  // A `sign_in` that's dated when the agent was already absent begins a new shift.
-  spec is_new_shift =
-    event.change is :sign_in(change) and (old self).is_unheard_of(change.agent, event.at)
-  claim if is_new_shift and event.change is :sign_in(change) {
-    @roster.get(change.agent) is some(agent) and agent.status is :ready
-  }
-
-  // An agent becomes ready only by reporting it, or by signing in when they were signed out or
-  // absent.
-  claim every name: Name {
-    if @roster.get(name) is some(after) and after.status is :ready {
-      (old @roster).get(name) is none
-        or ((old @roster).get(name) is some(before) and before.status is :ready)
-        or ((event.change is :ready(_) or is_new_shift) and event.change.agent_name() == name)
-    }
-  }
-
-  // Someone who has gone is off duty, and stays so until an event about them.
-  claim if event.change is :start_break(change) | :sign_out(change) {
-    not @is_on_duty(change.agent)
-  }
-
-  claim every name: Name {
-    event.change.agent_name() == name or @is_on_duty(name) == (old self).is_on_duty(name)
-  }
-
-  // A break lasts, with the same time due back, until its agent is ready, answers, signs out or
-  // begins a new shift.
-  spec ends_break = event.change is :ready(_) | :answer(_) | :sign_out(_) or is_new_shift
-  claim every name: Name {
-    if (old @roster).get(name) is some(before) and before.status is :on_break(_) {
-      (ends_break and event.change.agent_name() == name)
-        or (@roster.get(name) is some(after) and after.status == before.status)
-    }
-  }
-
-  // An agent stays sent until they start the break, sign out, answer a call or are absent.
-  claim every name: Name {
-    if (event.change is :start_break(_) | :sign_out(_) | :answer(_) or was_absent)
-        and event.change.agent_name() == name {
-      not @queue.is_sent(name)
-    } else {
-      @queue.is_sent(name) == (old @queue).is_sent(name)
-    }
-  }
+  spec was_absent = agent_rules.names_absent_agent(old @roster, event, read_at)
+  claim agent_rules.absence_ends_a_request(event, was_absent, @queue)
+  claim agent_rules.sent_agents_stay_sent(old @queue, event, was_absent, @queue)
 
   // No event gives anything to undo, takes it away, or changes the request that would come back.
   claim @undo.request() == (old @undo).request()
@@ -236,14 +143,15 @@ pub fn Board.apply(edit self, event: Event, read_at: Moment) {
 // Call this whenever the clock moves or events have been applied, before the board is used.
 pub fn Board.note_absences(edit self, now: Moment) {
   claim every name: Name {
-    @is_present(name) == ((old self).is_present(name) and not @is_unheard_of(name, now))
+    @roster.is_present(name)
+      == ((old @roster).is_present(name) and not @roster.is_unheard_of(name, now))
   }
 
   // Everyone stays in the roster as they were, and those who are present keep their requests.
   claim @roster.last_named == (old @roster).last_named
   claim every name: Name { @roster.get(name) == (old @roster).get(name) }
   claim every request in old @queue.requests {
-    @queue.requests.has(request) == @is_present(request.agent)
+    @queue.requests.has(request) == @roster.is_present(request.agent)
   }
 
   names = @roster.last_named.keys()
@@ -251,7 +159,7 @@ pub fn Board.note_absences(edit self, now: Moment) {
     invariant every each: Name {
       @roster.absent.has(each)
         == ((old @roster).absent.has(each)
-          or (names[..at].has(each) and (old self).is_unheard_of(each, now)))
+          or (names[..at].has(each) and (old @roster).is_unheard_of(each, now)))
     }
 
     if @roster.is_absent_by(name, now) { @mark_absent(name) }

@@ -4,7 +4,7 @@ part of board
 // The agent is as the feed reported them, but has no lost calls, and is on a break if they've been
 // sent.
 spec fn Board.is_counted_as(self, agent: Agent, now: Moment) -> Bool {
-  @is_present(agent.name)
+  @roster.is_present(agent.name)
     and @roster.get(agent.name) is some(reported)
     and agent.languages == reported.languages
     and every id: CallId {
@@ -23,7 +23,7 @@ pub spec fn Board.is_counted_by(self, agents: [Agent], now: Moment) -> Bool {
   agents.all_distinct(agent => agent.name)
     and every agent in agents { @is_counted_as(agent, now) }
     and every name: Name {
-      if @is_present(name) { agents.any(agent => agent.name == name) }
+      if @roster.is_present(name) { agents.any(agent => agent.name == name) }
     }
 }
 
@@ -71,11 +71,11 @@ pub fn Board.plan(self, now: Moment, outage: Outage?) -> Plan {
   // If they all go, along with all who've been sent, none of them leaves a language without a
   // speaker on duty.
   claim every name: Name {
-    if @roster.get(name) is some(agent) and @is_on_duty(name) and not @queue.is_sent(name) {
+    if @roster.get(name) is some(agent) and @roster.is_on_duty(name) and not @queue.is_sent(name) {
       every language in agent.languages {
         any other in result.cover.agents {
           other.languages.has(language)
-            and @is_on_duty(other.name)
+            and @roster.is_on_duty(other.name)
             and not @queue.is_sent(other.name)
             and result.advice_for(other.name) != :go_now
         }

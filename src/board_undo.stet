@@ -84,7 +84,7 @@ pub fn Board.undo_cancel(edit self, now: Moment) -> Name {
       any other in (old self).plan(now, outage: none).cover.agents {
         other.name != result
           and other.languages.has(language)
-          and @is_on_duty(other.name)
+          and @roster.is_on_duty(other.name)
           and not (old @queue).is_sent(other.name)
       }
     }

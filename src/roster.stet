@@ -49,6 +49,19 @@ pub fn Roster.new(absent_after: Duration = default_absent_after) -> Roster {
 
 pub fn Roster.get(self, name: Name) -> read Agent? { @by_name.get(name) }
 
+pub spec fn Roster.is_present(self, name: Name) -> Bool {
+  @get(name) is not none and not @absent.has(name)
+}
+
+// The limit has passed since the date of the last event that named the agent.
+pub spec fn Roster.is_unheard_of(self, name: Name, time: Moment) -> Bool {
+  @last_named.get(name) is some(at) and time - at >= @absent_after
+}
+
+pub spec fn Roster.is_on_duty(self, name: Name) -> Bool {
+  @is_present(name) and @get(name) is some(agent) and agent.status is not :on_break(_)
+}
+
 // Returns the agents in order of name, including those who are absent.
 pub fn Roster.agents(self) -> List<Agent> {
   claim @is_listed_by(result)
