@@ -26,8 +26,7 @@ pub spec fn Undo.request(self) -> Request? {
 pub fn Board.cancel_break(edit self, name: Name) {
   position = @queue.position_of(name) else return
   ahead = @queue.requests[..position].map(request => request.agent)
-  @undo = :of(Canceled { request: @queue.requests[position], ahead })
-  @queue.remove(name)
+  @undo = :of(Canceled { request: @queue.remove_at(position), ahead })
 }
 
 fn Undo.note(edit self, name: Name, news: News) {

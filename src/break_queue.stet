@@ -47,6 +47,12 @@ pub fn BreakQueue.insert(edit self, position: Size, take request: Request) {
   @requests.insert(position, request)
 }
 
+pub fn BreakQueue.remove_at(edit self, position: Size) -> Request {
+  proved require position < @requests.size
+
+  @requests.remove(position)
+}
+
 pub fn BreakQueue.remove(edit self, name: Name) {
   @requests.retain(request => request.agent != name)
 }
