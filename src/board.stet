@@ -53,7 +53,7 @@ pub fn Board.new(
 fn Board.refusal_to_queue(self, name: Name) -> Refusal? {
   agent = @roster.get(name) else return :not_signed_in
   if @roster.absent.has(name) { return :absent }
-  if not agent.is_on_duty() { return :already_on_break }
+  if agent.is_on_break() { return :already_on_break }
   if @queue.position_of(name) is not none { :already_queued } else { none }
 }
 

@@ -676,7 +676,7 @@ test "whatever is pressed, at any size, the two Somali speakers are never both s
       :resize(columns, rows) => screen.session.resize((Int(columns / 2), Int(rows / 6)))
     }
 
-    on_duty = screen.app.board.roster.agents().count(agent => agent.is_on_duty())
+    on_duty = screen.app.board.roster.agents().count(agent => not agent.is_on_break())
     expect screen.text().count("GO NOW") <= max(on_duty - 1, 0)
   }
 }

@@ -1,5 +1,7 @@
-// Matches free agents to waiting callers. A head count can say that there are enough agents while
-// the matching leaves a caller with nobody who speaks their language.
+// Matches free agents to *demands*, each of which takes one speaker of its language. A demand is a
+// waiting caller, or one of the places that a minimum gives (minimums.stet). A head count can say
+// that there are enough agents while the matching leaves a demand with nobody who speaks its
+// language.
 part cover_proofs
 
 import ./events { Language }
@@ -7,7 +9,7 @@ import ./roster { Agent }
 
 pub type Duty = unavailable | spare | covers(Language)
 
-// `duties` has one entry for each agent, so nobody can cover two calls.
+// `duties` has one entry for each agent, so nobody can cover two demands.
 pub type Cover { pub readonly agents: Frozen<List<Agent>>, pub readonly duties: List<Duty> }
   claim are_possible(@agents, @duties)
 
@@ -28,19 +30,19 @@ pub spec fn covering(duties: [Duty], language: Language) -> Int {
   duties.count(duty => duty == :covers(language))
 }
 
-spec fn callers_in(waiting: [Language], language: Language) -> Int {
-  waiting.count(each => each == language)
+spec fn demands_in(demands: [Language], language: Language) -> Int {
+  demands.count(each => each == language)
 }
 
-// `other` covers all of the callers in `ahead` that `duties` does. Within a language, the callers
-// who are covered are the first in line.
+// `other` covers all of the demands in `ahead` that `duties` does. Within a language, the demands
+// that are covered are the first in line.
 spec fn keeps_covered(other: [Duty], duties: [Duty], ahead: [Language]) -> Bool {
   every language: Language {
-    covering(other, language) >= min(covering(duties, language), callers_in(ahead, language))
+    covering(other, language) >= min(covering(duties, language), demands_in(ahead, language))
   }
 }
 
-// No matching covers more of `language`, unless it uncovers one of the callers in `ahead`.
+// No matching covers more of `language`, unless it uncovers one of the demands in `ahead`.
 spec fn is_full(agents: [Agent], duties: [Duty], ahead: [Language], language: Language) -> Bool {
   opaque
   every other: List<Duty> {
@@ -50,75 +52,75 @@ spec fn is_full(agents: [Agent], duties: [Duty], ahead: [Language], language: La
   }
 }
 
-// Each caller is covered, or else can't be without uncovering someone who's ahead of them.
-pub spec fn is_best(agents: [Agent], duties: [Duty], waiting: [Language]) -> Bool {
-  every at, language in waiting {
-    covering(duties, language) > callers_in(waiting[..at], language)
-      or is_full(agents, duties, waiting[..at], language)
+// Each demand is covered, or else can't be without uncovering one that's ahead of it.
+pub spec fn is_best(agents: [Agent], duties: [Duty], demands: [Language]) -> Bool {
+  every at, language in demands {
+    covering(duties, language) > demands_in(demands[..at], language)
+      or is_full(agents, duties, demands[..at], language)
   }
 }
 
-// `waiting` has each caller's language, with the longest wait first. Covers as many callers as can
-// be covered at once, and where there's a choice, those who have waited longest.
-pub fn Cover.new(take agents: List<Agent>, waiting: [Language]) -> Cover {
+// `demands` has each one's language, with the most pressing first. Covers as many as can be covered
+// at once, and where there's a choice, the earlier ones.
+pub fn Cover.new(take agents: List<Agent>, demands: [Language]) -> Cover {
   claim identical(result.agents[..], agents[..])
   claim every language: Language {
-    covering(result.duties, language) <= waiting.count(each => each == language)
+    covering(result.duties, language) <= demands.count(each => each == language)
   }
 
-  claim is_best(agents, result.duties, waiting)
+  claim is_best(agents, result.duties, demands)
 
   var duties = agents.map(agent => if agent.is_free() { Duty.spare } else { Duty.unavailable })
 
-  // Covering one caller never frees an agent for another, so a language that's short stays short.
+  // Covering one demand never frees an agent for another, so a language that's short stays short.
   var short = Set<Language>()
-  for at, language in waiting {
+  for at, language in demands {
     invariant every each: Language {
-      covering(duties, each) <= callers_in(waiting[..at], each)
+      covering(duties, each) <= demands_in(demands[..at], each)
         and if short.has(each) {
-          is_full(agents, duties, waiting[..at], each)
+          is_full(agents, duties, demands[..at], each)
         } else {
-          covering(duties, each) == callers_in(waiting[..at], each)
+          covering(duties, each) == demands_in(demands[..at], each)
         }
     }
 
-    invariant is_best(agents, duties, waiting[..at])
+    invariant is_best(agents, duties, demands[..at])
 
     spec before = duties
     if not short.has(language) {
       var searched = Set<Language>()
       if not cover_one_more(agents, edit duties, language, edit searched) {
-        proof failed_search_is_full(agents, duties, waiting[..at], language, searched)
+        proof failed_search_is_full(agents, duties, demands[..at], language, searched)
         short.add(language)
       }
     }
 
     prove every each: Language {
-      if short.has(each) { is_full(agents, duties, waiting[..at + 1], each) }
+      if short.has(each) { is_full(agents, duties, demands[..at + 1], each) }
     } by {
-      stays_full(agents, before, duties, waiting[..at], waiting[..at + 1], each)
+      stays_full(agents, before, duties, demands[..at], demands[..at + 1], each)
     }
 
     prove every i in 0..at {
-      if is_full(agents, before, waiting[..i], waiting[i]) {
-        is_full(agents, duties, waiting[..i], waiting[i])
+      if is_full(agents, before, demands[..i], demands[i]) {
+        is_full(agents, duties, demands[..i], demands[i])
       }
     } by {
-      stays_full(agents, before, duties, waiting[..i], waiting[..i], waiting[i])
+      stays_full(agents, before, duties, demands[..i], demands[..i], demands[i])
     }
   }
 
   Cover { agents: Frozen.of(agents), duties }
 }
 
-// Returns how many of the language's callers are covered.
+// Returns how many of the language's demands are covered.
 pub fn Cover.count(self, language: Language) -> Size {
   claim result == covering(@duties, language)
 
   @duties.count(duty => duty == :covers(language))
 }
 
-// Returns a way to cover the same callers without this agent, or none if they're needed.
+// Returns a way to cover the same demands without this agent, or none if they're needed.
 pub fn Cover.without(self, agent: Size) -> Cover? {
   require agent < @agents.size
   claim if result is some(rest) {
@@ -147,7 +149,7 @@ pub fn Cover.needs(self, agent: Size) -> Language? {
   if @duties[agent] is :covers(language) and @without(agent) is none { language } else { none }
 }
 
-// Adds the languages in which one more free speaker would help with `language`'s callers: that one,
+// Adds the languages in which one more free speaker would help with `language`'s demands: that one,
 // and any from which its speakers could then be moved, directly or through other agents.
 pub fn Cover.add_relief(self, language: Language, edit relief: Set<Language>) {
   if relief.has(language) { return }

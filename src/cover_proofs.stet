@@ -1,11 +1,11 @@
 // Why a search that fails shows that no other matching does better.
 //
-// The search ends with a set of languages whose free speakers all cover callers in that set. Any
+// The search ends with a set of languages whose free speakers all cover demands in that set. Any
 // other matching has only those same agents for the set, so it can't cover more of one of its
 // languages without covering less of another.
 part of cover
 
-// No speaker of `language` is spare, and any who covers a caller does so in a searched language.
+// No speaker of `language` is spare, and any who covers a demand does so in a searched language.
 spec fn is_exhausted(
   agents: [Agent],
   duties: [Duty],
@@ -46,7 +46,7 @@ proof fn failed_search_is_full(
   searched: Set<Language>,
 ) {
   require uses_everyone(agents, duties), searched.has(language)
-  require every each: Language { covering(duties, each) <= callers_in(ahead, each) }
+  require every each: Language { covering(duties, each) <= demands_in(ahead, each) }
   require every each: Language {
     not searched.has(each) or is_exhausted(agents, duties, each, searched)
   }
@@ -112,7 +112,7 @@ proof fn last_language_adds(duties: [Duty], languages: [Language]) {
     == covering_any(duties, rest) + if rest.has(last) { 0 } else { covering(duties, last) }
 }
 
-// Covering more callers in other languages, or having more callers ahead, never makes room.
+// Covering more demands in other languages, or having more demands ahead, never makes room.
 proof fn stays_full(
   agents: [Agent],
   duties: [Duty],
@@ -124,7 +124,7 @@ proof fn stays_full(
   require is_full(agents, duties, ahead, language)
   require every each: Language {
     covering(later, each) >= covering(duties, each)
-      and callers_in(more_ahead, each) >= callers_in(ahead, each)
+      and demands_in(more_ahead, each) >= demands_in(ahead, each)
   }
 
   claim is_full(agents, later, more_ahead, language)

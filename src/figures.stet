@@ -151,12 +151,12 @@ fn count_all(
   for agent in agents {
     invariant all_count(tallies, total, [], [], target)
 
-    if agent.is_on_duty() { total.on_duty += 1 }
+    if not agent.is_on_break() { total.on_duty += 1 }
     for language in Set.of(agent.languages) {
       invariant all_count(tallies, total, [], [], target)
 
       edit tally = tallies.get_or_insert(language, Tally {})
-      if agent.is_on_duty() { tally.on_duty += 1 }
+      if not agent.is_on_break() { tally.on_duty += 1 }
     }
   }
 

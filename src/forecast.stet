@@ -10,8 +10,9 @@ import ./roster { Agent }
 // The time from `start` up to, but not including, `end`.
 pub data Span { start: Moment, end: Moment }
 
-// What an agent does about places. `fills` has a position in the forecast's `languages`.
-type Role = absent | spare | fills(Size)
+// What an agent does about places. They're `unavailable` while on a break, or if they speak no
+// language that has a minimum. `fills` has a position in the forecast's `languages`.
+type Role = unavailable | spare | fills(Size)
 
 // A time in which nobody leaves or returns. It starts at the end of the one before.
 data Stretch { end: Moment, roles: List<Role> }
@@ -51,7 +52,7 @@ pub fn Forecast.new(agents: [Agent], minimums: Minimums) -> Forecast {
 
   // Those who can't fill any place are left out, so that their breaks take no work.
   var roles = agents.map(agent => {
-    if languages.any(language => agent.speaks(language)) { Role.spare } else { Role.absent }
+    if languages.any(language => agent.speaks(language)) { Role.spare } else { Role.unavailable }
   })
 
   for number, language in languages {
@@ -88,17 +89,15 @@ pub fn Forecast.leave_out(edit self, agent: Size) {
   for edit stretch in @stretches { _ = remove(@speakers, edit stretch.roles, agent) }
 }
 
-pub fn Forecast.add_absence(edit self, agent: Size, absence: Span) {
+pub fn Forecast.add_break(edit self, agent: Size, span: Span) {
   require agent < @size()
   claim @size() == (old self).size()
 
-  if @afterward[agent] is :absent { return }
-  @split(absence.start)
-  @split(absence.end)
+  if @afterward[agent] is :unavailable { return }
+  @split(span.start)
+  @split(span.end)
   for edit stretch in @stretches {
-    if absence.start < stretch.end <= absence.end {
-      _ = remove(@speakers, edit stretch.roles, agent)
-    }
+    if span.start < stretch.end <= span.end { _ = remove(@speakers, edit stretch.roles, agent) }
   }
 }
 
@@ -117,14 +116,14 @@ pub fn Forecast.always_needs(self, agent: Size) -> Language? {
   @needs(@afterward, agent)
 }
 
-// Of the stretches that overlap `absence`, finds the last in which the agent's leaving would cost a
+// Of the stretches that overlap `span`, finds the last in which the agent's leaving would cost a
 // place. Returns its end, and the language whose place the agent fills then.
-pub fn Forecast.needs_until(self, agent: Size, absence: Span) -> (Moment, Language)? {
+pub fn Forecast.needs_until(self, agent: Size, span: Span) -> (Moment, Language)? {
   require agent < @size()
 
   for i, stretch in reverse @stretches {
-    if stretch.end <= absence.start { break }
-    if i > 0 and @stretches[i - 1].end >= absence.end { continue }
+    if stretch.end <= span.start { break }
+    if i > 0 and @stretches[i - 1].end >= span.end { continue }
     if @needs(stretch.roles, agent) is some(language) { return (stretch.end, language) }
   }
 
@@ -144,7 +143,7 @@ fn remove(speakers: [List<Size>], edit roles: List<Role>, agent: Size) -> Bool {
   proved require is_in_range(speakers, roles) and agent < roles.size
   claim is_in_range(speakers, roles) and roles.size == old roles.size
 
-  :fills(language) = replace(edit roles[agent], :absent) else return true
+  :fills(language) = replace(edit roles[agent], :unavailable) else return true
   var searched = List.filled(speakers.size, false)
   fill_one_more(speakers, edit roles, language, edit searched)
 }

@@ -109,5 +109,5 @@ pub fn Minimums.fill(self, agents: [Agent]) -> Cover {
 
 // A call doesn't stop an agent from filling a place.
 fn as_if_free(agent: Agent) -> Agent {
-  if agent.is_on_duty() { Agent { ..agent, status: :ready, calls: Set() } } else { agent }
+  if agent.is_on_break() { agent } else { Agent { ..agent, status: :ready, calls: Set() } }
 }

@@ -30,7 +30,7 @@ const allowance = 2m
 // `cover` is the matching as things stand, and `remaining` is one without those who are told to go.
 // `places` and `remaining_places` are the same for the places that `minimums` gives. In `expected`,
 // those who are late back stay away, and in `if_all_return` they're back now.
-// `advice` and `absences` have an entry for each of the cover's agents. A speaker of a `needed`
+// `advice` and `breaks` have an entry for each of the cover's agents. A speaker of a `needed`
 // language who came free would go to cover an uncovered caller, or to let an earlier request go.
 pub type Plan {
   pub readonly cover: Cover,
@@ -42,12 +42,12 @@ pub type Plan {
   remaining_places: Cover,
   expected: Forecast,
   if_all_return: Forecast,
-  absences: List<Span?>,
+  breaks: List<Span?>,
   needed: Set<Language> = Set(),
   now: Moment,
   outage: Outage?,
 }
-  claim @advice.size == @cover.agents.size and @absences.size == @cover.agents.size
+  claim @advice.size == @cover.agents.size and @breaks.size == @cover.agents.size
   claim @remaining.agents == @cover.agents and @remaining_places.agents == @places.agents
   claim @expected.size() == @cover.agents.size and @if_all_return.size() == @cover.agents.size
   claim keeps_speakers(@cover.agents, @advice)
@@ -97,7 +97,7 @@ pub type Plan {
 spec fn keeps_speakers(agents: [Agent], advice: [Advice?]) -> Bool {
   every agent in agents {
     every language in agent.languages {
-      not agent.is_on_duty()
+      agent.is_on_break()
         or any i in 0..agents.size { stays_for(language, agents[i], advice.get(i) else none) }
     }
   }
@@ -107,7 +107,7 @@ spec fn keeps_speakers(agents: [Agent], advice: [Advice?]) -> Bool {
 fn is_leaving(advice: Advice?) -> Bool { advice is some(:go_now | :after_call | :callers_first(_)) }
 
 fn stays_for(language: Language, agent: Agent, advice: Advice?) -> Bool {
-  agent.speaks(language) and agent.is_on_duty() and not is_leaving(advice)
+  agent.speaks(language) and not agent.is_on_break() and not is_leaving(advice)
 }
 
 // `waiting` has each caller's language, with the longest wait first.
@@ -123,7 +123,7 @@ pub fn Plan.new(
   claim result.minimums == minimums and result.places == minimums.fill(agents)
   claim every given in result.advice { given is none }
 
-  absences: List<Span?> = agents.map(agent => {
+  breaks: List<Span?> = agents.map(agent => {
     if agent.status is :on_break(due_back) { Span { start: now, end: due_back } } else { none }
   })
 
@@ -131,8 +131,8 @@ pub fn Plan.new(
   places = minimums.fill(agents)
   if_all_return = Forecast.new(agents, minimums)
   var expected = copy if_all_return, under_way = List<(Size, Span)>()
-  for i, absence in absences {
-    span = absence else continue
+  for i, each in breaks {
+    span = each else continue
     if span.end <= now { expected.leave_out(i) } else { under_way.push((i, span)) }
   }
 
@@ -146,7 +146,7 @@ pub fn Plan.new(
     remaining_places: places,
     expected,
     if_all_return,
-    absences,
+    breaks,
     waiting,
     now,
     outage,
@@ -154,7 +154,7 @@ pub fn Plan.new(
 
   // With the longest first, each break changes only the forecast's first stretch.
   for (agent, span) in reverse under_way.sorted_by(((_, each)) => each.end) {
-    plan.add_absence(agent, span)
+    plan.add_break(agent, span)
   }
 
   for language in Set.of(plan.waiting) {
@@ -193,25 +193,23 @@ pub fn Plan.book(edit self, agent: Size, length: Duration) {
     :sent | :no_cover(_) | :already_on_break | :feed_is_down(_) => none
   }
 
-  if start is some(time) {
-    @add_absence(agent, Span { start: time, end: time + length })
-  }
+  if start is some(time) { @add_break(agent, Span { start: time, end: time + length }) }
 
   @advice[agent] = advice
 }
 
-fn Plan.add_absence(edit self, agent: Size, absence: Span) {
+fn Plan.add_break(edit self, agent: Size, span: Span) {
   require agent < @cover.agents.size
   claim identical(self, Plan {
     ..old self,
-    absences: @absences,
+    breaks: @breaks,
     expected: @expected,
     if_all_return: @if_all_return,
   })
 
-  @absences[agent] = absence
-  @expected.add_absence(agent, absence)
-  @if_all_return.add_absence(agent, absence)
+  @breaks[agent] = span
+  @expected.add_break(agent, span)
+  @if_all_return.add_break(agent, span)
 }
 
 // There's nothing to book for a request that's been sent, since its agent is given as on a break.
@@ -234,7 +232,7 @@ pub fn Plan.advise(self, agent: Size, length: Duration) -> Advice {
 
   asking = @cover.agents[agent]
   if @outage is some(outage) { return :feed_is_down(outage) }
-  if not asking.is_on_duty() { return :already_on_break }
+  if asking.is_on_break() { return :already_on_break }
   if @delay(agent, length) is some(advice) { return advice }
 
   // There's no forecast for a language whose other speakers are all late back.
@@ -270,7 +268,7 @@ pub fn Plan.needs(self, agent: Size) -> Language? {
   leaving = @cover.agents[agent]
   for language in leaving.languages {
     is_spoken = @cover.agents.any(other => {
-      other.name != leaving.name and other.is_on_duty() and other.speaks(language)
+      other.name != leaving.name and not other.is_on_break() and other.speaks(language)
     })
 
     if not is_spoken { return language }
@@ -298,11 +296,11 @@ fn Plan.delay(self, agent: Size, length: Duration) -> Advice? {
 
   var gaps = List<(Span, Language)>()
   for language in @cover.agents[agent].languages {
-    others = @absences_of_others(agent, language)
+    others = @breaks_of_others(agent, language)
     if others.is_empty() { return :no_cover(:speaker(language)) }
 
     // Nobody knows when a late agent will be back, so the break has to fit around the others.
-    expected = others.filter(absence => not @is_overdue(absence))
+    expected = others.filter(span => not @is_overdue(span))
     if overlap(expected) is some(gap) { gaps.push((gap, language)) }
   }
 
@@ -315,12 +313,12 @@ fn Plan.delay(self, agent: Size, length: Duration) -> Advice? {
   loop {
     // However short a break is, its first instant has to fit.
     must_fit = if start == @now { max(length - allowance, 1us) } else { length }
-    absence = Span { start, end: start + must_fit }
-    if gaps.first_where(((gap, _)) => gap.start < absence.end and start < gap.end)
+    span = Span { start, end: start + must_fit }
+    if gaps.first_where(((gap, _)) => gap.start < span.end and start < gap.end)
         is some((gap, language)) {
       start = gap.end
       advice = :from(start, :speaker(language))
-    } else if forecast.needs_until(agent, absence) is some((end, language)) {
+    } else if forecast.needs_until(agent, span) is some((end, language)) {
       start = end
       advice = :from(start, :minimum(language))
     } else {
@@ -329,22 +327,22 @@ fn Plan.delay(self, agent: Size, length: Duration) -> Advice? {
   }
 }
 
-fn Plan.is_overdue(self, absence: Span?) -> Bool { absence is some(span) and span.end <= @now }
+fn Plan.is_overdue(self, away: Span?) -> Bool { away is some(span) and span.end <= @now }
 
-fn Plan.absences_of_others(self, agent: Size, language: Language) -> List<Span?> {
-  var absences = List<Span?>()
+fn Plan.breaks_of_others(self, agent: Size, language: Language) -> List<Span?> {
+  var breaks = List<Span?>()
   for i, other in @cover.agents {
-    if i != agent and other.speaks(language) { absences.push(@absences[i]) }
+    if i != agent and other.speaks(language) { breaks.push(@breaks[i]) }
   }
 
-  absences
+  breaks
 }
 
 // Returns the time when all are away at once. Each is away at most once, so it's a single span.
-fn overlap(absences: [Span?]) -> Span? {
-  var common = try try absences.first()
-  for absence in absences {
-    span = try absence
+fn overlap(breaks: [Span?]) -> Span? {
+  var common = try try breaks.first()
+  for each in breaks {
+    span = try each
     common = Span { start: max(common.start, span.start), end: min(common.end, span.end) }
   }
 

@@ -1,4 +1,8 @@
 // The agents who are signed in, what each is doing, and who has probably gone without signing out.
+//
+// An agent is *absent* if no recent event names them, and otherwise *present*. They're *on duty* if
+// they're present and not on a break. Only the Roster knows who's absent, so an Agent by itself
+// can't say whether they're on duty.
 import ./events { CallId, Language, Languages, Name }
 
 pub type Status = ready | wrapping_up | on_break(due_back: Moment)
@@ -38,8 +42,8 @@ pub type Roster {
 
 pub fn Agent.speaks(self, language: Language) -> Bool { @languages.has(language) }
 
-// An agent who's late back from a break isn't on duty, whatever time they were due.
-pub fn Agent.is_on_duty(self) -> Bool { @status is not :on_break(_) }
+// An agent who's late back is still on their break, whatever time they were due.
+pub fn Agent.is_on_break(self) -> Bool { @status is :on_break(_) }
 
 pub fn Agent.is_free(self) -> Bool { @status is :ready and @calls.is_empty() }
 
@@ -114,7 +118,7 @@ pub fn Roster.set_status(edit self, name: Name, status: Status, at: Moment) {
   edit agent = @by_name.get(name) else fail NotSignedIn { agent: name }
 
   // A break outlasts a wrap-up, and if it's reported twice, it still ends when it was first due to.
-  if agent.is_on_duty() or status is :ready { agent.status = status }
+  if not agent.is_on_break() or status is :ready { agent.status = status }
   @hear_from(name, at)
 }
 

@@ -20,7 +20,7 @@ test "an agent is free again once the call is over and they're ready, in either 
 
   is_ready_first = each(true, false)
   if is_ready_first { roster.set_status("Ana", :ready, at) } else { roster.release_call("7") }
-  expect roster.free_names() == "Ben" and roster.agents()[0].is_on_duty()
+  expect roster.free_names() == "Ben" and not roster.agents()[0].is_on_break()
 
   if is_ready_first { roster.release_call("7") } else { roster.set_status("Ana", :ready, at) }
   expect roster.free_names() == "Ana Ben"
@@ -44,7 +44,7 @@ test "an agent on a break is off duty, and a repeated report doesn't lengthen it
   var roster = ana_and_ben()
   roster.set_status("Ana", :on_break(due_back), at)
   roster.set_status("Ana", :on_break(due_back + 5m), at)
-  expect roster.free_names() == "Ben" and not roster.agents()[0].is_on_duty()
+  expect roster.free_names() == "Ben" and roster.agents()[0].is_on_break()
   expect roster.get("Ana")?.status == :on_break(due_back)
 }
 
