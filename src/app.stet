@@ -60,7 +60,7 @@ pub fn App.refresh(edit self, clock: Moment) {
 pub fn App.plan(self) -> Plan {
   claim @board.is_counted_by(result.cover.agents, @now)
   claim result.waiting == @board.calls.waiting(@now).map(caller => caller.language)
-  claim result.minimums == @board.minimums
+  claim result.minimums == @board.settings.minimums
 
   // Nobody is told to go after a read of the feed has failed.
   claim if @source is :feed(feed) and feed.problem is not none {

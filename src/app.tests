@@ -4,9 +4,10 @@ import io
 import random
 import system { FakeDisk }
 import ./figures
-import ./helpers { any_minimums, can_answer_all, feed_text, filled_places, languages }
+import ./helpers { any_minimums, can_answer_all, feed_text, filled_places, languages, no_limit }
 import ./minimums { Minimums }
 import ./model { Model }
+import ./settings { Settings }
 
 with Fs, Disk = FakeDisk.new()
 
@@ -17,9 +18,10 @@ const call_ids = ["a", "b", "c", "d"]
 // In seconds. Sums of these often fall exactly on the target, or at the edge of a period.
 const pauses = [0, 0, 0, 0, 0, 1, 1, 10, 10, 20, 20, 30, 900, 3600, 86_400]
 const clock_errors = [0, 0, 0, 0, 0, 0, 0, 0, 0, 0, 0, 0, 0, 0, -10, 10, -90_000, 90_000]
-const lost_limits = [30, 7200, 10_000_000]
-const absent_limits = [30, 3600, 28_800]
 const periods = [(Period.quarter_hour, 900), (Period.hour, 3600), (Period.day, 86_400)]
+
+const lost_limits = [30s, 2h, no_limit]
+const absent_limits = [30s, 1h, 8h]
 
 fn any_event(edit rng: random.Rng) -> Text {
   (name, call) = (names[rng.below(names.size)], call_ids[rng.below(call_ids.size)])
@@ -40,23 +42,24 @@ fn any_event(edit rng: random.Rng) -> Text {
 // The real board and the model, which are given the same steps.
 data Pair { app: App, model: Model }
 
-fn Pair.new(
-  usual_break: Duration,
-  lost_after: Int = 7200,
-  minimums: Minimums = Minimums.new(),
-  absent_after: Int = 28_800,
-) -> Pair {
+fn Pair.new(settings: Settings = Settings {}) -> Pair {
   io.save("feed", "", durable: false)
   app = App {
-    board: Board.new(usual_break, 1s * lost_after, minimums, 1s * absent_after),
+    board: Board.new(settings),
     source: :feed(Feed.new("feed")),
     zone: Zone.new_utc(),
     target: 30s,
     now: Moment.epoch(),
   }
 
-  wanted: List<Int> = languages.map(language => minimums.wanted(language))
-  Pair { app, model: Model { usual_break, lost_after, absent_after, wanted } }
+  model = Model {
+    usual_break: settings.usual_break,
+    lost_after: settings.lost_after.seconds(),
+    absent_after: settings.absent_after.seconds(),
+    wanted: languages.map(language => settings.minimums.wanted(language)),
+  }
+
+  Pair { app, model }
 }
 
 // `now` is the time of the next refresh.
@@ -140,9 +143,10 @@ test "the board agrees with a plain model of the hotline" {
   minimums = if seed < 500 { Minimums.new() } else { any_minimums(edit rng) }
 
   // Absences keep the queue short, so most of the feeds have none.
-  absent_after = if seed < 1000 { 10_000_000 } else { absent_limits[rng.below(absent_limits.size)] }
+  absent_after = if seed < 1000 { no_limit } else { absent_limits[rng.below(absent_limits.size)] }
   usual_break = 1m * rng.between(1, 20)
-  var pair = Pair.new(usual_break, lost_limits[rng.below(lost_limits.size)], minimums, absent_after)
+  lost_after = lost_limits[rng.below(lost_limits.size)]
+  var pair = Pair.new(Settings { usual_break, lost_after, absent_after, minimums })
   for name in names[..rng.below(names.size + 1)] {
     pair.report("0 sign_in {name} {languages[rng.below(2)]}")
   }
@@ -175,7 +179,7 @@ test "undo agrees with the model, whatever happens after the cancel" {
   seed = each(0..1000)
   var rng = random.new(seed)
   minimums = if rng.chance(0.5) { Minimums.new() } else { any_minimums(edit rng) }
-  var pair = Pair.new(15m, minimums: minimums, absent_after: if seed < 500 { 28_800 } else { 200 })
+  var pair = Pair.new(Settings { minimums, absent_after: if seed < 500 { 8h } else { 200s } })
   for name in names { pair.report("0 sign_in {name} {languages[rng.below(2)]}") }
   pair.refresh(Moment.epoch())
   for now in 0..600 by 100 {
@@ -207,7 +211,7 @@ test "undo agrees with the model, whatever happens after the cancel" {
 }
 
 test "a finished call is forgotten after a day, so memory doesn't grow for ever" {
-  var pair = Pair.new(usual_break: 15m)
+  var pair = Pair.new()
   pair.report("0 call a Somali")
   pair.report("10 hang_up a")
   pair.refresh(Moment.from_seconds(10) + 24h)
@@ -217,7 +221,7 @@ test "a finished call is forgotten after a day, so memory doesn't grow for ever"
 }
 
 test "a bad line doesn't withdraw advice, but a long silence or a failed read does" {
-  var pair = Pair.new(usual_break: 15m)
+  var pair = Pair.new()
   for line in ["0 sign_in Ana Somali", "0 sign_in Ben Somali", "0 ready Zed"] { pair.report(line) }
   pair.refresh(Moment.epoch() + 29m)
   pair.press('b', "Ana")

@@ -1,15 +1,15 @@
-// All that the board knows: what the feed has reported, and the supervisor's queue of breaks
-// and minimums.
+// All that the board knows: what the feed has reported, and the supervisor's queue of breaks and
+// settings. This file has what the supervisor's keys do, apart from `x` and `u`.
 part board_events, board_plan, board_undo
 
 import ./agent_rules
 import ./break_queue { BreakQueue, Request }
 import ./call_rules
-import ./calls { Calls, default_lost_after }
+import ./calls { Calls }
 import ./events { CallId, Event, Language, Name }
-import ./minimums { Minimums }
 import ./plan { Outage, Plan }
-import ./roster { Agent, Roster, default_absent_after }
+import ./roster { Agent, Roster }
+import ./settings { Settings }
 
 pub table Refusal  | message: Str {
   not_signed_in    | "isn't signed in"
@@ -21,11 +21,10 @@ pub table Refusal  | message: Str {
 }
 
 pub type Board {
+  pub readonly settings: Settings,
   pub readonly calls: Calls,
   pub readonly roster: Roster,
   pub readonly queue: BreakQueue,
-  pub readonly usual_break: Duration,
-  pub readonly minimums: Minimums,
   pub readonly last_event: Moment? = none,
   pub readonly undo: Undo = :nothing_canceled,
 }
@@ -35,18 +34,16 @@ pub type Board {
   }
   claim every request in @queue.requests { not @roster.absent.has(request.agent) }
 
-pub fn Board.new(
-  usual_break: Duration,
-  lost_after: Duration = default_lost_after,
-  take minimums: Minimums = Minimums.new(),
-  absent_after: Duration = default_absent_after,
-) -> Board {
+  // The calls and the roster have the limits that the settings give.
+  claim @calls.lost_after == @settings.lost_after
+  claim @roster.absent_after == @settings.absent_after
+
+pub fn Board.new(take settings: Settings = Settings {}) -> Board {
   Board {
-    calls: Calls.new(lost_after),
-    roster: Roster.new(absent_after),
+    calls: Calls.new(settings.lost_after),
+    roster: Roster.new(settings.absent_after),
     queue: BreakQueue.new(),
-    usual_break,
-    minimums,
+    settings,
   }
 }
 
@@ -59,7 +56,7 @@ fn Board.refusal_to_queue(self, name: Name) -> Refusal? {
 
 pub fn Board.request_break(edit self, name: Name) {
   if @refusal_to_queue(name) is some(refusal) { fail refusal }
-  @queue.insert(@queue.requests.size, Request { agent: name, length: @usual_break })
+  @queue.insert(@queue.requests.size, Request { agent: name, length: @settings.usual_break })
 }
 
 // Marks the request as sent, if it says GO NOW.
@@ -83,6 +80,6 @@ pub fn Board.lengthen_break(edit self, name: Name) { @queue.lengthen(name) }
 
 pub fn Board.shorten_break(edit self, name: Name) { @queue.shorten(name) }
 
-pub fn Board.raise_minimum(edit self, language: Language) { @minimums.raise(language) }
+pub fn Board.raise_minimum(edit self, language: Language) { @settings.minimums.raise(language) }
 
-pub fn Board.lower_minimum(edit self, language: Language) { @minimums.lower(language) }
+pub fn Board.lower_minimum(edit self, language: Language) { @settings.minimums.lower(language) }

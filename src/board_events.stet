@@ -11,7 +11,6 @@ pub fn Board.apply(edit self, event: Event, read_at: Moment) {
   claim call_rules.callers_stay_until_hang_up(old @calls, event, @calls)
   claim call_rules.other_calls_are_unchanged(old @calls, event, @calls)
   claim call_rules.each_call_is_held_once(old @calls, event, @calls)
-  claim @calls.lost_after == (old @calls).lost_after
 
   claim agent_rules.answer_takes_the_call(event, @roster)
   claim agent_rules.agents_keep_their_calls(old @roster, event, @roster)
@@ -22,7 +21,6 @@ pub fn Board.apply(edit self, event: Event, read_at: Moment) {
   claim agent_rules.nobody_else_becomes_ready(old @roster, event, @roster)
   claim agent_rules.those_who_go_stay_off_duty(old @roster, event, @roster)
   claim agent_rules.breaks_last_until_ended(old @roster, event, @roster)
-  claim @roster.absent_after == (old @roster).absent_after
 
   spec was_absent = agent_rules.names_absent_agent(old @roster, event, read_at)
   claim agent_rules.absence_ends_a_request(event, was_absent, @queue)
@@ -31,8 +29,8 @@ pub fn Board.apply(edit self, event: Event, read_at: Moment) {
   // No event gives anything to undo, takes it away, or changes the request that would come back.
   claim @undo.request() == (old @undo).request()
 
-  // Only the supervisor changes a minimum.
-  claim @minimums == old @minimums
+  // No event changes a minimum, or any other setting.
+  claim @settings == old @settings
 
   // Any event shows that the feed is alive, even one that's refused.
   claim @last_event == event.at
@@ -49,7 +47,7 @@ pub fn Board.apply(edit self, event: Event, read_at: Moment) {
     :ready(change) => @roster.set_status(change.agent, :ready, at)
     :wrap_up(change) => @roster.set_status(change.agent, :wrapping_up, at)
     :start_break(change) => {
-      due_back = at + (@queue.length_for(change.agent) else @usual_break)
+      due_back = at + (@queue.length_for(change.agent) else @settings.usual_break)
       @note_off_duty(change.agent)
       @roster.set_status(change.agent, :on_break(due_back), at)
     }

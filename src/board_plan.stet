@@ -45,7 +45,8 @@ pub fn Board.plan(self, now: Moment, outage: Outage?) -> Plan {
   // It's made from the real agents and callers, so Plan's claims are about them too.
   claim @is_counted_by(result.cover.agents, now)
   claim result.waiting == @calls.waiting(now).map(caller => caller.language)
-  claim result.minimums == @minimums and result.places == @minimums.fill(result.cover.agents)
+  claim result.minimums == @settings.minimums
+    and result.places == @settings.minimums.fill(result.cover.agents)
 
   // Each request is given advice, and nobody else is.
   claim every request in @queue.requests { result.advice_for(request.agent) is not none }
@@ -84,7 +85,7 @@ pub fn Board.plan(self, now: Moment, outage: Outage?) -> Plan {
   }
 
   waiting = @calls.waiting(now).map(caller => caller.language)
-  var plan = Plan.new(@agents(now), waiting, now, outage, @minimums)
+  var plan = Plan.new(@agents(now), waiting, now, outage, @settings.minimums)
   for request in @queue.requests {
     agent = plan.position_of(request.agent) else panic("a request is dropped at sign-out")
     if request.sent_at is none { plan.book(agent, request.length) } else { plan.mark_sent(agent) }

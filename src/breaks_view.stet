@@ -65,7 +65,7 @@ fn agents(edit app: App, plan: Plan, columns: Size) {
   if plan.advice_for(name) is some(advice) {
     explain("{name} is queued:", advice)
   } else if plan.position_of(name) is some(agent) {
-    explain("A break for {name}?", plan.advise(agent, app.board.usual_break))
+    explain("A break for {name}?", plan.advise(agent, app.board.settings.usual_break))
   } else {
     ui.label("{name} counts as signed out.", style: muted)
   }
@@ -118,7 +118,7 @@ fn break_label(app: App, plan: Plan, name: Name) {
   }
 
   agent = plan.position_of(name) else return ui.label(wording.no_value, style: muted)
-  advice = plan.advise(agent, app.board.usual_break)
+  advice = plan.advise(agent, app.board.settings.usual_break)
   ui.label(wording.outlook(advice, app.zone), style: Style { ..advice_style(advice), bold: false })
 }
 

@@ -1,8 +1,9 @@
 import io
 import random
 import system { FakeDisk }
-import ./board { Board }
+import ./helpers { keeping }
 import ./screens { Screen, morning }
+import ./settings { Settings }
 
 with Fs, Disk = FakeDisk.new()
 
@@ -105,9 +106,8 @@ test "a request can be changed from either list" {
 }
 
 test "- shortens a break by five minutes, unless that would leave nothing" {
-  var screen = Screen.new("")
-  screen.app.board = Board.new(usual_break: 7m)
-  screen.add("540 sign_in Ana English\n540 sign_in Ben English")
+  var screen =
+    Screen.new("540 sign_in Ana English\n540 sign_in Ben English", Settings { usual_break: 7m })
   screen.press("b{down}b{up}")
   for _ in 0..2 {
     screen.press("-")
@@ -230,9 +230,7 @@ test "s says when it hasn't sent the agent, until it has" {
 }
 
 test "a break of under two minutes still needs cover now" {
-  var screen = Screen.new("")
-  screen.app.board = Board.new(usual_break: 1m)
-  screen.add(ben_in_between)
+  var screen = Screen.new(ben_in_between, Settings { usual_break: 1m })
   screen.press("b{down}b{down}b")
   expect screen.shows("1 Ana 1m GO NOW") and screen.shows("3 Cy 1m GO NOW")
   expect screen.shows("2 Ben 1m from 09:11")
@@ -377,9 +375,8 @@ test "nobody waits for an agent who never came back from a break, until their ne
 }
 
 test "an agent who becomes absent leaves the queue, and comes back without their request" {
-  var screen = Screen.new("")
-  screen.app.board = Board.new(15m, absent_after: 1m)
-  screen.add("570 sign_in Ana English\n600 sign_in Ben English")
+  var screen =
+    Screen.new("570 sign_in Ana English\n600 sign_in Ben English", Settings { absent_after: 1m })
   screen.press("b{down}b{up}")
   screen.wait(30s - 1ms)
   expect screen.shows("1 Ana 15m GO NOW")
@@ -395,14 +392,13 @@ test "an agent who becomes absent leaves the queue, and comes back without their
 }
 
 test "an agent on a long call becomes absent, and only an event that names them ends that" {
-  var screen = Screen.new("")
-  screen.app.board = Board.new(15m, absent_after: 10m)
-  screen.add("""
+  script = """
     -600 sign_in Ben English Somali
     -600 call a English
     -600 answer a Ben
     540 sign_in Ana English
-    """)
+    """
+  var screen = Screen.new(script, Settings { absent_after: 10m })
   screen.press("b")
   expect screen.shows("Ben absent") and screen.shows("1 Ana 15m no cover")
   expect screen.shows("│ English 0 – 0 1 1 0 100% │") and not screen.shows("│ Somali")
@@ -451,7 +447,7 @@ test "a wrap_up leaves an agent on their break, due back at the same time" {
 }
 
 test "only as many are told to go as the minimum can spare" {
-  var screen = Screen.new(english("Ana Ben Cy Dee"), minimums: "English=2")
+  var screen = Screen.new(english("Ana Ben Cy Dee"), keeping("English=2"))
   screen.press("b{down}b{down}b{down}b")
   expect screen.shows("│ English 0 – 0 4 2/2 0 0 – │")
   expect screen.shows("1 Ana 15m GO NOW") and screen.shows("2 Ben 15m GO NOW")
@@ -473,14 +469,14 @@ test "a break can't count on one colleague for two places" {
     ("English=2", "GO NOW"),
   )
   script = "0 sign_in Ana English Spanish\n{english("Ben Cy")}0 sign_in Dee Spanish"
-  var screen = Screen.new(script, minimums: minimums)
+  var screen = Screen.new(script, keeping(minimums))
   screen.press("{down}b{down}{down}b")
   expect screen.shows("1 Ben 15m GO NOW") and screen.queue_text().contains("2 Dee 15m {advice}")
 }
 
 test "an agent on a call fills a place, but one who's late back doesn't" {
   script = "{english("Ana Ben Cy")}0 call a English\n0 answer a Ben\n-600 break Cy\n0 wrap_up Ben"
-  var screen = Screen.new(script, minimums: "English=2")
+  var screen = Screen.new(script, keeping("English=2"))
   screen.press("b")
   expect screen.queue_text().contains("1 Ana 15m wait English minimum: cover is late back")
 
@@ -493,7 +489,7 @@ test "an agent on a call fills a place, but one who's late back doesn't" {
 
 test "a later request goes first only if it's back before its place is needed" {
   script = "0 sign_in Ana English Somali\n{english("Ben Cy")}0 sign_in Dee Somali\n300 break Dee"
-  var screen = Screen.new(script, minimums: "English=2")
+  var screen = Screen.new(script, keeping("English=2"))
   screen.press("b{down}b")
   expect screen.shows("1 Ana 15m from 09:20") and screen.shows("2 Ben 15m from 09:35")
 
@@ -503,7 +499,7 @@ test "a later request goes first only if it's back before its place is needed" {
 
 test "a new minimum takes effect at once, but unsends nobody" {
   script = "{english("Ana Ben Cy")}0 sign_in Dee Somali\n0 sign_in Eli Somali"
-  var screen = Screen.new(script, minimums: "English=3")
+  var screen = Screen.new(script, keeping("English=3"))
   screen.press("b{down.repeat(3)}b")
   expect screen.queue_text().contains("1 Ana 15m no cover Needed for English minimum")
   expect screen.shows("2 Dee 15m GO NOW")
@@ -522,7 +518,7 @@ test "a new minimum takes effect at once, but unsends nobody" {
 test "the agents' list follows the minimums, and gives its whole reason" {
   script =
     "{english("Ana Ben Cy")}0 sign_in Dee-Dee-Margaret Kinyarwanda\n0 sign_in Eli Kinyarwanda"
-  var screen = Screen.new(script, minimums: "English=2,Kinyarwanda=2")
+  var screen = Screen.new(script, keeping("English=2,Kinyarwanda=2"))
   screen.press("b{down}")
   expect screen.shows("Ben free English 09:25") and screen.shows("Eli free Kinyarwanda no")
   expect screen.shows("A break for Ben? Once English minimum has cover")
@@ -535,7 +531,7 @@ test "the agents' list follows the minimums, and gives its whole reason" {
 fn Screen.order(self) -> Text { @names_in("queue").join(" ") }
 
 test "u puts back a canceled request, with its length and everyone's advice" {
-  var screen = Screen.new(english("Ana Ben Cy Dee"), minimums: "English=3")
+  var screen = Screen.new(english("Ana Ben Cy Dee"), keeping("English=3"))
   screen.press("b{down}b{down}b{up}+" + each("", "\t{down}"))
   expect screen.shows("1 Ana 15m GO NOW") and screen.shows("2 Ben 20m from 09:25")
   expect screen.shows("3 Cy 15m from 09:45")
@@ -584,9 +580,7 @@ test "a sent request comes back sent, and due back when it was" {
 }
 
 test "undo has no time limit, and works while the feed is silent" {
-  var screen = Screen.new("")
-  screen.app.board = Board.new(15m, absent_after: 100h)
-  screen.add(english("Ana Ben"))
+  var screen = Screen.new(english("Ana Ben"), Settings { absent_after: 100h })
   screen.press("bsx")
   screen.wait(48h)
   screen.press("u")
@@ -730,9 +724,9 @@ test "a key acts only on the highlighted agent, and only a move highlights anoth
 
         // No language is highlighted, so this does nothing.
         if list != "languages" {
-          minimums = copy screen.app.board.minimums
+          minimums = copy screen.app.board.settings.minimums
           screen.press(">")
-          expect screen.app.board.minimums == minimums
+          expect screen.app.board.settings.minimums == minimums
         }
       }
       13 | 14 => screen.press("\t")

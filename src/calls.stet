@@ -15,8 +15,6 @@ pub table CallProblem | message: Str {
   repeated_call       | "that call is already in progress"
 }
 
-pub const default_lost_after = 2h
-
 // A lost call stays in `live`, in case it turns out to be real. `last_heard` has the time of each
 // call's last `call`, `answer` or `transfer`. It's apart from `live` because an agent can be kept
 // busy by a call that's known only from its `answer`.
@@ -54,7 +52,7 @@ fn Call.outcome(self, now: Moment) -> Outcome {
   }
 }
 
-pub fn Calls.new(lost_after: Duration = default_lost_after) -> Calls {
+pub fn Calls.new(lost_after: Duration) -> Calls {
   Calls { live: Map(), ended: [], last_heard: Map(), lost_after }
 }
 

@@ -1,3 +1,5 @@
+import ./settings { default_lost_after }
+
 fn second(n: Int) -> Moment { Moment.from_seconds(n) }
 
 fn Calls.outcomes(self, from: Int = 0) -> List<Outcome> {
@@ -8,7 +10,7 @@ fn Calls.outcomes(self, from: Int = 0) -> List<Outcome> {
 
 // The caller waits for 20 s, talks for 100 s, and is then sent to the Somali queue.
 fn transferred_call() -> Calls {
-  var calls = Calls.new()
+  var calls = Calls.new(default_lost_after)
   calls.arrive("a", "English", second(0))
   calls.answer("a", second(20))
   calls.transfer("a", "Somali", second(120))
@@ -81,7 +83,7 @@ test "old outcomes are left out, and then forgotten, but a waiting caller never 
 type Step = tick | answer | transfer
 
 test "a wait is the number of seconds that were spent in any queue" (steps: List<Step>) {
-  var calls = Calls.new(), now = 0, is_queued = true, seconds_queued = 0
+  var calls = Calls.new(default_lost_after), now = 0, is_queued = true, seconds_queued = 0
   calls.arrive("a", "English", second(0))
   for step in steps {
     match step {

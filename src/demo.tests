@@ -1,10 +1,10 @@
 import ./figures
-import ./helpers { keep }
+import ./helpers { keeping }
 
 test "over a shift of constant requests, every language always has a speaker on duty" {
   set_time_limit(120s)
   seed = each(1, 2)
-  var board = Board.new(15m), rng = random.new(seed), rested = Set<Name>()
+  var board = Board.new(), rng = random.new(seed), rested = Set<Name>()
   var demo = Demo.start(edit board, Moment.epoch(), seed)
   for _ in 0..8 * 3600 {
     if rng.below(120) == 0 {
@@ -36,7 +36,7 @@ test "over a shift of constant requests, every language always has a speaker on 
 
 test "when everyone asks at once, all have a break, and no place is ever empty" {
   set_time_limit(120s)
-  var board = Board.new(15m, minimums: keep("English=4,Spanish=2"))
+  var board = Board.new(keeping("English=4,Spanish=2"))
   var demo = Demo { now: Moment.epoch(), rng: random.new(each(1, 2)) }
   for agent in staff {
     demo.report(edit board, :sign_in(agent))
@@ -45,7 +45,7 @@ test "when everyone asks at once, all have a break, and no place is ever empty" 
 
   for _ in 0..2 * 3600 {
     demo.advance(edit board, 1s)
-    places = board.minimums.fill(board.roster.agents())
+    places = board.settings.minimums.fill(board.roster.agents())
     expect places.count("English") == 4 and places.count("Spanish") == 2
   }
 
@@ -54,7 +54,7 @@ test "when everyone asks at once, all have a break, and no place is ever empty" 
 }
 
 test "an agent who's sent starts their break" {
-  var board = Board.new(15m), demo = Demo { now: Moment.epoch(), rng: random.new(1) }
+  var board = Board.new(), demo = Demo { now: Moment.epoch(), rng: random.new(1) }
   for agent in staff { demo.report(edit board, :sign_in(agent)) }
   board.request_break("Ben")
   board.send("Ben", demo.now, outage: none)

@@ -38,10 +38,7 @@ pub fn Feed.is_up(self) -> Bool { @progress.file is not none and @problem is non
 // Applies the lines that have been added since the last call. If the file has been replaced or cut,
 // or its `tail` has changed, the board starts again.
 pub fn Feed.catch_up(edit self, edit board: Board, now: Moment) -> Reading {
-  claim board.usual_break == old board.usual_break
-  claim board.calls.lost_after == old board.calls.lost_after
-  claim board.roster.absent_after == old board.roster.absent_after
-  claim board.minimums == old board.minimums
+  claim board.settings == old board.settings
   claim board.undo.request()
     == if result is :started_again { none } else { (old board.undo).request() }
 
@@ -57,9 +54,7 @@ pub fn Feed.catch_up(edit self, edit board: Board, now: Moment) -> Reading {
     if stat.kind is not :file { fail file.error(:not_file) }
     if not @progress.continues_in(file, stat) {
       self = Feed.new(@path)
-      board = Board.new(
-        board.usual_break, board.calls.lost_after, board.minimums, board.roster.absent_after,
-      )
+      board = Board.new(board.settings)
       reading = :started_again
     }
 

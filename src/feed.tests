@@ -1,5 +1,6 @@
 import system { FakeDisk }
-import ./helpers { board_after, feed_text, keep }
+import ./helpers { board_after, feed_text, keep, keeping }
+import ./settings { Settings }
 
 with Fs, Disk = FakeDisk.new()
 
@@ -12,7 +13,7 @@ fn write(contents: [u8]) { Fs.files["feed"] = copy contents }
 
 test "it makes no difference where the phone system's writes are split" {
   whole = lines(script).into_bytes()
-  var feed = Feed.new("feed"), board = Board.new(15m)
+  var feed = Feed.new("feed"), board = Board.new()
   for size in [each(0..whole.size), whole.size, whole.size] {
     write(whole[..size])
     expect feed.catch_up(edit board, now) == :continued
@@ -23,7 +24,7 @@ test "it makes no difference where the phone system's writes are split" {
 
 test "a byte-order mark, CR LF and blank lines are accepted" {
   write("\u{feff}" + lines(script).replace("\n", "\r\n\r\n"))
-  var feed = Feed.new("feed"), board = Board.new(15m)
+  var feed = Feed.new("feed"), board = Board.new()
   _ = feed.catch_up(edit board, now)
   expect board == board_after(script) and feed.bad_lines == 0
 }
@@ -35,7 +36,7 @@ test "bad lines are counted and explained, and the rest still apply" {
     (lines("0 hang_up z"), "that call isn't in progress"),
   )
   write(bad + "\n" + bad + lines(script))
-  var feed = Feed.new("feed"), board = Board.new(15m)
+  var feed = Feed.new("feed"), board = Board.new()
   _ = feed.catch_up(edit board, now)
   expect board == board_after(script)
   expect feed.bad_lines == 2 and feed.last_complaint == "line 3: {complaint}"
@@ -43,7 +44,7 @@ test "bad lines are counted and explained, and the rest still apply" {
 
 test "a file that's cut, rewritten or replaced is read from its start" {
   write(lines(script))
-  var feed = Feed.new("feed"), board = Board.new(15m)
+  var feed = Feed.new("feed"), board = Board.new()
   _ = feed.catch_up(edit board, now)
 
   next = each("", "0 sign_in Cy Hmong", "{script.replace("Somali", "Arabic")}\n10 hang_up a")
@@ -54,22 +55,23 @@ test "a file that's cut, rewritten or replaced is read from its start" {
 
 test "starting again empties the break queue, but keeps the usual length of a break" {
   write(lines(script))
-  var feed = Feed.new("feed"), board = Board.new(7m)
+  var feed = Feed.new("feed"), board = Board.new(Settings { usual_break: 7m })
   _ = feed.catch_up(edit board, now)
   board.request_break("Zoë")
 
   io.save("feed", lines(script))
   expect feed.catch_up(edit board, now) == :started_again
-  expect board.queue.requests.is_empty() and board.usual_break == 7m
+  expect board.queue.requests.is_empty() and board.settings.usual_break == 7m
 }
 
 test "starting again keeps the minimums" {
   write(lines(script))
-  var feed = Feed.new("feed"), board = Board.new(15m, minimums: keep("Somali=2"))
+  var feed = Feed.new("feed"), board = Board.new(keeping("Somali=2"))
   _ = feed.catch_up(edit board, now)
 
   io.save("feed", lines(script))
-  expect feed.catch_up(edit board, now) == :started_again and board.minimums == keep("Somali=2")
+  expect feed.catch_up(edit board, now) == :started_again
+    and board.settings.minimums == keep("Somali=2")
 }
 
 test "a new file that begins as README.md says keeps the agents' states and the callers' waits" {
@@ -88,7 +90,7 @@ test "a new file that begins as README.md says keeps the agents' states and the 
     40 call b Somali
     41 answer b Ana
     """))
-  var feed = Feed.new("feed"), board = Board.new(15m)
+  var feed = Feed.new("feed"), board = Board.new()
   _ = feed.catch_up(edit board, now)
   before = copy board
 
@@ -113,7 +115,7 @@ test "a new file that begins as README.md says keeps the agents' states and the 
 
 test "the feed is down while the file is away, and then carries on" {
   write(lines(script))
-  var feed = Feed.new("feed"), board = Board.new(15m)
+  var feed = Feed.new("feed"), board = Board.new()
   expect not feed.is_up()
   _ = feed.catch_up(edit board, now)
 
@@ -128,7 +130,7 @@ test "the feed is down while the file is away, and then carries on" {
 
 test "a failing disk never makes it lose or repeat a line" {
   whole = lines(script).into_bytes()
-  var feed = Feed.new("feed"), board = Board.new(15m)
+  var feed = Feed.new("feed"), board = Board.new()
   for size in [40, 150, whole.size] {
     write(whole[..size])
     simulate(() => _ = feed.catch_up(edit board, now))

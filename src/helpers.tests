@@ -6,8 +6,12 @@ import ./board { Board }
 import ./events { Language }
 import ./minimums { Minimums }
 import ./roster { Agent }
+import ./settings { Settings }
 
 pub const languages: List<Language> = ["English", "Somali", "Spanish", "Tagalog"]
+
+// For `lost_after` or `absent_after`. It isn't reached, even by an event from the year 0.
+pub const no_limit = 24h * 365 * 3000
 
 // Makes a free agent from words such as "Ana Spanish English".
 pub fn agent(words: Str) -> Agent {
@@ -20,6 +24,9 @@ pub fn keep(text: Str) -> Minimums {
   if text.is_empty() { return Minimums.new() }
   Minimums.parse(text) else panic("it's a valid list")
 }
+
+// The default settings, with these minimums.
+pub fn keeping(text: Str) -> Settings { Settings { minimums: keep(text) } }
 
 // Makes up to six agents in every kind of state. Some of those on a break are late at `now`.
 pub fn any_agents(edit rng: random.Rng, now: Moment) -> List<Agent> {
@@ -118,7 +125,7 @@ pub fn play(edit board: Board, script: Str) {
 }
 
 pub fn board_after(script: Str) -> Board {
-  var board = Board.new(usual_break: 15m)
+  var board = Board.new()
   play(edit board, script)
   board
 }

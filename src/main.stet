@@ -11,19 +11,19 @@ import zone
 import extra/term_ui as ui
 import ./app { App, Source, refresh_interval }
 import ./board { Board }
-import ./calls { default_lost_after }
 import ./demo { Demo }
 import ./feed { Feed }
 import ./minimums { Minimums }
-import ./roster { default_absent_after }
+import ./settings { Settings, default_absent_after, default_break, default_lost_after }
 import ./view
 
 // Shows a hotline's waiting callers by language, and when each requested break can begin.
 data Options {
-  feed: cli.File?,  // the file that the phone system appends its events to
-  demo: Bool,  // show a made-up hotline instead
+  feed: cli.File?,             // the file that the phone system appends its events to
+  demo: Bool,                  // show a made-up hotline instead
   target: PositiveTime = 30s,  // the longest wait that counts as prompt
-  usual_break: PositiveTime = 15m,  // how long a break lasts, unless you change it in the queue
+  // how long a break lasts, unless you change it in the queue
+  usual_break: PositiveTime = default_break,
   lost: PositiveTime = default_lost_after,  // how long until a call with no news is set aside
   absent: PositiveTime = default_absent_after,  // how long until an agent with no event is absent
   keep: MinimumLists,  // how many agents each language must keep, as in English=4,Spanish=2
@@ -42,6 +42,15 @@ Options is cli.Cli {
 // A second `--keep` adds to the first, so that no minimum is silently dropped.
 fn minimums_in(lists: [Text]) -> Minimums? {
   if lists.is_empty() { Minimums.new() } else { Minimums.parse(lists.join(",")) }
+}
+
+fn Options.settings(self) -> Settings {
+  Settings {
+    usual_break: @usual_break,
+    lost_after: @lost,
+    absent_after: @absent,
+    minimums: minimums_in(@keep) else panic("the option's type has checked it"),
+  }
 }
 
 // How long the program has to finish after a signal such as SIGTERM.
@@ -65,8 +74,7 @@ fn main() -> u8 {
   options = cli.read<Options>("wallboard") catch e { return cli.report(e) }
   local_zone = zone.local(system.time_zone()) catch e { return io.report(2, "wallboard: {e}") }
   now = Clock.now()
-  minimums = minimums_in(options.keep) else panic("the option's type has checked it")
-  var board = Board.new(options.usual_break, options.lost, minimums, options.absent)
+  var board = Board.new(options.settings())
   source: Source = match options.feed {
     some(file) => :feed(Feed.new(file.path()))
     none => :demo(Demo.start(edit board, now, seed: Random.below(Int.max_value())))

@@ -18,8 +18,6 @@ pub data Agent {
 
 pub data NotSignedIn { agent: Name }
 
-pub const default_absent_after = 8h
-
 // An absent agent stays in `by_name`, so that they can come back as they were. `last_named` has the
 // date of the last event that named each agent. Lost calls pile up, so no event may go through an
 // agent's calls, and `taken_by` has the only agent who could have each one.
@@ -47,9 +45,7 @@ pub fn Agent.is_on_break(self) -> Bool { @status is :on_break(_) }
 
 pub fn Agent.is_free(self) -> Bool { @status is :ready and @calls.is_empty() }
 
-pub fn Roster.new(absent_after: Duration = default_absent_after) -> Roster {
-  Roster { absent_after }
-}
+pub fn Roster.new(absent_after: Duration) -> Roster { Roster { absent_after } }
 
 pub fn Roster.get(self, name: Name) -> read Agent? { @by_name.get(name) }
 

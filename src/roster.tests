@@ -2,7 +2,7 @@ const at = Moment.epoch()
 const due_back = Moment.from_seconds(900)
 
 fn ana_and_ben() -> Roster {
-  var roster = Roster.new()
+  var roster = Roster.new(absent_after: 8h)
   roster.sign_in("Ben", ["English"], at)
   roster.sign_in("Ana", ["Spanish", "English"], at)
   roster

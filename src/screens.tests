@@ -6,7 +6,8 @@ import extra/tui
 import ./app { App }
 import ./board { Board }
 import ./feed { Feed }
-import ./helpers { feed_text, keep }
+import ./helpers { feed_text }
+import ./settings { Settings }
 import ./view
 
 // 09:00 UTC. A script's times count from here, and the screen starts ten minutes later.
@@ -31,9 +32,13 @@ pub const morning = """
 
 pub data Screen { app: App, session: ui.Session }
 
-pub fn Screen.new(script: Str, size: (Int, Int) = (80, 24), minimums: Str = "") -> Screen {
+pub fn Screen.new(
+  script: Str,
+  settings: Settings = Settings {},
+  size: (Int, Int) = (80, 24),
+) -> Screen {
   app = App {
-    board: Board.new(15m, minimums: keep(minimums)),
+    board: Board.new(settings),
     source: :feed(Feed.new("feed")),
     zone: Zone.new_utc(),
     target: 30s,

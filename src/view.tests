@@ -1,8 +1,8 @@
 import io
 import system { FakeDisk }
-import ./board { Board }
-import ./helpers { keep }
+import ./helpers { keep, keeping, no_limit }
 import ./screens { Screen, morning }
+import ./settings { Settings }
 
 with Fs, Disk = FakeDisk.new()
 
@@ -82,7 +82,7 @@ test "each figure is in its own column" {
 test "a language shows its places, which one agent can't fill twice" {
   var screen = Screen.new(
     "0 sign_in Ana English Spanish\n0 sign_in Ben English",
-    minimums: "English=2,Spanish=1",
+    keeping("English=2,Spanish=1"),
   )
   expect screen.shows("Language Waiting Longest Uncovered On duty Keep Answered Abandoned Prompt")
   expect screen.shows("│ English 0 – 0 2 1/2 0 0 – │ │ Spanish 0 – 0 1 1/1 0 0 – │")
@@ -93,7 +93,7 @@ test "a language shows its places, which one agent can't fill twice" {
 }
 
 test "uncovered callers come first, then empty places, even in a language that nobody speaks" {
-  var screen = Screen.new(morning, minimums: "Spanish=3,Haitian Creole=2,English=1")
+  var screen = Screen.new(morning, keeping("Spanish=3,Haitian Creole=2,English=1"))
   expect screen.shows(
     "│ Somali 2 1:35 1 1 – 0 0 – │ │ Spanish 1 0:40 1 2 2/3 0 0 – │ │ Haitian Creole 0 – 0 0 0/2 0 0 – │ │ English 0 – 0 3 1/1 1 1 50% │"
   )
@@ -107,15 +107,14 @@ test "a language of 10 columns is whole beside the widest figures" {
 
   // Others fill the table until it scrolls.
   for n in 0..each(0, 20) { script.add("0 sign_in B{n} L{n}\n") }
-  var screen = Screen.new("", size: (each(80, 81, 120), 24))
-  screen.app.board = Board.new(15m, lost_after: 48h, minimums: keep("{language}=99"))
-  screen.add(script)
+  settings = Settings { lost_after: 48h, minimums: keep("{language}=99") }
+  var screen = Screen.new(script, settings, size: (each(80, 81, 120), 24))
   expect screen.shows("│ {language} 1000 25:10:00 901 99 99/99 0 0 –")
 }
 
 test "a minimum can be changed in the table, and outlasts the feed" {
   script = "0 sign_in Ana English\n0 sign_in Ben English"
-  var screen = Screen.new(script, minimums: "English=1,Haitian Creole=2")
+  var screen = Screen.new(script, keeping("English=1,Haitian Creole=2"))
   screen.press("b")
   expect screen.shows("│ Haitian Creole 0 – 0 0 0/2 0 0 – │ │ English 0 – 0 2 1/1")
   expect screen.shows("1 Ana 15m GO NOW") and not screen.shows("raise minimum")
@@ -134,7 +133,7 @@ test "a minimum can be changed in the table, and outlasts the feed" {
   screen.press("\x1b[A<<")
   expect not screen.shows("Haitian Creole") and screen.highlighted().is_empty()
   screen.press(each("<", ">"))
-  expect screen.app.board.minimums == keep("English=2")
+  expect screen.app.board.settings.minimums == keep("English=2")
 }
 
 test "a minimum stays between none and 99" {
@@ -157,7 +156,7 @@ test "the selection follows its language when the rows move" {
   screen.press("\t")
   screen.add("600 call a Hmong")
   screen.press("<\t<")
-  expect screen.app.board.minimums == keep("Somali=2")
+  expect screen.app.board.settings.minimums == keep("Somali=2")
 }
 
 test "a click selects a language" {
@@ -166,7 +165,7 @@ test "a click selects a language" {
   row = screen.text().lines().find_where(line => line.contains("│ Somali"))
     else panic("it's listed")
   screen.press("\x1b[<0;4;{row + 1}M\x1b[<0;4;{row + 1}m>")
-  expect screen.app.board.minimums == keep("Somali=1")
+  expect screen.app.board.settings.minimums == keep("Somali=1")
 }
 
 test "without the focus, the table doesn't scroll away from shortages to follow its selection" {
@@ -199,10 +198,9 @@ test "the feed's age is marked after five minutes, or if its clock is over a min
 }
 
 test "the earliest and latest times, and names with control codes, can be shown" {
-  var screen = Screen.new("", size: (80, each(24, 30)))
-
   // The earliest caller still waits, and the earliest agents are still there.
-  screen.app.board = Board.new(15m, lost_after: 24h * 365 * 3000, absent_after: 24h * 365 * 3000)
+  settings = Settings { lost_after: no_limit, absent_after: no_limit }
+  var screen = Screen.new("", settings, size: (80, each(24, 30)))
   at = each("0000-01-01T00:00:00+23:59", "9999-12-31T23:59:59-23:59")
   for fields in [
     `"event":"sign_in","agent":"A\u001b[2J\nna","languages":["\u009bSomali"]`,
