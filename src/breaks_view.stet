@@ -4,12 +4,19 @@ import extra/tui { Style }
 import ./app { App }
 import ./break_queue { Request }
 import ./events { Name }
+import ./listing { Entry }
 import ./plan { Advice, Plan }
 import ./roster { Agent }
 import ./styles { alarm, caution, good, muted, plain }
 import ./wording
 
-const agent_titles = ["Agent", "State", "Speaks", "Break"]
+table Column | title: Str {
+  agent      | "Agent"
+  state      | "State"
+  speaks     | "Speaks"
+  outlook    | "Break"
+}
+
 const state_width = 11
 const outlook_width = 6
 
@@ -40,38 +47,37 @@ pub fn show(edit app: App, plan: Plan) {
 }
 
 fn agents(edit app: App, plan: Plan, columns: Size) {
-  // Those who are absent are listed too, though they aren't in the plan.
-  absent = app.board.roster.absent.filter_map(name => copy try app.board.roster.get(name))
-  everyone = (plan.cover.agents[..] + absent).sorted_by(agent => agent.name[..])
-  names = everyone.map(agent => agent.name)
+  entries = listing.entries(app.board.roster, plan)
+  names = entries.map(entry => entry.agent.name)
   app.selected_agent.follow(names)
 
-  widths = agent_widths(names, columns)
-  agent_row(widths, column => ui.label(agent_titles[column], style: Style { bold: true }))
-  chosen = app.selected_agent.list("agents", names, row => agent_row(widths, column => {
-    agent = everyone[row]
-    match column {
-      0 => ui.label(agent.name)
-      1 => state_label(app, agent)
-      2 => ui.label(agent.languages.join(", "))
-      else => break_label(app, plan, agent.name)
-    }
-  }))
+  layout = Layout.new(names, columns)
+  agent_row(layout, column => (column.title, Style { bold: true }))
+  chosen = app.selected_agent.list("agents", names, row => {
+    agent_row(layout, column => cell(app, plan, entries[row], column))
+  })
 
-  if everyone.is_empty() { return ui.label("Nobody is signed in.", style: muted) }
+  if entries.is_empty() { return ui.label("Nobody is signed in.", style: muted) }
   selected = chosen else return ui.label("Nobody is selected.", style: muted)
+  describe(app, plan, entries[selected])
+
   name = names[selected]
   app.selected_agent = :of(name)
-  if plan.advice_for(name) is some(advice) {
-    explain("{name} is queued:", advice)
-  } else if plan.position_of(name) is some(agent) {
-    explain("A break for {name}?", plan.advise(agent, app.board.settings.usual_break))
-  } else {
-    ui.label("{name} counts as signed out.", style: muted)
-  }
-
   if ui.is_pressed(:char('b'), help: "queue") { app.request_break(name) }
   if plan.advice_for(name) is not none { request_keys(edit app, name) }
+}
+
+// Draws the line under the list.
+fn describe(app: App, plan: Plan, entry: Entry) {
+  name = entry.agent.name
+  match entry.presence {
+    :absent => ui.label("{name} counts as signed out.", style: muted)
+    :present(position) => if plan.advice[position] is some(advice) {
+      explain("{name} is queued:", advice)
+    } else {
+      explain("A break for {name}?", plan.advise(position, app.board.settings.usual_break))
+    }
+  }
 }
 
 // A reason that's about a minimum is often too long for one line.
@@ -84,42 +90,65 @@ fn explain(lead: Str, advice: Advice) {
   }
 }
 
+data Layout { name_width: Int, speaks_width: Int }
+
 // Names and languages share the room that's left, and names get more than their share if they need
 // it.
-fn agent_widths(names: [Name], columns: Size) -> List<Int> {
+fn Layout.new(names: [Name], columns: Size) -> Layout {
   spare = max(columns - state_width - outlook_width - agent_margins, 0)
   widest = names.map(name => tui.display_width(name)).max() else 0
   name_width = min(widest, whole_name_width).clamp(spare * 2 / 7, spare)
-  [name_width, state_width, spare - name_width, outlook_width]
+  Layout { name_width, speaks_width: spare - name_width }
 }
 
-fn agent_row(widths: [Int], cell: fn(Size)) {
-  ui.row(
-    gap: 1,
-    () => for column, width in widths { ui.column(width: :fixed(width), () => cell(column)) },
-  )
+fn Layout.width(self, column: Column) -> Int {
+  match column {
+    :agent => @name_width
+    :state => state_width
+    :speaks => @speaks_width
+    :outlook => outlook_width
+  }
 }
 
-fn state_label(app: App, agent: Agent) {
+fn agent_row(layout: Layout, content: fn(Column) -> (Text, Style)) {
+  ui.row(gap: 1, () => {
+    for column in Column.all {
+      (text, style) = content(column)
+      ui.column(width: :fixed(layout.width(column)), () => ui.label(text, style))
+    }
+  })
+}
+
+fn cell(app: App, plan: Plan, entry: Entry, column: Column) -> (Text, Style) {
+  agent = entry.agent
+  match (column, entry.presence) {
+    (:agent, _) => (agent.name, plain)
+    (:state, :present(_)) => state(app, agent)
+    (:state, :absent) => ("absent", caution)
+    (:speaks, _) => (agent.languages.join(", "), plain)
+    (:outlook, :present(position)) => outlook(app, plan, position)
+    (:outlook, :absent) => (wording.no_value, muted)
+  }
+}
+
+fn state(app: App, agent: Agent) -> (Text, Style) {
   match agent.status {
-    _ if app.board.roster.absent.has(agent.name) => ui.label("absent", style: caution)
-    :on_break(due_back) if due_back <= app.now => ui.label("late back", style: alarm)
-    :on_break(due_back) => ui.label("back {wording.minute(app.zone, due_back)}", style: caution)
-    _ if not agent.calls.is_empty() => ui.label("on a call")
-    :wrapping_up => ui.label("wrapping up")
-    :ready => ui.label("free", style: Style { color: :green })
+    :on_break(due_back) if due_back <= app.now => ("late back", alarm)
+    :on_break(due_back) => ("back {wording.minute(app.zone, due_back)}", caution)
+    _ if not agent.calls.is_empty() => ("on a call", plain)
+    :wrapping_up => ("wrapping up", plain)
+    :ready => ("free", Style { color: :green })
   }
 }
 
-// Shows the agent's place in the queue, or else what they'd be told if they joined it.
-fn break_label(app: App, plan: Plan, name: Name) {
-  if app.board.queue.position_of(name) is some(place) {
-    return ui.label("#{place + 1}", style: Style { bold: true })
+// Gives the agent's number in the queue, or else what they'd be told if they joined it.
+fn outlook(app: App, plan: Plan, agent: Size) -> (Text, Style) {
+  if app.board.queue.position_of(plan.cover.agents[agent].name) is some(position) {
+    return ("#{position + 1}", Style { bold: true })
   }
 
-  agent = plan.position_of(name) else return ui.label(wording.no_value, style: muted)
   advice = plan.advise(agent, app.board.settings.usual_break)
-  ui.label(wording.outlook(advice, app.zone), style: Style { ..advice_style(advice), bold: false })
+  (wording.outlook(advice, app.zone), Style { ..advice_style(advice), bold: false })
 }
 
 fn queue(edit app: App, plan: Plan, requests: [Request]) {
@@ -140,9 +169,9 @@ fn queue(edit app: App, plan: Plan, requests: [Request]) {
   })
 }
 
-fn request_item(app: App, plan: Plan, place: Size, request: Request, columns: Size) {
+fn request_item(app: App, plan: Plan, position: Size, request: Request, columns: Size) {
   advice = plan.advice_for(request.agent) else panic("each request is booked")
-  (title, length) = ("{place + 1} {request.agent}", wording.length(request.length))
+  (title, length) = ("{position + 1} {request.agent}", wording.length(request.length))
 
   // A name that's cut off could send the wrong agent, so a long one goes above its advice.
   is_long = tui.display_width(title) > columns - length.size - verdict_width - request_margins
