@@ -5,9 +5,9 @@ import ./demo { Demo }
 import ./events { Name }
 import ./feed { Feed }
 import ./figures { Period }
+import ./notice { Notice }
 import ./plan { Outage, Plan }
 import ./selection { Selection }
-import ./wording
 
 pub const refresh_interval = 500ms
 
@@ -30,7 +30,7 @@ pub data App {
   selected_agent: Selection = :unused,
   selected_request: Selection = :unused,
   selected_language: Selection = :unused,
-  notice: Text = "",
+  notice: Notice? = none,
 }
 
 // Call this once in each `refresh_interval`.
@@ -43,9 +43,7 @@ pub fn App.refresh(edit self, clock: Moment) {
   match edit @source {
     :feed(feed) => {
       @now = clock
-      if feed.catch_up(edit @board, clock) is :started_again {
-        @notice = "The feed was replaced, so the board and the break queue have started again."
-      }
+      if feed.catch_up(edit @board, clock) is :started_again { @notice = :feed_replaced }
     }
     :demo(demo) => {
       demo.advance(edit @board, refresh_interval * demo_speed)
@@ -98,33 +96,32 @@ fn App.is_long_ago(self, time: Moment?) -> Bool { time is some(at) and @now - at
 pub fn App.send(edit self, name: Name) {
   // A request is never left unsent without a notice.
   claim every request in @board.queue.requests {
-    if request.agent == name and request.sent_at is none { @notice == wording.not_sent(name) }
+    if request.agent == name and request.sent_at is none { @notice == :not_sent(name) }
   }
 
   @board.send(name, @now, @outage())
-  not_sent = wording.not_sent(name)
   if @board.queue.position_if_unsent(name) is not none {
-    @notice = not_sent
-  } else if @notice == not_sent {
-    @notice.clear()
+    @notice = :not_sent(name)
+  } else if @notice == :not_sent(name) {
+    @notice = none
   }
 }
 
 pub fn App.request_break(edit self, name: Name) {
-  @board.request_break(name) catch refusal { @notice = "{name} {refusal.message}." }
+  @board.request_break(name) catch refusal { @notice = :not_queued(name, refusal) }
 }
 
 pub fn App.cancel_break(edit self, name: Name) {
   if @board.queue.position_of(name) is none { return }
   @board.cancel_break(name)
-  @notice = "{name}'s request was canceled. Press u to put it back."
+  @notice = :canceled(name)
 }
 
 pub fn App.undo_cancel(edit self) {
   name = @board.undo_cancel(@now) catch reason {
-    @notice = wording.cant_undo(reason)
+    @notice = :cant_undo(reason)
     return
   }
 
-  @notice = "{name}'s request is back in the queue."
+  @notice = :put_back(name)
 }

@@ -11,14 +11,8 @@ import ./plan { Outage, Plan }
 import ./roster { Agent, Roster }
 import ./settings { Settings }
 
-pub table Refusal  | message: Str {
-  not_signed_in    | "isn't signed in"
-  absent           | "is absent"
-  already_on_break | "is already on a break"
-  already_queued   | "is already in the queue"
-  answered_call    | "was sent, but has since answered a call"
-  went_off_duty    | "was sent, but has since been off duty"
-}
+// Why an agent can't join the queue.
+pub type Refusal = not_signed_in | absent | already_on_break | already_queued
 
 pub type Board {
   pub readonly settings: Settings,

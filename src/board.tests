@@ -196,16 +196,16 @@ fn Board.send_and_cancel(edit self) {
 }
 
 test "a sent request doesn't come back after an event that would have ended it" {
-  (script, refusal) = each(
-    ("1 call a English\n2 answer a Ana", Refusal.answered_call),
-    ("1 call a English\n2 answer a Ana\n3 hang_up a\n4 ready Ana", Refusal.answered_call),
-    ("1 break Ana\n2 ready Ana", Refusal.went_off_duty),
-    ("1 sign_out Ana\n2 sign_in Ana English", Refusal.went_off_duty),
+  (script, lapse) = each(
+    ("1 call a English\n2 answer a Ana", Lapse.answered_call),
+    ("1 call a English\n2 answer a Ana\n3 hang_up a\n4 ready Ana", Lapse.answered_call),
+    ("1 break Ana\n2 ready Ana", Lapse.went_off_duty),
+    ("1 sign_out Ana\n2 sign_in Ana English", Lapse.went_off_duty),
   )
   var board = four_queued()
   board.send_and_cancel()
   play(edit board, script)
-  expect board.undo_cancel(second(9)) fails CantUndo.refused("Ana", refusal)
+  expect board.undo_cancel(second(9)) fails CantUndo.lapsed("Ana", lapse)
   expect board.order() == "Ben Cy Dee"
 }
 
@@ -243,7 +243,7 @@ test "undo counts an absent agent as signed out" {
   (script, refusal) = each(
     ("9 ready Ana", CantUndo.needed("Ana", "Somali")),
     ("9 ready Ben", CantUndo.refused("Ana", :absent)),
-    ("9 ready Ben\n28800 ready Ana", CantUndo.refused("Ana", :went_off_duty)),
+    ("9 ready Ben\n28800 ready Ana", CantUndo.lapsed("Ana", :went_off_duty)),
   )
   var board = both_queued()
   board.send_and_cancel()

@@ -9,12 +9,19 @@ pub data Canceled {
   // The agents whose requests were ahead of this one, and haven't left the queue since.
   ahead: List<Name>,
   // The last thing that its agent has done since that would end being sent.
-  lapse: Refusal? = none,
+  lapse: Lapse? = none,
   // Whether someone who counted as cover has been sent or gone off duty since.
   has_anyone_left: Bool = false,
 }
 
-pub type CantUndo = nothing_canceled | used_up | refused(Name, Refusal) | needed(Name, Language)
+pub type Lapse = answered_call | went_off_duty
+
+pub type CantUndo =
+  | nothing_canceled
+  | used_up
+  | refused(Name, Refusal)
+  | lapsed(Name, Lapse)
+  | needed(Name, Language)
 
 // What undo has to be told about an agent.
 type News = was_sent | answered_call | went_off_duty(was_cover: Bool)
@@ -50,7 +57,7 @@ fn Board.refusal_to_undo(self, canceled: Canceled, now: Moment) -> CantUndo? {
 
   // The rest is about a request that was sent, which comes back sent or not at all.
   if canceled.request.sent_at is none { return none }
-  if canceled.lapse is some(lapse) { return :refused(name, lapse) }
+  if canceled.lapse is some(lapse) { return :lapsed(name, lapse) }
 
   // A colleague who has left may have been told to go because this agent was staying.
   if not canceled.has_anyone_left { return none }

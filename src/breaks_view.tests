@@ -226,7 +226,7 @@ test "s says when it hasn't sent the agent, until it has" {
   screen.press("-s")
   expect screen.shows("3 Cy 10m sent") and not screen.shows("wasn't sent")
   screen.press("s")
-  expect screen.app.notice == ""
+  expect screen.app.notice is none
 }
 
 test "a break of under two minutes still needs cover now" {

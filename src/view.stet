@@ -212,7 +212,8 @@ fn feed_warnings(feed: Feed) {
 }
 
 fn notice(edit app: App) {
-  if app.notice.is_empty() { return }
-  ui.label(app.notice, style: caution)
-  if ui.after(app.notice, notice_time) { app.notice.clear() }
+  shown = app.notice else return
+  message = shown.message()
+  ui.label(message, style: caution)
+  if ui.after(message, notice_time) { app.notice = none }
 }

@@ -1,6 +1,5 @@
 // How times, figures and advice are put into words.
 import zone { Zone }
-import ./board { CantUndo }
 import ./figures { Figures, Tally }
 import ./plan { Advice }
 
@@ -85,16 +84,5 @@ pub fn reason(advice: Advice) -> Text {
     :already_on_break => "Already on one"
     :feed_is_down(:unreadable) => "The feed can't be read"
     :feed_is_down(:silent) => "The feed is silent"
-  }
-}
-
-pub fn not_sent(name: Str) -> Text { "{name} wasn't sent, as their break can't begin now." }
-
-pub fn cant_undo(why: CantUndo) -> Text {
-  match why {
-    :nothing_canceled => "There's nothing to undo: you haven't canceled a request on this feed."
-    :used_up => "There's nothing to undo: the last canceled request was already put back."
-    :refused(name, refusal) => "Can't undo: {name} {refusal.message}."
-    :needed(name, language) => "Can't undo: {name} was sent, but is now needed for {language}."
   }
 }
