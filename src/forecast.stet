@@ -10,6 +10,11 @@ import ./roster { Agent }
 // The time from `start` up to, but not including, `end`.
 pub data Span { start: Moment, end: Moment }
 
+pub fn Span.overlap(self, other: Span) -> Span? {
+  common = Span { start: max(@start, other.start), end: min(@end, other.end) }
+  if common.start < common.end { common } else { none }
+}
+
 // What an agent does about places. They're `unavailable` while on a break, or if they speak no
 // language that has a minimum. `fills` has a position in the forecast's `languages`.
 type Role = unavailable | spare | fills(Size)

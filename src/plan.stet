@@ -2,9 +2,10 @@
 // and each is fitted around the breaks that are under way and those booked before it.
 import ./cover { Cover, covering, is_best }
 import ./events { Language, Name }
-import ./forecast { Forecast, Span }
+import ./forecast { Span }
 import ./minimums { Minimums, are_candidates, are_rightly_placed }
 import ./roster { Agent }
+import ./schedule { Need, Schedule }
 
 pub type Advice =
   | go_now
@@ -17,20 +18,12 @@ pub type Advice =
   | already_on_break
   | feed_is_down(Outage)
 
-// What a language has to keep while an agent is away.
-pub type Need = speaker(Language) | minimum(Language)
-
 // Why the board may no longer know what's happening in the room.
 pub type Outage = unreadable | silent
 
-// A break that begins now may run this far into those forecast for earlier requests. Otherwise a
-// GO NOW that only just fits would be gone before the supervisor could send it.
-const allowance = 2m
-
 // `cover` is the matching as things stand, and `remaining` is one without those who are told to go.
-// `places` and `remaining_places` are the same for the places that `minimums` gives. In `expected`,
-// those who are late back stay away, and in `if_all_return` they're back now.
-// `advice` and `breaks` have an entry for each of the cover's agents. A speaker of a `needed`
+// `places` and `remaining_places` are the same for the places that `minimums` gives.
+// `advice` has an entry for each of the cover's agents. A speaker of a `needed`
 // language who came free would go to cover an uncovered caller, or to let an earlier request go.
 pub type Plan {
   pub readonly cover: Cover,
@@ -40,16 +33,12 @@ pub type Plan {
   pub readonly places: Cover,
   remaining: Cover,
   remaining_places: Cover,
-  expected: Forecast,
-  if_all_return: Forecast,
-  breaks: List<Span?>,
+  schedule: Schedule,
   needed: Set<Language> = Set(),
-  now: Moment,
   outage: Outage?,
 }
-  claim @advice.size == @cover.agents.size and @breaks.size == @cover.agents.size
+  claim @advice.size == @cover.agents.size and @schedule.size() == @cover.agents.size
   claim @remaining.agents == @cover.agents and @remaining_places.agents == @places.agents
-  claim @expected.size() == @cover.agents.size and @if_all_return.size() == @cover.agents.size
   claim keeps_speakers(@cover.agents, @advice)
 
   // The cover is for these callers, and leaves none of them out needlessly.
@@ -123,19 +112,8 @@ pub fn Plan.new(
   claim result.minimums == minimums and result.places == minimums.fill(agents)
   claim every given in result.advice { given is none }
 
-  breaks: List<Span?> = agents.map(agent => {
-    if agent.status is :on_break(due_back) { Span { start: now, end: due_back } } else { none }
-  })
-
   advice: List<Advice?> = List.filled(agents.size, none)
   places = minimums.fill(agents)
-  if_all_return = Forecast.new(agents, minimums)
-  var expected = copy if_all_return, under_way = List<(Size, Span)>()
-  for i, each in breaks {
-    span = each else continue
-    if span.end <= now { expected.leave_out(i) } else { under_way.push((i, span)) }
-  }
-
   cover = Cover.new(agents, waiting)
   var plan = Plan {
     cover,
@@ -144,17 +122,9 @@ pub fn Plan.new(
     places,
     remaining: cover,
     remaining_places: places,
-    expected,
-    if_all_return,
-    breaks,
+    schedule: Schedule.new(cover.agents, minimums, now),
     waiting,
-    now,
     outage,
-  }
-
-  // With the longest first, each break changes only the forecast's first stretch.
-  for (agent, span) in reverse under_way.sorted_by(((_, each)) => each.end) {
-    plan.add_break(agent, span)
   }
 
   for language in Set.of(plan.waiting) {
@@ -188,28 +158,16 @@ pub fn Plan.book(edit self, agent: Size, length: Duration) {
   if advice is :callers_first(language) { @remaining.add_relief(language, edit @needed) }
 
   start = match advice {
-    :go_now | :after_call | :callers_first(_) | :awaits_return(_) => some(@now)
+    :go_now | :after_call | :callers_first(_) | :awaits_return(_) => some(@schedule.now)
     :from(time, _) => time
     :sent | :no_cover(_) | :already_on_break | :feed_is_down(_) => none
   }
 
-  if start is some(time) { @add_break(agent, Span { start: time, end: time + length }) }
+  if start is some(time) {
+    @schedule.add_break(agent, Span { start: time, end: time + length })
+  }
 
   @advice[agent] = advice
-}
-
-fn Plan.add_break(edit self, agent: Size, span: Span) {
-  require agent < @cover.agents.size
-  claim identical(self, Plan {
-    ..old self,
-    breaks: @breaks,
-    expected: @expected,
-    if_all_return: @if_all_return,
-  })
-
-  @breaks[agent] = span
-  @expected.add_break(agent, span)
-  @if_all_return.add_break(agent, span)
 }
 
 // There's nothing to book for a request that's been sent, since its agent is given as on a break.
@@ -233,7 +191,11 @@ pub fn Plan.advise(self, agent: Size, length: Duration) -> Advice {
   asking = @cover.agents[agent]
   if @outage is some(outage) { return :feed_is_down(outage) }
   if asking.is_on_break() { return :already_on_break }
-  if @delay(agent, length) is some(advice) { return advice }
+  match @schedule.earliest_start(agent, length) {
+    :no_cover(need) => return :no_cover(need)
+    :from(time, need) => return :from(time, need)
+    :now => {}
+  }
 
   // There's no forecast for a language whose other speakers are all late back.
   for language in asking.languages {
@@ -287,64 +249,4 @@ fn Plan.has_other_speaker(self, agent: Size, language: Language) -> Bool {
   }
 
   false
-}
-
-// Returns why the break can't start now, if other breaks or the lack of cover rule it out.
-fn Plan.delay(self, agent: Size, length: Duration) -> Advice? {
-  require agent < @cover.agents.size
-  claim not is_leaving(result) and result != :sent
-
-  var gaps = List<(Span, Language)>()
-  for language in @cover.agents[agent].languages {
-    others = @breaks_of_others(agent, language)
-    if others.is_empty() { return :no_cover(:speaker(language)) }
-
-    // Nobody knows when a late agent will be back, so the break has to fit around the others.
-    expected = others.filter(span => not @is_overdue(span))
-    if overlap(expected) is some(gap) { gaps.push((gap, language)) }
-  }
-
-  if @if_all_return.always_needs(agent) is some(language) { return :no_cover(:minimum(language)) }
-
-  // A break that can't fit without someone who's late keeps its turn, as if they were back.
-  forecast = if @expected.always_needs(agent) is none { @expected } else { @if_all_return }
-  gaps.sort_by(((gap, _)) => gap.start)
-  var start = @now, advice: Advice? = none
-  loop {
-    // However short a break is, its first instant has to fit.
-    must_fit = if start == @now { max(length - allowance, 1us) } else { length }
-    span = Span { start, end: start + must_fit }
-    if gaps.first_where(((gap, _)) => gap.start < span.end and start < gap.end)
-        is some((gap, language)) {
-      start = gap.end
-      advice = :from(start, :speaker(language))
-    } else if forecast.needs_until(agent, span) is some((end, language)) {
-      start = end
-      advice = :from(start, :minimum(language))
-    } else {
-      return advice
-    }
-  }
-}
-
-fn Plan.is_overdue(self, away: Span?) -> Bool { away is some(span) and span.end <= @now }
-
-fn Plan.breaks_of_others(self, agent: Size, language: Language) -> List<Span?> {
-  var breaks = List<Span?>()
-  for i, other in @cover.agents {
-    if i != agent and other.speaks(language) { breaks.push(@breaks[i]) }
-  }
-
-  breaks
-}
-
-// Returns the time when all are away at once. Each is away at most once, so it's a single span.
-fn overlap(breaks: [Span?]) -> Span? {
-  var common = try try breaks.first()
-  for each in breaks {
-    span = try each
-    common = Span { start: max(common.start, span.start), end: min(common.end, span.end) }
-  }
-
-  if common.start < common.end { common } else { none }
 }
