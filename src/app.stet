@@ -56,7 +56,7 @@ pub fn App.refresh(edit self, clock: Moment) {
 }
 
 pub fn App.plan(self) -> Plan {
-  claim @board.is_counted_by(result.cover.agents, @now)
+  claim @board.is_counted_by(result.agents(), @now)
   claim result.waiting == @board.calls.waiting(@now).map(caller => caller.language)
   claim result.minimums == @board.settings.minimums
 

@@ -100,7 +100,7 @@ fn Pair.press_in_table(edit self, key: Char, at: Size) {
 }
 
 fn Pair.expect_same_state(self) {
-  expect @app.plan().cover.agents[..] == @model.agents(@app.now.seconds())
+  expect @app.plan().agents() == @model.agents(@app.now.seconds())
   expect @app.board.roster.absent == @model.absent()
   expect @app.board.queue.requests.map(request => (request.agent, request.length)) == @model.queue()
   expect @app.board.calls.count_lost(@app.now) == @model.set_aside(@app.now.seconds())

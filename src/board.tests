@@ -100,7 +100,7 @@ test "a transfer frees its agent, and the caller's wait puts them first for cove
     70 transfer a Somali
     80 ready Ana
     """)
-  expect board.plan(second(80), outage: none).cover.duties == [:covers("Somali")]
+  expect board.plan(second(80), outage: none).callers.current.duties == [:covers("Somali")]
 }
 
 test "an agent who has answered two calls isn't free until both are over" {

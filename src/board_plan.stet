@@ -43,14 +43,14 @@ pub fn Board.plan(self, now: Moment, outage: Outage?) -> Plan {
   claim never panics except ["deep recursion"]
 
   // It's made from the real agents and callers, so Plan's claims are about them too.
-  claim @is_counted_by(result.cover.agents, now)
+  claim @is_counted_by(result.agents(), now)
   claim result.waiting == @calls.waiting(now).map(caller => caller.language)
   claim result.minimums == @settings.minimums
-    and result.places == @settings.minimums.fill(result.cover.agents)
+    and result.places.current == @settings.minimums.fill(result.agents())
 
   // Each request is given advice, and nobody else is.
   claim every request in @queue.requests { result.advice_for(request.agent) is not none }
-  claim every i, agent in result.cover.agents {
+  claim every i, agent in result.agents() {
     result.advice[i] is none or @queue.requests.any(request => request.agent == agent.name)
   }
 
@@ -74,7 +74,7 @@ pub fn Board.plan(self, now: Moment, outage: Outage?) -> Plan {
   claim every name: Name {
     if @roster.get(name) is some(agent) and @roster.is_on_duty(name) and not @queue.is_sent(name) {
       every language in agent.languages {
-        any other in result.cover.agents {
+        any other in result.agents() {
           other.languages.has(language)
             and @roster.is_on_duty(other.name)
             and not @queue.is_sent(other.name)

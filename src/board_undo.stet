@@ -87,7 +87,7 @@ pub fn Board.undo_cancel(edit self, now: Moment) -> Name {
       and old @undo is :of(before)
       and before.has_anyone_left {
     @roster.get(result) is some(agent) and every language in agent.languages {
-      any other in (old self).plan(now, outage: none).cover.agents {
+      any other in (old self).plan(now, outage: none).agents() {
         other.name != result
           and other.languages.has(language)
           and @roster.is_on_duty(other.name)

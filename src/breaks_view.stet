@@ -143,7 +143,7 @@ fn state(app: App, agent: Agent) -> (Text, Style) {
 
 // Gives the agent's number in the queue, or else what they'd be told if they joined it.
 fn outlook(app: App, plan: Plan, agent: Size) -> (Text, Style) {
-  if app.board.queue.position_of(plan.cover.agents[agent].name) is some(position) {
+  if app.board.queue.position_of(plan.agents()[agent].name) is some(position) {
     return ("#{position + 1}", Style { bold: true })
   }
 

@@ -98,7 +98,9 @@ pub fn measure(calls: Calls, plan: Plan, now: Moment, period: Period, target: Du
       or counts(Tally {}, language, callers, outcomes, target)
   }
 
-  claim every row in result.rows { row.tally.covered == plan.cover.count(row.language) }
+  claim every row in result.rows {
+    row.tally.covered == plan.callers.current.count(row.language)
+  }
 
   // A language with a minimum has a row, and each row has the plan's places.
   claim every language in plan.minimums.languages() {
@@ -106,11 +108,11 @@ pub fn measure(calls: Calls, plan: Plan, now: Moment, period: Period, target: Du
   }
 
   claim every row in result.rows {
-    row.filled == plan.places.count(row.language)
+    row.filled == plan.places.current.count(row.language)
       and row.wanted == plan.minimums.wanted(row.language)
   }
 
-  cover = plan.cover
+  cover = plan.callers.current
   var (tallies, total) = count_all(calls, cover.agents, now, period, target)
   kept = plan.minimums.languages()
   for at, language in kept {
@@ -123,7 +125,7 @@ pub fn measure(calls: Calls, plan: Plan, now: Moment, period: Period, target: Du
   var rows = tallies.map((language, tally) => Row {
     language,
     tally: Tally { ..tally, covered: cover.count(language) },
-    filled: plan.places.count(language),
+    filled: plan.places.current.count(language),
     wanted: plan.minimums.wanted(language),
   })
 

@@ -12,7 +12,7 @@ pub data Entry { agent: read Agent, presence: Presence }
 // Returns the entries in order of name.
 pub fn entries(roster: Roster, plan: Plan) -> List<Entry> {
   var everyone = List<Entry>()
-  for position, agent in plan.cover.agents {
+  for position, agent in plan.agents() {
     everyone.push(Entry { agent, presence: :present(position) })
   }
 

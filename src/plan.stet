@@ -6,6 +6,7 @@ import ./forecast { Span }
 import ./minimums { Minimums, are_candidates, are_rightly_placed }
 import ./roster { Agent }
 import ./schedule { Need, Schedule }
+import ./staffing { Staffing }
 
 pub type Advice =
   | go_now
@@ -21,65 +22,63 @@ pub type Advice =
 // Why the board may no longer know what's happening in the room.
 pub type Outage = unreadable | silent
 
-// `cover` is the matching as things stand, and `remaining` is one without those who are told to go.
-// `places` and `remaining_places` are the same for the places that `minimums` gives.
-// `advice` has an entry for each of the cover's agents. A speaker of a `needed`
-// language who came free would go to cover an uncovered caller, or to let an earlier request go.
+// The plan refers to an agent by their position in `agents()`.
 pub type Plan {
-  pub readonly cover: Cover,
-  pub readonly advice: List<Advice?>,
+  // Each waiting caller's language, with the longest wait first.
   pub readonly waiting: List<Language>,
+  // Who covers those callers.
+  pub readonly callers: Staffing,
   pub readonly minimums: Minimums,
-  pub readonly places: Cover,
-  remaining: Cover,
-  remaining_places: Cover,
+  // Who fills the places that the minimums give.
+  pub readonly places: Staffing,
+  // What each agent is told, or none if they have no request.
+  pub readonly advice: List<Advice?>,
   schedule: Schedule,
+  // A speaker of one of these who came free would go to cover an uncovered caller, or to let an
+  // earlier request go.
   needed: Set<Language> = Set(),
   outage: Outage?,
 }
-  claim @advice.size == @cover.agents.size and @schedule.size() == @cover.agents.size
-  claim @remaining.agents == @cover.agents and @remaining_places.agents == @places.agents
-  claim keeps_speakers(@cover.agents, @advice)
+  claim @advice.size == @agents().size and @schedule.size() == @agents().size
+  claim keeps_speakers(@agents(), @advice)
 
   // The cover is for these callers, and leaves none of them out needlessly.
-  claim is_best(@cover.agents, @cover.duties, @waiting)
+  claim is_best(@agents(), @callers.current.duties, @waiting)
   claim every language: Language {
-    covering(@cover.duties, language) <= @waiting.count(each => each == language)
+    covering(@callers.current.duties, language) <= @waiting.count(each => each == language)
   }
 
   // If all who are told to go do so, each language that has a speaker on duty still has one.
-  claim every agent in @cover.agents {
+  claim every agent in @agents() {
     every language in agent.languages {
-      agent.status is :on_break(_) or any i, other in @cover.agents {
+      agent.status is :on_break(_) or any i, other in @agents() {
         other.languages.has(language) and other.status is not :on_break(_) and @advice[i] != :go_now
       }
     }
   }
 
-  // And as many callers are covered in each language as before, by the agents who stay.
-  claim every language: Language {
-    covering(@remaining.duties, language) == covering(@cover.duties, language)
-  }
+  // Nobody who's told to go is among those who remain, and `Staffing` claims that those cover as
+  // many callers in each language as before.
   claim every i, given in @advice {
-    if given == :go_now { @remaining.duties[i] is :unavailable and @outage is none }
+    if given == :go_now {
+      @callers.remaining.duties[i] is :unavailable and @outage is none
+    }
   }
 
   // The places are filled by these agents, and no language has more than its minimum gives.
-  claim are_rightly_placed(@cover.agents, @places) and are_candidates(@cover.agents, @places.agents)
+  claim are_rightly_placed(@agents(), @places.current)
+    and are_candidates(@agents(), @places.current.agents)
   claim every language: Language {
-    covering(@places.duties, language) <= @minimums.wanted(language)
+    covering(@places.current.duties, language) <= @minimums.wanted(language)
   }
 
-  // If all who are told to go do so, those who stay can fill as many in each language as before.
-  claim every language: Language {
-    covering(@remaining_places.duties, language) == covering(@places.duties, language)
-  }
+  // In the same way, those who remain can fill as many places in each language as before.
   claim every i, given in @advice {
-    if given == :go_now { @remaining_places.duties[i] is :unavailable }
+    if given == :go_now { @places.remaining.duties[i] is :unavailable }
   }
 
   // Nobody is sent away from a call.
-  claim every i, agent in @cover.agents {
+  claim every i, agent in @agents() {
     if @advice[i] == :go_now { agent.status is :ready and agent.calls.is_empty() }
   }
 
@@ -99,7 +98,7 @@ fn stays_for(language: Language, agent: Agent, advice: Advice?) -> Bool {
   agent.speaks(language) and not agent.is_on_break() and not is_leaving(advice)
 }
 
-// `waiting` has each caller's language, with the longest wait first.
+// `agents` are those who are present, and anyone who's been sent is given as on a break.
 pub fn Plan.new(
   take agents: List<Agent>,
   take waiting: List<Language>,
@@ -107,35 +106,27 @@ pub fn Plan.new(
   outage: Outage?,
   take minimums: Minimums = Minimums.new(),
 ) -> Plan {
-  claim identical(result.cover.agents[..], agents[..])
+  claim identical(result.agents(), agents[..])
   claim result.waiting == waiting and result.outage == outage
-  claim result.minimums == minimums and result.places == minimums.fill(agents)
+  claim result.minimums == minimums and result.places.current == minimums.fill(agents)
   claim every given in result.advice { given is none }
 
+  places = Staffing.new(minimums.fill(agents))
   advice: List<Advice?> = List.filled(agents.size, none)
-  places = minimums.fill(agents)
-  cover = Cover.new(agents, waiting)
-  var plan = Plan {
-    cover,
-    advice,
-    minimums,
-    places,
-    remaining: cover,
-    remaining_places: places,
-    schedule: Schedule.new(cover.agents, minimums, now),
-    waiting,
-    outage,
-  }
-
+  callers = Staffing.new(Cover.new(agents, waiting))
+  schedule = Schedule.new(callers.current.agents, minimums, now)
+  var plan = Plan { waiting, callers, minimums, places, advice, schedule, outage }
   for language in Set.of(plan.waiting) {
-    if plan.is_short(language) { plan.cover.add_relief(language, edit plan.needed) }
+    if plan.is_short(language) { plan.callers.current.add_relief(language, edit plan.needed) }
   }
 
   plan
 }
 
+pub fn Plan.agents(self) -> [Agent] { @callers.current.agents }
+
 pub fn Plan.position_of(self, name: Name) -> Size? {
-  @cover.agents.find_where(agent => agent.name == name)
+  @agents().find_where(agent => agent.name == name)
 }
 
 // Returns none if the agent has no break booked.
@@ -143,19 +134,21 @@ pub fn Plan.advice_for(self, name: Name) -> Advice? { @advice[try @position_of(n
 
 // Books a break for an agent who hasn't got one booked.
 pub fn Plan.book(edit self, agent: Size, length: Duration) {
-  require agent < @cover.agents.size
-  claim identical(@cover, old @cover) and @waiting == old @waiting and @outage == old @outage
-  claim @minimums == old @minimums and @places == old @places
+  require agent < @agents().size
+  claim identical(@callers.current, old @callers.current)
+    and @waiting == old @waiting
+    and @outage == old @outage
+  claim @minimums == old @minimums and @places.current == old @places.current
   claim @advice[agent] is some(given) and given is not :sent
   claim every i, given in @advice { i == agent or given == (old @advice)[i] }
 
   advice = @advise(agent, length)
   if advice is :go_now {
-    @remaining = @remaining.without(agent) else panic("an agent who's told to go isn't needed")
-    @remaining_places = @remaining_places.without(agent) else panic("nor is a place left empty")
+    @callers.let_go(agent)
+    @places.let_go(agent)
   }
 
-  if advice is :callers_first(language) { @remaining.add_relief(language, edit @needed) }
+  if advice is :callers_first(language) { @callers.remaining.add_relief(language, edit @needed) }
 
   start = match advice {
     :go_now | :after_call | :callers_first(_) | :awaits_return(_) => some(@schedule.now)
@@ -172,23 +165,26 @@ pub fn Plan.book(edit self, agent: Size, length: Duration) {
 
 // There's nothing to book for a request that's been sent, since its agent is given as on a break.
 pub fn Plan.mark_sent(edit self, agent: Size) {
-  require agent < @cover.agents.size
+  require agent < @agents().size
 
   @advice[agent] = :sent
 }
 
 // Returns what the agent would be told, if theirs were the next break to be booked.
 pub fn Plan.advise(self, agent: Size, length: Duration) -> Advice {
-  require agent < @cover.agents.size
+  require agent < @agents().size
   claim result is not :sent
-  claim if result is :go_now { @outage is none and @remaining.without(agent) is not none }
-  claim if result is :go_now { @remaining_places.without(agent) is not none }
-  claim if result is :go_now { @cover.agents[agent].is_free() }
-  claim if is_leaving(result) {
-    every language in @cover.agents[agent].languages { @has_other_speaker(agent, language) }
+  claim if result is :go_now {
+    @outage is none and @callers.remaining.without(agent) is not none
   }
 
-  asking = @cover.agents[agent]
+  claim if result is :go_now { @places.remaining.without(agent) is not none }
+  claim if result is :go_now { @agents()[agent].is_free() }
+  claim if is_leaving(result) {
+    every language in @agents()[agent].languages { @has_other_speaker(agent, language) }
+  }
+
+  asking = @agents()[agent]
   if @outage is some(outage) { return :feed_is_down(outage) }
   if asking.is_on_break() { return :already_on_break }
   match @schedule.earliest_start(agent, length) {
@@ -203,8 +199,8 @@ pub fn Plan.advise(self, agent: Size, length: Duration) -> Advice {
   }
 
   // If a place would be lost now, then the break fitted only by counting on someone who's late.
-  if @remaining_places.needs(agent) is some(language) { return :awaits_return(:minimum(language)) }
-  if @remaining.needs(agent) is some(language) { return :callers_first(language) }
+  if @places.needs(agent) is some(language) { return :awaits_return(:minimum(language)) }
+  if @callers.needs(agent) is some(language) { return :callers_first(language) }
   if asking.is_free() { return :go_now }
 
   // The clearest reason is a language that the board shows as short.
@@ -216,35 +212,35 @@ pub fn Plan.advise(self, agent: Size, length: Duration) -> Advice {
 // Returns a language that would lose its last speaker on duty, a place or a caller's cover if the
 // agent left now, and everyone else stayed.
 pub fn Plan.needs(self, agent: Size) -> Language? {
-  require agent < @cover.agents.size
+  require agent < @agents().size
   claim if result is none {
-    every language in @cover.agents[agent].languages {
-      any other in @cover.agents {
-        other.name != @cover.agents[agent].name
+    every language in @agents()[agent].languages {
+      any other in @agents() {
+        other.name != @agents()[agent].name
           and other.languages.has(language)
           and other.status is not :on_break(_)
       }
     }
   }
 
-  leaving = @cover.agents[agent]
+  leaving = @agents()[agent]
   for language in leaving.languages {
-    is_spoken = @cover.agents.any(other => {
+    is_spoken = @agents().any(other => {
       other.name != leaving.name and not other.is_on_break() and other.speaks(language)
     })
 
     if not is_spoken { return language }
   }
 
-  @places.needs(agent) else @cover.needs(agent)
+  @places.current.needs(agent) else @callers.current.needs(agent)
 }
 
 fn Plan.is_short(self, language: Language) -> Bool {
-  @cover.count(language) < @waiting.count(each => each == language)
+  @callers.current.count(language) < @waiting.count(each => each == language)
 }
 
 fn Plan.has_other_speaker(self, agent: Size, language: Language) -> Bool {
-  for i, other in @cover.agents {
+  for i, other in @agents() {
     if i != agent and stays_for(language, other, @advice[i]) { return true }
   }
 
