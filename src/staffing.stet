@@ -26,6 +26,12 @@ pub fn Staffing.needs(self, agent: Size) -> Language? {
 
 pub fn Staffing.let_go(edit self, agent: Size) {
   require agent < @current.agents.size
+  claim identical(@current, old @current)
+
+  // The agent no longer remains, and nor does anyone who was let go earlier.
+  claim every i, duty in (old @remaining).duties {
+    if i == agent or duty is :unavailable { @remaining.duties[i] is :unavailable }
+  }
 
   @remaining = @remaining.without(agent) else panic("an agent who's told to go isn't needed")
 }
