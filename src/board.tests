@@ -1,6 +1,4 @@
-import ./helpers { board_after, play }
-
-fn second(n: Int) -> Moment { Moment.from_seconds(n) }
+import ./helpers { board_after, play, queue_order, second }
 
 // Ana and Ben are the two Somali speakers, and both have asked for a break.
 fn both_queued() -> Board {
@@ -132,8 +130,6 @@ fn four_queued() -> Board {
   board
 }
 
-fn Board.order(self) -> Text { @queue.requests.map(request => request.agent).join(" ") }
-
 test "a cancel can be undone, once" {
   var board = four_queued()
   expect board.undo_cancel(second(9)) fails CantUndo.nothing_canceled
@@ -152,7 +148,7 @@ test "a request goes back behind all that were ahead of it, in their new order" 
   board.cancel_break("Cy")
   board.move_to_front("Ben")
   _ = board.undo_cancel(second(9))
-  expect board.order() == "Ben Ana Cy Dee"
+  expect queue_order(board) == "Ben Ana Cy Dee"
 }
 
 test "an agent who left the queue and joined it again isn't ahead any more" {
@@ -161,7 +157,7 @@ test "an agent who left the queue and joined it again isn't ahead any more" {
   play(edit board, each("1 break Ben\n2 ready Ben", "1 sign_out Ben\n2 sign_in Ben English"))
   board.request_break("Ben")
   _ = board.undo_cancel(second(9))
-  expect board.order() == "Ana Cy Dee Ben"
+  expect queue_order(board) == "Ana Cy Dee Ben"
 }
 
 test "a request can't come back until its agent is on duty" {
@@ -173,11 +169,11 @@ test "a request can't come back until its agent is on duty" {
   board.cancel_break("Ben")
   play(edit board, leaves)
   expect board.undo_cancel(second(9)) fails CantUndo.refused("Ben", refusal)
-  expect board.order() == "Ana Cy Dee"
+  expect queue_order(board) == "Ana Cy Dee"
 
   play(edit board, returns)
   _ = board.undo_cancel(second(9))
-  expect board.order() == "Ana Ben Cy Dee"
+  expect queue_order(board) == "Ana Ben Cy Dee"
 }
 
 test "undo leaves an agent's new request alone" {
@@ -185,7 +181,7 @@ test "undo leaves an agent's new request alone" {
   board.cancel_break("Ben")
   board.request_break("Ben")
   expect board.undo_cancel(second(9)) fails CantUndo.refused("Ben", :already_queued)
-  expect board.order() == "Ana Cy Dee Ben"
+  expect queue_order(board) == "Ana Cy Dee Ben"
 }
 
 // Ana is sent, and then her request is canceled.
@@ -206,7 +202,7 @@ test "a sent request doesn't come back after an event that would have ended it" 
   board.send_and_cancel()
   play(edit board, script)
   expect board.undo_cancel(second(9)) fails CantUndo.lapsed("Ana", lapse)
-  expect board.order() == "Ben Cy Dee"
+  expect queue_order(board) == "Ben Cy Dee"
 }
 
 test "undo doesn't send the last speaker after a colleague has gone in their stead" {

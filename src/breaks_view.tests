@@ -1,21 +1,12 @@
 import io
 import random
 import system { FakeDisk }
-import ./helpers { keeping }
+import /test/keystrokes { down, end, home, page_down, page_up, up }
+import ./helpers { english, keeping }
 import ./screens { Screen, morning }
 import ./settings { Settings }
 
 with Fs, Disk = FakeDisk.new()
-
-const up = "\x1b[A"
-const down = "\x1b[B"
-
-// The words in the break queue's panel alone.
-fn Screen.queue_text(edit self) -> Text {
-  text = @text()
-  panel = text.lines().filter_map(line => line.cut_text("││").1).join(" ")
-  panel.replace("│", " ").words().list().join(" ")
-}
 
 test "each agent shows whether they could take a break" {
   var screen = Screen.new(morning)
@@ -245,7 +236,7 @@ test "the selection stays on its agent when another signs in" {
 }
 
 test "when the selected request leaves the queue, no key acts on another" {
-  var screen = Screen.new("0 sign_in Ana English\n0 sign_in Ben English\n0 sign_in Cy English")
+  var screen = Screen.new(english("Ana Ben Cy"))
   screen.press("b{down}b\t{down}")
   screen.add("600 break Ben")
   screen.press("xs+")
@@ -256,7 +247,7 @@ test "when the selected request leaves the queue, no key acts on another" {
 }
 
 test "when the selected agent signs out, no key acts on another" {
-  var screen = Screen.new("0 sign_in Ana English\n0 sign_in Ben English\n0 sign_in Cy English")
+  var screen = Screen.new(english("Ana Ben Cy"))
   screen.press("b{down}")
   screen.add("600 sign_out Ben")
   screen.add("600 sign_in Ben English")
@@ -265,12 +256,11 @@ test "when the selected agent signs out, no key acts on another" {
 }
 
 test "a click selects a row when nothing is selected, and gives its list the focus" {
-  var screen = Screen.new("0 sign_in Ana English\n0 sign_in Ben English\n0 sign_in Cy English")
+  var screen = Screen.new(english("Ana Ben Cy"))
   screen.press("{down}b\t")
   screen.add("600 sign_out Ben\n600 sign_in Dee English")
   screen.press(each("", "{down}b\t"))
-  row = screen.text().lines().find_where(line => line.contains("│Cy")) else panic("Cy is listed")
-  screen.press("\x1b[<0;3;{row + 1}M\x1b[<0;3;{row + 1}m")
+  screen.click_row("│Cy")
   expect screen.seen_selected() == "Cy" and screen.focus() == "agents"
 }
 
@@ -337,11 +327,6 @@ test "a last event that's dated in the future is silence 30 minutes after it was
   // Any event ends the silence, even one with the same date.
   screen.add(each("87000 sign_in Ben English", "87000 ready Zed"))
   expect screen.shows("1 Ana 15m GO NOW")
-}
-
-// Signs in agents who speak only English.
-fn english(names: Str) -> Text {
-  names.words().map(name => "0 sign_in {name} English\n").join("")
 }
 
 const day = 86_400
@@ -528,8 +513,6 @@ test "the agents' list follows the minimums, and gives its whole reason" {
   expect screen.shows("│Kinyarwanda minimum │")
 }
 
-fn Screen.order(self) -> Text { @names_in("queue").join(" ") }
-
 test "u puts back a canceled request, with its length and everyone's advice" {
   var screen = Screen.new(english("Ana Ben Cy Dee"), keeping("English=3"))
   screen.press("b{down}b{down}b{up}+" + each("", "\t{down}"))
@@ -677,10 +660,7 @@ test "whatever is pressed, at any size, the two Somali speakers are never both s
 
 const team: List<Name> = ["Ana", "Ben", "Cy", "Dee"]
 
-// Up, Down, Home, End, Page Up and Page Down.
-const moves = [up, down, "\x1b[H", "\x1b[F", "\x1b[5~", "\x1b[6~"]
-
-fn Screen.focus(self) -> Text { @session.focused_name() else panic("a list has the focus") }
+const moves = [up, down, home, end, page_up, page_down]
 
 fn Screen.seen_selected(edit self) -> Name? {
   row = @highlighted()

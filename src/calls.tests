@@ -1,6 +1,5 @@
+import ./helpers { second }
 import ./settings { default_lost_after }
-
-fn second(n: Int) -> Moment { Moment.from_seconds(n) }
 
 fn Calls.outcomes(self, from: Int = 0) -> List<Outcome> {
   var outcomes = List<Outcome>()

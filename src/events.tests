@@ -1,4 +1,4 @@
-const nine = Moment.from_seconds(1_799_312_400)
+import ./helpers { nine }
 
 fn change_in(fields: Str) -> Change { parse("\{\"at\":\"2027-01-07T09:00:00Z\",{fields}}").change }
 

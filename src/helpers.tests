@@ -13,6 +13,12 @@ pub const languages: List<Language> = ["English", "Somali", "Spanish", "Tagalog"
 // For `lost_after` or `absent_after`. It isn't reached, even by an event from the year 0.
 pub const no_limit = 24h * 365 * 3000
 
+// 09:00 UTC on 2027-01-07.
+pub const nine = Moment.from_seconds(1_799_312_400)
+
+// The time that `play` gives to this second of a script.
+pub fn second(n: Int) -> Moment { Moment.from_seconds(n) }
+
 // Makes a free agent from words such as "Ana Spanish English".
 pub fn agent(words: Str) -> Agent {
   list: List<Language> = words.words().map(word => copy word)
@@ -116,6 +122,11 @@ pub fn feed_text(start: Moment, script: Str) -> Text {
   feed
 }
 
+// A script that signs in agents who speak only English.
+pub fn english(names: Str) -> Text {
+  names.words().map(name => "0 sign_in {name} English\n").join("")
+}
+
 // The script's times count from the epoch, and each event is read at its own time.
 pub fn play(edit board: Board, script: Str) {
   for line in feed_text(Moment.epoch(), script).lines() {
@@ -128,4 +139,9 @@ pub fn board_after(script: Str) -> Board {
   var board = Board.new()
   play(edit board, script)
   board
+}
+
+// The names in the break queue, as in "Ana Ben".
+pub fn queue_order(board: Board) -> Text {
+  board.queue.requests.map(request => request.agent).join(" ")
 }

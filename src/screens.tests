@@ -3,15 +3,13 @@ import io
 import zone { Zone }
 import extra/term_ui as ui
 import extra/tui
+import /test/keystrokes { click }
 import ./app { App }
 import ./board { Board }
 import ./feed { Feed }
-import ./helpers { feed_text }
+import ./helpers { feed_text, nine, queue_order }
 import ./settings { Settings }
 import ./view
-
-// 09:00 UTC. A script's times count from here, and the screen starts ten minutes later.
-const opening = Moment.from_seconds(1_799_312_400)
 
 // Three agents are free and three callers are waiting, but only Ana can help any of them.
 pub const morning = """
@@ -32,6 +30,7 @@ pub const morning = """
 
 pub data Screen { app: App, session: ui.Session }
 
+// A script's times count from 09:00, and the screen starts at 09:10, which is second 600.
 pub fn Screen.new(
   script: Str,
   settings: Settings = Settings {},
@@ -42,7 +41,7 @@ pub fn Screen.new(
     source: :feed(Feed.new("feed")),
     zone: Zone.new_utc(),
     target: 30s,
-    now: opening + 10m,
+    now: nine + 10m,
   }
 
   var screen = Screen { app, session: ui.Session.new(size) }
@@ -53,7 +52,7 @@ pub fn Screen.new(
 
 // Appends to the feed, and lets the board read it.
 pub fn Screen.add(edit self, script: Str) {
-  io.open_to_write("feed").add(feed_text(opening, script))
+  io.open_to_write("feed").add(feed_text(nine, script))
   @wait(0s)
 }
 
@@ -66,6 +65,12 @@ pub fn Screen.wait(edit self, time: Duration) {
 pub fn Screen.press(edit self, keys: Str) {
   @session.send_keys(keys)
   _ = @text()
+}
+
+// Clicks near the left edge of the first row that has this text.
+pub fn Screen.click_row(edit self, text: Str) {
+  row = @text().lines().find_where(line => line.contains(text)) else panic("it's on the screen")
+  @press(click(column: 3, row))
 }
 
 fn Screen.frame(edit self) -> tui.Frame {
@@ -86,3 +91,15 @@ pub fn Screen.style_of(edit self, text: Str) -> tui.Style? {
 pub fn Screen.shows(edit self, text: Str) -> Bool {
   @text().words().list().join(" ").contains(text)
 }
+
+// The words in the break queue's panel alone.
+pub fn Screen.queue_text(edit self) -> Text {
+  text = @text()
+  panel = text.lines().filter_map(line => line.cut_text("││").1).join(" ")
+  panel.replace("│", " ").words().list().join(" ")
+}
+
+pub fn Screen.order(self) -> Text { queue_order(@app.board) }
+
+// It's "agents", "queue" or "languages".
+pub fn Screen.focus(self) -> Text { @session.focused_name() else panic("a list has the focus") }

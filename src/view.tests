@@ -1,12 +1,11 @@
 import io
 import system { FakeDisk }
+import /test/keystrokes { down, up }
 import ./helpers { keep, keeping, no_limit }
 import ./screens { Screen, morning }
 import ./settings { Settings }
 
 with Fs, Disk = FakeDisk.new()
-
-const down = "\x1b[B"
 
 test "the board shows a shortage that the head count hides" {
   var screen = Screen.new(morning)
@@ -130,7 +129,7 @@ test "a minimum can be changed in the table, and outlasts the feed" {
   screen.wait(1s)
   expect screen.shows("The feed was replaced") and screen.shows("English 0 – 0 2 2/2")
 
-  screen.press("\x1b[A<<")
+  screen.press("{up}<<")
   expect not screen.shows("Haitian Creole") and screen.highlighted().is_empty()
   screen.press(each("<", ">"))
   expect screen.app.board.settings.minimums == keep("English=2")
@@ -162,9 +161,8 @@ test "the selection follows its language when the rows move" {
 test "a click selects a language" {
   var screen = Screen.new("0 sign_in Ana English\n0 sign_in Ben Somali")
   screen.press(each("", "\t", "\t\t"))
-  row = screen.text().lines().find_where(line => line.contains("│ Somali"))
-    else panic("it's listed")
-  screen.press("\x1b[<0;4;{row + 1}M\x1b[<0;4;{row + 1}m>")
+  screen.click_row("│ Somali")
+  screen.press(">")
   expect screen.app.board.settings.minimums == keep("Somali=1")
 }
 

@@ -1,6 +1,5 @@
 import ./figures { Row }
-
-const nine = Moment.from_seconds(1_799_312_400)
+import ./helpers { nine }
 
 fn minute_after_nine(time: Duration) -> Text { minute(Zone.new_utc(), nine + time) }
 

@@ -1,14 +1,13 @@
 // Opens the built program on a very large hotline's day, with a long queue at the end of it.
 import io
 import ./driver { Wallboard, event, feed }
+import ./keystrokes { down, end }
 
 const agents = 500
 const languages = 40
 const finished_calls = 100_000
 const waiting_calls = 2000
 const lost_calls = 5000
-
-const down = "\x1b[B"
 
 fn language(n: Int) -> Text { "\"L{n % languages}\"" }
 
@@ -58,7 +57,7 @@ fn main() {
     board.press(">".repeat(12) + down)
   }
 
-  board.press("\t" + "{down}b".repeat(50) + "\t\x1b[F")
+  board.press("\t" + "{down}b".repeat(50) + "\t{end}")
   board.wait_for("│51 A")
   board.wait_for("minimum has")
   board.press("x")

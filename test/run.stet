@@ -2,6 +2,7 @@
 // back a break, which a minimum holds for a while.
 import io
 import ./driver { Wallboard, event, feed }
+import ./keystrokes { down }
 
 fn report(fields: Str) { io.append_lines(feed, event(Clock.now(), fields)) }
 
@@ -14,7 +15,7 @@ fn main() {
   board.wait_for("2 agents free, but 1 caller uncovered: Spanish 1")
   board.press("b")
   board.wait_for("GO NOW")
-  board.press("\t\t\x1b[B>>")
+  board.press("\t\t{down}>>")
   board.wait_for("Needed for Somali minimum")
   board.press("<<\t")
   board.wait_for("GO NOW")
