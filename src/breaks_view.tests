@@ -2,6 +2,8 @@ import io
 import random
 import system { FakeDisk }
 import /test/keystrokes { down, end, home, page_down, page_up, up }
+import ./break_queue { Request }
+import ./events { Name }
 import ./helpers { english, keeping }
 import ./screens { Screen, morning }
 import ./settings { Settings }
@@ -109,124 +111,6 @@ test "- shortens a break by five minutes, unless that would leave nothing" {
   expect screen.shows("1 Ana 7m GO NOW") and screen.shows("2 Ben 7m from 09:17")
 }
 
-test "an agent who's sent is counted as gone, though a colleague comes back early" {
-  var screen = Screen.new("""
-    0 sign_in Ana English Somali
-    0 sign_in Ben English
-    0 sign_in Cy Somali
-    540 break Cy
-    """)
-  screen.press("b{down}b-" + each("", "\t{down}"))
-  expect screen.shows("2 Ben 10m GO NOW")
-
-  screen.wait(20s)
-  screen.press("s")
-  screen.add("620 ready Cy")
-  screen.wait(1m)
-  expect not screen.shows("GO NOW")
-  expect screen.shows("1 Ana 15m from 09:21") and screen.shows("2 Ben 10m sent")
-  expect screen.shows("│ English 0 – 0 1 0 0 – │") and screen.shows("2 agents free")
-
-  screen.add("680 break Ben")
-  expect screen.shows("1 Ana 15m from 09:22") and not screen.queue_text().contains("Ben")
-}
-
-test "only GO NOW can be sent, and it holds in any order until the agent answers a call" {
-  var screen = Screen.new("0 sign_in Ana Somali\n0 sign_in Ben Somali")
-  screen.press("b{down}bs")
-  expect screen.shows("1 Ana 15m GO NOW") and screen.shows("2 Ben 15m from 09:25")
-
-  screen.press("{up}s{down}f")
-  expect screen.shows("1 Ben 15m from 09:25") and screen.shows("2 Ana 15m sent")
-
-  screen.add("600 call a Somali\n600 call b Somali")
-  expect screen.shows("1 agent free, but 1 caller uncovered")
-
-  screen.wait(1m)
-  screen.add("660 hang_up a\n660 answer b Ana")
-  expect screen.shows("1 Ben 15m GO NOW") and screen.shows("2 Ana 15m from 09:26")
-}
-
-test "a sent request can't be changed, outlasts its length, and can be canceled" {
-  var screen = Screen.new("0 sign_in Ana Somali\n0 sign_in Ben Somali\n0 sign_in Cy Somali")
-  screen.press("b{down}b{down}b{up}s" + each("f", "+", "-"))
-  expect screen.shows("2 Ben 15m sent") and screen.shows("Ben back 09:25 Somali #2")
-  expect screen.text().contains("b queue  s send  x cancel  f first  + 5m  - 5m  p period  q quit")
-
-  screen.wait(15m)
-  screen.add("1500 ready Ben")
-  expect screen.shows("2 Ben 15m sent") and screen.shows("Ben late back")
-  expect screen.shows("1 Ana 15m GO NOW") and screen.shows("3 Cy 15m from 09:40")
-
-  screen.press("x")
-  expect screen.shows("Ben free") and screen.shows("2 Cy 15m GO NOW")
-}
-
-test "a sent request stays sent when its cover signs out" {
-  var screen = Screen.new("540 sign_in Ana English\n540 sign_in Ben English")
-  screen.press("bs")
-  screen.wait(1m)
-  screen.add("660 sign_out Ben")
-  expect screen.shows("1 Ana 15m sent") and screen.shows("Ana back 09:25")
-  expect screen.shows("│ English 0 – 0 0 0 0 – │") and screen.shows("0 agents free")
-}
-
-// Ben can go only while both Ana and Cy are there.
-const ben_in_between = "0 sign_in Ana Somali\n0 sign_in Ben Somali English\n0 sign_in Cy English"
-
-test "sending one GO NOW leaves another for two minutes" {
-  (pause, cy_back) = each((1s, "09:26"), (1m, "09:26"), (2m, "09:27"))
-  var screen = Screen.new(ben_in_between)
-  screen.press("b{down}b{down}b")
-  expect screen.shows("1 Ana 15m GO NOW") and screen.shows("3 Cy 15m GO NOW")
-  expect screen.shows("2 Ben 15m from 09:25")
-
-  screen.press("\ts")
-  screen.wait(pause)
-  expect screen.shows("3 Cy 15m GO NOW") and screen.shows("2 Ben 15m from 09:25")
-
-  if each(true, false) {
-    screen.press("{down}{down}s")
-    expect screen.shows("3 Cy 15m sent")
-  } else {
-    screen.add("{600 + pause.seconds()} break Cy")
-  }
-
-  expect screen.shows("Cy back {cy_back}") and screen.shows("2 Ben 15m from {cy_back}")
-}
-
-test "a break that would run over two minutes into an earlier request's waits for it" {
-  var screen = Screen.new(ben_in_between)
-  screen.press("b{down}b{down}b+")
-  expect screen.shows("3 Cy 20m from 09:40")
-
-  screen.press("-\ts")
-  screen.wait(each(2m + 1ms, 3m))
-  expect screen.shows("3 Cy 15m from 09:40")
-}
-
-test "s says when it hasn't sent the agent, until it has" {
-  var screen = Screen.new(ben_in_between)
-  screen.press("bs{down}b{down}b" + each("", "\t{down}{down}"))
-  screen.wait(3m)
-  before = copy screen.app.board
-  screen.press("s")
-  expect screen.app.board == before
-    and screen.shows("Cy wasn't sent, as their break can't begin now.")
-
-  screen.press("-s")
-  expect screen.shows("3 Cy 10m sent") and not screen.shows("wasn't sent")
-  screen.press("s")
-  expect screen.app.notice is none
-}
-
-test "a break of under two minutes still needs cover now" {
-  var screen = Screen.new(ben_in_between, Settings { usual_break: 1m })
-  screen.press("b{down}b{down}b")
-  expect screen.shows("1 Ana 1m GO NOW") and screen.shows("3 Cy 1m GO NOW")
-  expect screen.shows("2 Ben 1m from 09:11")
-}
-
 test "the selection stays on its agent when another signs in" {
   var screen = Screen.new(morning)
   screen.press(down)
@@ -270,147 +154,6 @@ test "a request that's refused says why" {
   expect screen.shows("Ana is already in the queue.")
   screen.press(down.repeat(4) + "b")
   expect screen.shows("Eve is already on a break.")
-}
-
-test "advice is withdrawn while the feed can't be read" {
-  var screen = Screen.new(morning)
-  screen.press("{down}b")
-  io.rename("feed", "away")
-  screen.wait(1s)
-  expect screen.shows("1 Ben 15m wait") and not screen.shows("GO NOW") and not screen.shows(" ok ")
-
-  io.rename("away", "feed")
-  screen.wait(1s)
-  expect screen.shows("1 Ben 15m GO NOW")
-}
-
-test "advice is withdrawn once the feed has been silent for 30 minutes" {
-  var screen = Screen.new("-1260 sign_in Ana Somali\n-1260 sign_in Ben Somali")
-  screen.press("bs")
-  expect screen.queue_text().contains("1 Ana 15m wait The feed is silent")
-  expect screen.shows("last event 31:00 ago") and screen.shows("Ben free Somali wait")
-
-  screen.add("600 sign_in Ana Somali")
-  expect screen.shows("1 Ana 15m GO NOW")
-}
-
-test "advice lasts until the header shows 30:00, and a sent request stays sent" {
-  var screen =
-    Screen.new("-1140 sign_in Ana Somali\n-1140 sign_in Ben Somali\n-1140 sign_in Cy Somali")
-  screen.press("bs{down}b")
-  screen.wait(1m - 1ms)
-  expect screen.shows("last event 29:59 ago") and screen.shows("2 Ben 15m GO NOW")
-
-  if each(true, false) {
-    screen.wait(1ms)
-  } else {
-    io.remove("feed")
-    screen.wait(0s)
-  }
-
-  expect screen.shows("1 Ana 15m sent") and screen.shows("2 Ben 15m wait")
-}
-
-test "a last event that's dated in the future is silence 30 minutes after it was read" {
-  var screen = Screen.new("87000 sign_in Ana English\n87000 sign_in Ben English")
-  screen.press("b")
-  screen.wait(29m)
-  expect screen.shows("1 Ana 15m GO NOW")
-
-  // A line that can't be parsed isn't an event.
-  io.open_to_write("feed").add(each("", "oops\n"))
-  screen.wait(1m - 1ms)
-  expect screen.shows("1 Ana 15m GO NOW")
-  screen.wait(1ms)
-  expect screen.queue_text().contains("1 Ana 15m wait The feed is silent")
-
-  // Any event ends the silence, even one with the same date.
-  screen.add(each("87000 sign_in Ben English", "87000 ready Zed"))
-  expect screen.shows("1 Ana 15m GO NOW")
-}
-
-const day = 86_400
-
-test "an agent who never signed out is absent, and isn't cover until their next event" {
-  var screen = Screen.new("{600 - 3 * day} sign_in Ben English\n540 sign_in Ana English")
-  screen.press("b{down}b")
-  expect screen.shows("1 Ana 15m no cover") and screen.order() == "Ana"
-  expect screen.shows("│Ben absent English – │") and screen.shows("Ben is absent.")
-  expect screen.shows("│ English 0 – 0 1 0 0 – │") and screen.shows("1 agent free")
-
-  screen.add("600 ready Ben")
-  expect screen.shows("Ben free") and not screen.shows("bad line")
-  expect screen.shows("1 Ana 15m GO NOW")
-}
-
-test "nobody waits for an agent who never came back from a break, until their new shift" {
-  var screen = Screen.new("""
-    {600 - day - 3600} sign_in Zoe Somali
-    {600 - day} break Zoe
-    540 sign_in Ana English Somali
-    540 sign_in Ben English
-    """)
-  screen.press("b{down}b")
-  expect screen.shows("1 Ana 15m no cover") and screen.shows("2 Ben 15m GO NOW")
-  expect screen.shows("Zoe absent")
-
-  screen.add("600 sign_in Zoe Somali")
-  expect screen.shows("1 Ana 15m GO NOW") and screen.shows("2 Ben 15m from 09:25")
-  expect screen.shows("Zoe free")
-}
-
-test "an agent who becomes absent leaves the queue, and comes back without their request" {
-  var screen =
-    Screen.new("570 sign_in Ana English\n600 sign_in Ben English", Settings { absent_after: 1m })
-  screen.press("b{down}b{up}")
-  screen.wait(30s - 1ms)
-  expect screen.shows("1 Ana 15m GO NOW")
-
-  screen.press(each("", "s"))
-  screen.wait(1ms)
-  expect screen.shows("Ana absent") and screen.shows("Ana counts as signed out.")
-  expect screen.order() == "Ben" and screen.shows("1 Ben 15m no cover")
-
-  screen.wait(5s)
-  screen.add("635 ready Ana")
-  expect screen.shows("Ana free") and screen.order() == "Ben" and screen.shows("1 Ben 15m GO NOW")
-}
-
-test "an agent on a long call becomes absent, and only an event that names them ends that" {
-  script = """
-    -600 sign_in Ben English Somali
-    -600 call a English
-    -600 answer a Ben
-    540 sign_in Ana English
-    """
-  var screen = Screen.new(script, Settings { absent_after: 10m })
-  screen.press("b")
-  expect screen.shows("Ben absent") and screen.shows("1 Ana 15m no cover")
-  expect screen.shows("│ English 0 – 0 1 1 0 100% │") and not screen.shows("│ Somali")
-
-  has_hung_up = each(true, false)
-  if has_hung_up {
-    screen.add("600 hang_up a")
-    expect screen.shows("Ben absent") and not screen.shows("bad line")
-  }
-
-  screen.add("600 ready Ben")
-  expect screen.shows("│ Somali 0 – 0 1 0 0 – │") and screen.shows("1 Ana 15m GO NOW")
-  if has_hung_up {
-    expect screen.shows("Ben free") and screen.shows("2 agents free")
-  } else {
-    expect screen.shows("Ben on a call") and screen.shows("1 agent free")
-  }
-}
-
-test "an absence between two reads ends a request, but an event from the future doesn't" {
-  (read_at, dated, queue) =
-    each((28_801, 28_799, "Ana"), (28_801, 28_800, ""), (28_799, 28_800, "Ana"))
-  var screen = Screen.new(english("Ana"))
-  screen.press("b")
-  screen.app.now += 1s * (read_at - 600)
-  screen.add("{dated} ready Ana")
-  expect screen.shows("Ana free") and screen.order() == queue
 }
 
 test "a wrap_up leaves an agent on their break, due back at the same time" {

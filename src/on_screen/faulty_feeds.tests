@@ -1,7 +1,7 @@
 // What the screen shows when the feed's lines are out of order, repeated or spelled two ways.
 // README.md lists these among the board's limits.
 import system { FakeDisk }
-import ./screens { Screen }
+import /src/screens { Screen }
 
 with Fs, Disk = FakeDisk.new()
 
