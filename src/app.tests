@@ -136,14 +136,29 @@ fn Pair.expect_safe_advice(self) {
   }
 }
 
+const feeds_of_each_kind = 500
+
+// Absences keep the queue short, so most of the feeds have none.
+table FeedKind  | has_minimums: Bool | has_absences: Bool {
+  plain         | false              | false
+  with_minimums | true               | false
+  with_absences | true               | true
+}
+
+// No two kinds of feed share a seed.
+fn seeded(kind: Int, number: Int) -> random.Rng { random.new(kind * feeds_of_each_kind + number) }
+
 test "the board agrees with a plain model of the hotline" {
   set_time_limit(120s)
-  seed = each(0..1500)
-  var rng = random.new(seed), now = 0
-  minimums = if seed < 500 { Minimums.new() } else { any_minimums(edit rng) }
+  kind = each(FeedKind.all)
+  var rng = seeded(Int(kind), each(0..feeds_of_each_kind)), now = 0
+  minimums = if kind.has_minimums { any_minimums(edit rng) } else { Minimums.new() }
+  absent_after = if kind.has_absences {
+    absent_limits[rng.below(absent_limits.size)]
+  } else {
+    no_limit
+  }
 
-  // Absences keep the queue short, so most of the feeds have none.
-  absent_after = if seed < 1000 { no_limit } else { absent_limits[rng.below(absent_limits.size)] }
   usual_break = 1m * rng.between(1, 20)
   lost_after = lost_limits[rng.below(lost_limits.size)]
   var pair = Pair.new(Settings { usual_break, lost_after, absent_after, minimums })
@@ -162,7 +177,7 @@ test "the board agrees with a plain model of the hotline" {
       pair.report("{now + clock_errors[rng.below(clock_errors.size)]} {any_event(edit rng)}", now)
     }
 
-    if seed >= 500 and rng.chance(0.1) {
+    if kind.has_minimums and rng.chance(0.1) {
       pair.press_in_table(if rng.chance(0.4) { '>' } else { '<' }, rng.below(4))
     }
 
@@ -173,13 +188,16 @@ test "the board agrees with a plain model of the hotline" {
   }
 }
 
+type UndoFeedKind = all_present | with_absences
+
 // The feeds above seldom have a long queue, or a sent request that's canceled.
 test "undo agrees with the model, whatever happens after the cancel" {
   set_time_limit(120s)
-  seed = each(0..1000)
-  var rng = random.new(seed)
+  kind = each(UndoFeedKind.all)
+  var rng = seeded(Int(kind), each(0..feeds_of_each_kind))
   minimums = if rng.chance(0.5) { Minimums.new() } else { any_minimums(edit rng) }
-  var pair = Pair.new(Settings { minimums, absent_after: if seed < 500 { 8h } else { 200s } })
+  absent_after = if kind is :with_absences { 200s } else { no_limit }
+  var pair = Pair.new(Settings { minimums, absent_after })
   for name in names { pair.report("0 sign_in {name} {languages[rng.below(2)]}") }
   pair.refresh(Moment.epoch())
   for now in 0..600 by 100 {
@@ -188,7 +206,7 @@ test "undo agrees with the model, whatever happens after the cancel" {
     for key in ["x", "+x", "sx", "f-sx"][rng.below(4)].chars { pair.press(key, canceled) }
 
     // Some agents are heard from, and some of the rest become absent.
-    if seed >= 500 {
+    if kind is :with_absences {
       for name in names.filter(_ => rng.chance(0.6)) { pair.report("{now} ready {name}", now) }
       pair.refresh(Moment.from_seconds(now))
     }

@@ -217,11 +217,20 @@ fn keeps_places(
   not costs_a_place(present, agents[asking], wanted)
 }
 
-// Half of the seeds have minimums, and more agents to meet them.
-fn any_hotline(edit rng: random.Rng, seed: Int) -> (List<Agent>, List<Language>, Minimums) {
+type HotlineKind = plain | with_minimums
+
+const hotlines_of_each_kind = 2000
+
+// No two kinds of hotline share a seed.
+fn HotlineKind.seeded(self, number: Int) -> random.Rng {
+  random.new(Int(self) * hotlines_of_each_kind + number)
+}
+
+// One that has minimums has more agents to meet them.
+fn any_hotline(edit rng: random.Rng, kind: HotlineKind) -> (List<Agent>, List<Language>, Minimums) {
   var agents = any_agents(edit rng, now)
   callers = any_callers(edit rng)
-  if seed < 2000 { return (agents, callers, Minimums.new()) }
+  if kind is :plain { return (agents, callers, Minimums.new()) }
 
   for other in any_agents(edit rng, now).first_items(3) {
     agents.push(Agent { ..other, name: "other {other.name}" })
@@ -232,9 +241,9 @@ fn any_hotline(edit rng: random.Rng, seed: Int) -> (List<Agent>, List<Language>,
 
 test "each break is booked at the first minute that it fits, and nobody is kept back needlessly" {
   set_time_limit(120s)
-  seed = each(0..4000)
-  var rng = random.new(seed)
-  (agents, callers, minimums) = any_hotline(edit rng, seed)
+  kind = each(HotlineKind.all)
+  var rng = kind.seeded(each(0..hotlines_of_each_kind))
+  (agents, callers, minimums) = any_hotline(edit rng, kind)
   wanted: List<Int> = languages.map(language => minimums.wanted(language))
   covered = answerable(agents, callers)
   var plan = Plan.new(agents, callers, now, outage: none, minimums)
@@ -310,9 +319,9 @@ fn last_advice(
 }
 
 test "a busy agent is told \"after call\" just when they'd be told to go if it ended now" {
-  seed = each(0..4000)
-  var rng = random.new(seed)
-  (agents, callers, minimums) = any_hotline(edit rng, seed)
+  kind = each(HotlineKind.all)
+  var rng = kind.seeded(each(0..hotlines_of_each_kind))
+  (agents, callers, minimums) = any_hotline(edit rng, kind)
   var queue = List<Size>()
   for i, asking in agents {
     if asking.status is :on_break(_) or rng.chance(0.2) { continue }
@@ -333,9 +342,9 @@ test "a busy agent is told \"after call\" just when they'd be told to go if it e
 // The breaks are all of one length, and none is under way, so none has used any of its two minutes.
 test "all who are told to go can be sent within two minutes, in any order" {
   set_time_limit(120s)
-  seed = each(0..4000)
-  var rng = random.new(seed)
-  (everyone, callers, minimums) = any_hotline(edit rng, seed)
+  kind = each(HotlineKind.all)
+  var rng = kind.seeded(each(0..hotlines_of_each_kind))
+  (everyone, callers, minimums) = any_hotline(edit rng, kind)
   var agents = everyone.filter(each => each.status is not :on_break(_)), told = List<Size>()
   for step in 0..10 {
     time = now + 2m * step / 9
