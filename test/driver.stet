@@ -2,14 +2,11 @@
 import exec
 import settings
 import tasks
-import time
 import extra/tui
 
 pub const feed: Path = "feed.jsonl"
 
 pub type Wallboard { child: exec.Child, screen: tui.Pane }
-
-pub fn event(at: Moment, fields: Str) -> Text { "\{\"at\":\"{time.format(at)}\",{fields}}\n" }
 
 pub fn Wallboard.start() -> Wallboard {
   program = settings.program("PROGRAM") else panic("PROGRAM isn't set")

@@ -1,6 +1,7 @@
 // Opens the built program on a very large hotline's day, with a long queue at the end of it.
 import io
-import ./driver { Wallboard, event, feed }
+import ./driver { Wallboard, feed }
+import ./feed_lines { answer, call, hang_up, ready, sign_in }
 import ./keystrokes { down, end }
 
 const agents = 500
@@ -9,34 +10,28 @@ const finished_calls = 100_000
 const waiting_calls = 2000
 const lost_calls = 5000
 
-fn language(n: Int) -> Text { "\"L{n % languages}\"" }
+fn language(n: Int) -> Text { "L{n % languages}" }
 
 fn a_large_day(now: Moment) -> Text {
   opening = now - 22h
   var lines = ""
   for n in 0..agents {
-    spoken = "{language(n)},{language(n + 1)},{language(n * 7)}"
-    lines.add(event(opening, "\"event\":\"sign_in\",\"agent\":\"A{n}\",\"languages\":[{spoken}]"))
+    lines.add(sign_in(opening, "A{n}", [language(n), language(n + 1), language(n * 7)]))
   }
 
   // Every fourth caller waits too long.
   for n in 0..finished_calls {
-    (call, agent) = ("\"call\":\"{n}\"", "\"agent\":\"A{n % agents}\"")
+    (id, agent) = ("{n}", "A{n % agents}")
     arrival = opening + 700ms * n
-    answer = arrival + if n % 4 == 0 { 45s } else { 5s }
-    lines.add(event(arrival, "\"event\":\"call\",{call},\"language\":{language(n)}"))
-    lines.add(event(answer, "\"event\":\"answer\",{call},{agent}"))
-    lines.add(event(answer + 3m, "\"event\":\"hang_up\",{call}"))
-    lines.add(event(answer + 4m, "\"event\":\"ready\",{agent}"))
+    answered = arrival + if n % 4 == 0 { 45s } else { 5s }
+    lines.add(call(arrival, id, language(n)))
+    lines.add(answer(answered, id, agent))
+    lines.add(hang_up(answered + 3m, id))
+    lines.add(ready(answered + 4m, agent))
   }
 
-  for n in 0..lost_calls {
-    lines.add(event(opening, "\"event\":\"call\",\"call\":\"l{n}\",\"language\":{language(n)}"))
-  }
-
-  for n in 0..waiting_calls {
-    lines.add(event(now, "\"event\":\"call\",\"call\":\"w{n}\",\"language\":{language(n)}"))
-  }
+  for n in 0..lost_calls { lines.add(call(opening, "l{n}", language(n))) }
+  for n in 0..waiting_calls { lines.add(call(now, "w{n}", language(n))) }
 
   lines
 }

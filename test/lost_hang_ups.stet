@@ -1,41 +1,40 @@
 // Times the built program on long feeds, which must open about as fast when they've lost hang-ups.
 import io
 import random
-import ./driver { Wallboard, event, feed }
+import ./driver { Wallboard, feed }
+import ./feed_lines {
+  answer, call, hang_up, ready, sign_in, sign_out, start_break, transfer, wrap_up,
+}
 
 // The agents take the calls in turn, at 100,000 a day. If the feed `is_varied`, it has every kind
 // of event. `set_aside` is what the screen shows if one `hang_up` in 20 is lost.
 data Hotline { agents: Int, calls: Int, is_varied: Bool, set_aside: Text }
 
-fn sign_in(n: Int) -> Text {
-  "\"event\":\"sign_in\",\"agent\":\"A{n}\",\"languages\":[\"English\"]"
-}
-
 fn Hotline.history(self, loses_hang_ups: Bool) -> Text {
   now = Clock.now()
   var lines = "", rng = random.new(1)
-  for n in 0..@agents { lines.add(event(now - 192h, sign_in(n))) }
+  for n in 0..@agents { lines.add(sign_in(now - 192h, "A{n}", ["English"])) }
   for n in 0..@calls {
-    (call, agent) = ("\"call\":\"{n}\"", "\"agent\":\"A{n % @agents}\"")
+    (id, agent) = ("{n}", "A{n % @agents}")
     at = now - 864ms * (@calls - n)
-    lines.add(event(at, "\"event\":\"call\",{call},\"language\":\"English\""))
-    lines.add(event(at, "\"event\":\"answer\",{call},{agent}"))
+    lines.add(call(at, id, "English"))
+    lines.add(answer(at, id, agent))
     if @is_varied {
-      lines.add(event(at, match rng.below(7) {
-        0 => "\"event\":\"transfer\",{call},\"language\":\"Somali\""
-        1 => "\"event\":\"answer\",{call},\"agent\":\"A0\""
-        2 => "\"event\":\"wrap_up\",{agent}"
-        3 => "\"event\":\"break\",{agent}"
-        4 => sign_in(n % @agents)
+      lines.add(match rng.below(7) {
+        0 => transfer(at, id, "Somali")
+        1 => answer(at, id, "A0")
+        2 => wrap_up(at, agent)
+        3 => start_break(at, agent)
+        4 => sign_in(at, agent, ["English"])
 
         // Signing out clears an agent's calls, so this one takes none.
-        5 => sign_in(@agents)
-        else => "\"event\":\"sign_out\",\"agent\":\"A{@agents}\""
-      }))
+        5 => sign_in(at, "A{@agents}", ["English"])
+        else => sign_out(at, "A{@agents}")
+      })
     }
 
-    if not (loses_hang_ups and n % 20 == 0) { lines.add(event(at, "\"event\":\"hang_up\",{call}")) }
-    lines.add(event(at, "\"event\":\"ready\",{agent}"))
+    if not (loses_hang_ups and n % 20 == 0) { lines.add(hang_up(at, id)) }
+    lines.add(ready(at, agent))
   }
 
   lines

@@ -1,17 +1,18 @@
 // Appends to a real feed while the built program follows it, and queues, sends, cancels and puts
 // back a break, which a minimum holds for a while.
 import io
-import ./driver { Wallboard, event, feed }
+import ./driver { Wallboard, feed }
+import ./feed_lines { answer, call, sign_in, start_break }
 import ./keystrokes { down }
 
-fn report(fields: Str) { io.append_lines(feed, event(Clock.now(), fields)) }
+fn report(line: Str) { io.append_lines(feed, line) }
 
 fn main() {
-  report(`"event":"sign_in","agent":"Ana","languages":["Somali"]`)
-  report(`"event":"sign_in","agent":"Ben","languages":["Somali"]`)
+  report(sign_in(Clock.now(), "Ana", ["Somali"]))
+  report(sign_in(Clock.now(), "Ben", ["Somali"]))
   var board = Wallboard.start()
   board.wait_for("2 agents free, and nobody is waiting")
-  report(`"event":"call","call":"1","language":"Spanish"`)
+  report(call(Clock.now(), "1", "Spanish"))
   board.wait_for("2 agents free, but 1 caller uncovered: Spanish 1")
   board.press("b")
   board.wait_for("GO NOW")
@@ -26,9 +27,9 @@ fn main() {
   board.press("u")
   board.wait_for("Ana's request is back")
   board.wait_for("1 Ana 15m sent")
-  report(`"event":"answer","call":"1","agent":"Ana"`)
+  report(answer(Clock.now(), "1", "Ana"))
   board.wait_for("1 Ana 15m after call")
-  report(`"event":"break","agent":"Ben"`)
+  report(start_break(Clock.now(), "Ben"))
   board.wait_for("Once Somali has cover")
   board.quit()
 }
