@@ -1,76 +1,76 @@
 # Notes
 
-## Open questions
-None.
-
 ## Rules that must always hold
-1. An agent is never counted as covering two calls at once, or a call in a language that they don't speak.
+1. An agent never covers two callers at once or fills two places, and does neither in a language that they don't speak.
 2. A caller is shown as uncovered only if the free agents can't cover them as well as those who have waited longer.
-3. A transferred caller keeps the wait that they've built up.
-4. If everyone who's sent or told to go leaves at once, no GO NOW has left a staffed language without a speaker.
-5. Nobody is told to go if that would leave a waiting caller uncovered.
-6. Each call counts once in the figures, however often it's transferred. Setting a call aside never counts it twice, or shortens the wait of a caller who turns out to be real.
-7. Nobody is told to go while the feed can't be read, or once 30 minutes have passed since its last event's date or since the board read that event.
-8. Each request in the queue is from a different agent, who's on duty.
-9. A key never acts on an agent whom the supervisor didn't see selected.
-10. If everyone who's told to go leaves at once, each language has as many places filled as before.
-11. An agent never fills two places, or one in a language that they don't speak.
-12. If nothing has happened in between, `x` and then `u` leave the queue just as it was.
-13. `u` never removes another request, reorders the others, changes their lengths, or unsends them.
-14. The two minutes that a break may run into an earlier request's never let a GO NOW break rule 4, 5 or 10.
-15. No GO NOW relies on a colleague who's absent or on a break.
+3. A caller keeps the wait that they've built up, and their call counts once in the figures, however often it's transferred or set aside.
+4. If everyone who's sent or told to go leaves at once, no GO NOW has left a staffed language without a speaker, a waiting caller uncovered, or a language with fewer places filled. A colleague who's absent or on a break never counts toward that, and README.md's two minutes make no exception.
+5. Nobody is told to go while the feed can't be read, or once 30 minutes have passed since its last event's date or since the board read that event.
+6. Each request in the queue is from a different agent, who's on duty.
+7. A key never acts on an agent whom the supervisor didn't see selected.
+8. If nothing has happened in between, `x` and then `u` leave the queue just as it was. Whatever has happened, `u` never removes another request, reorders the others, changes their lengths, or unsends them.
 
 ## Other rules
-Calls and figures
+These are the ones that neither SPEC.md nor README.md gives.
+
+### Calls and figures
 - A wait is all of a caller's time in queues. Time spent talking before a transfer isn't part of it.
-- A call counts in its last language, at the time that it was last answered or was abandoned. While a transferred caller waits again, they count only as waiting.
-- The prompt share is rounded down. A wait of exactly the target, which is 30 seconds by default, is prompt. An abandoned call counts against the share, however short its wait.
-- Languages with uncovered callers are listed first, then those with empty places, then the rest. Each group is in order of name.
+- A call counts in its last language, at the time that it was last answered or was abandoned. If that's in the future, it counts in every period. While a transferred caller waits again, they count only as waiting.
+- The prompt share is rounded down. A wait of exactly the target is prompt. An abandoned call counts against the share, however short its wait.
 - Callers with equal waits are covered in order of their calls' labels.
-- A call that's known only from its `answer` is set aside like any other. A call stays set aside, and is counted on the screen, until an event brings it back, ends it or replaces it, or the file is replaced.
+- Answering a call that another agent has takes it over.
+- An agent on a call isn't free until it ends, is transferred, is taken over or is set aside, and they've reported `ready`. If they've answered several, they keep them all, as if on hold.
+- Signing out clears an agent's calls, so one whose phone signs out and in during a call counts as free.
 
-Breaks
-- On duty means signed in, and not absent or on a break, even if on a call. One agent may be the speaker on duty for several languages.
-- A break is never recommended for the only speaker of a language. The board says why, and leaves the decision to the supervisor.
-- Requests are booked in order. A later one goes first only if it doesn't delay an earlier one, apart from README.md's two minutes, and an agent who's held by a call or by callers keeps their turn.
-- A request that's held only by a call, by callers or by someone who's late is booked from now, so it gets the two minutes too.
+### Lost calls
+- A lost caller isn't counted as abandoned, and a lost call that counted as answered still does. One that's known only from its `answer` is set aside like any other.
+- The screen counts the calls that are set aside. Each stays so until an event brings it back, ends it or replaces it, or the file is replaced.
+- A later `answer`, `transfer` or `hang_up` is about that same call, with its whole wait.
+- A second `call` for one in progress is ignored, and doesn't put off its being lost. But if it's dated when the first was already lost, it's a new caller who replaces it.
+
+### Absent agents
+- The time until an agent is absent counts from the date of their last event. That's the last in the file that names them, even if an earlier line has a later date. An `answer` names its agent even if the call is unknown, but a `hang_up` or `transfer` of their call doesn't.
+- An absent agent stays in the agents' list, as "absent". The next event that names them brings them back as they were, without their request, and then applies as usual.
+- An absence that begins and ends between two reads of the feed still takes the agent's request. An event that's dated in the future doesn't, unless they're absent by the board's clock too.
+
+### Breaks
+- One agent may be the speaker on duty for several languages.
+- Requests are booked in order. A later one goes first only if it doesn't delay an earlier one, apart from the two minutes, and an agent who's held by a call or by callers keeps their turn.
+- Only a break that's booked from now gets the two minutes. That includes a request that's held only by a call, by callers or by someone who's late. Cover at this moment is checked in full, however short the break. The earlier requests' times move once it's sent or the feed reports it.
 - A break is due to end after the length that was requested, or the usual length if there was no request or the board has been restarted since.
-- Someone who's late back doesn't count as cover until the feed reports them back. A request that has only late cover for a language keeps its turn, and if other breaks are in its way too, it shows when those will be over.
+- `-` does nothing to a break of five minutes or less.
+- Someone who's late back doesn't count as cover, or fill a place, until the feed reports them back. A request that has only late cover, for a language or for a place, keeps its turn. It shows a time if other breaks are in its way too, and otherwise "wait". For a place, that's forecast as if all who are late were back now.
 - Signing out cancels a request.
-- The board writes no file, so a restart empties the queue, and forgets who was sent.
-- A sent agent is listed as on a break, and as late back once its length has passed. `ready`, `wrap_up` and `sign_in` leave them sent. When the feed reports the break, its length counts from that report.
+- A sent agent is on a break in the list, the figures and the places, and is late back once its length has passed. `ready`, `wrap_up` and `sign_in` leave them sent. When the feed reports the break, its length counts from that report.
 
-Undo
-- `u` restores a request as it was, or not at all, so a sent one never comes back as an ordinary one.
-- A refused `u` isn't used up, so it can be tried again. A request that wasn't sent can come back once its agent is on duty again.
-- A colleague who leaves or becomes absent after the `x` may have been told to go because this agent was staying, so rules 4, 5 and 10 can then refuse a sent request. New callers, a new minimum or a silent feed don't refuse it by themselves, as they unsend nobody.
-- "The last of the requests that were ahead" goes by the queue's present order. An agent whose request left, and who was queued again, has a new request, which wasn't ahead.
-- A request that comes back isn't selected in the queue, even if it was before `x`.
-- The help line doesn't list `u`, as it has no room at 80 columns.
+### Undo
+- `u` undoes the last `x`, once, with no time limit, whichever list has the focus. A replaced feed leaves nothing to undo.
+- The request comes back as it was, or not at all. It has its length, and if it was sent, it's sent again with the same time due back.
+- It goes just behind the last, in the queue's present order, of the requests that were ahead of it and haven't left since, or else first. An agent whose request left, and who was queued again, has a new request, which wasn't ahead.
+- `u` is refused while the agent is signed out, absent, on a break or in the queue again. A refused `u` isn't used up, so it can be tried again.
+- A sent request is also refused if its agent has since answered a call or been off duty.
+- It's refused too if a colleague has since been sent, gone off duty or become absent, and its agent is now needed as a language's last speaker, for a place or for a waiting caller. New callers, a new minimum or a silent feed don't refuse it by themselves.
 
-Minimums
-- A second `--keep` adds to the first, and can't repeat one of its languages.
+### Minimums
+- As many places are filled as possible. If some must stay empty, every language's first place is preferred, then every second place, and so on, with ties by name. Places don't limit which callers an agent covers.
+- A break must cost no place at any moment of its length, compared with the agent staying. So a shortage doesn't hold an agent whose leaving costs no place, and a colleague who returns to an empty place doesn't let anyone go.
+- When a minimum holds a break, the reason names one whose place the agent would be filling. If the lack of a speaker holds the break just as long, either may be given.
+- `>` and `<` change a minimum by one, between none and 99. That takes effect at once, but unsends nobody.
+- `--keep` ignores spaces around a name or a number. A second `--keep` adds to the first, and can't repeat one of its languages.
 - A name with a comma or an equals sign, or a space at either end, can be given a minimum only in the table.
-- A break must cost no place at any moment of its length, compared with the agent staying. So a colleague who returns to an empty place doesn't let anyone go.
-- A request that would cost a place until someone who's late returns keeps its turn. It's forecast as if all who are late were back now, so it shows a time if other breaks would still be in its way, and otherwise "wait".
-- The minimum that's named as a reason is one whose place the agent would be filling. If the lack of a speaker holds the break just as long, either may be given.
-- The table has its Keep column only while some language has a minimum.
 
-The lists
+### The screen
+- From 30 rows, the totals are in large numerals. The times of breaks are rounded up to the minute.
+- The last event's age is in yellow from five minutes. It counts from the event's date, so a feed whose clock is ahead is silent before it shows 30:00.
+- Languages with uncovered callers are listed first, then those with empty places, then the rest. Each group is in order of name.
+- A language with a minimum always has a row, so a misspelled one shows up with no places filled. The Keep column is there only while some language has a minimum, and is yellow where places are empty.
 - Each list starts with its first row selected, which for the table is when it first has the focus. The table shows its selection, and scrolls to follow it, only while it has the focus.
+- If the selected agent, request or language leaves its list, nothing there is selected, even if `u` brings it back, and the keys that act on a selection do nothing. The next move in that list selects its first row.
 - An agent who signs out and back in between two reads of the feed never leaves the list, and stays selected.
 - The queue shows each name whole. The agents' list shows names of up to 16 columns whole, and gives up room for their languages to do so. Longer names, and languages, are cut to fit.
 
-The feed
-- The feed is a file of JSON lines, in the format that README.md gives, so a real phone system needs an adapter.
-- Events apply in the file's order, whatever their times. A line counts once its newline is written.
-- The last event is the last line that could be parsed, even if it names an unknown call or agent. Its age is in yellow from five minutes. The header's age always counts from the event's date, so a feed whose clock is ahead is silent before it shows 30:00.
-- Bad lines are counted on the screen, but don't stop the advice. Nor does a last line with no newline.
-- Names of agents and languages are compared exactly, so "spanish" isn't "Spanish".
-- An agent's last event is the last in the file that names them, even if an earlier line has a later date. An `answer` names its agent even if the call is unknown, but a `hang_up` or `transfer` of their call doesn't.
-- An absence that begins and ends between two reads of the feed still takes the agent's request. An event that's dated in the future doesn't, unless they're absent by the board's clock too.
-- Answering a call that another agent has takes it over.
-- An agent on a call isn't free until it ends, is transferred, is taken over or is set aside, even if they report `ready`. If they've answered several, they keep them all, as if on hold.
-- Signing out clears an agent's calls, so one whose phone signs out and in during a call counts as free.
-- An event about an unknown call or agent is a bad line, but the rest of it applies: the agent who answered is busy, the caller who was answered stops waiting, and a transferred caller starts waiting. A second `call` for one in progress is ignored, unless the first was lost by then.
-- If the file is replaced, cut or rewritten, the board starts again from its first line, with an empty break queue and nobody sent. Its figures start again too, and its last event counts as newly read, but the minimums stay. An edit in place is noticed only if it changes, moves or removes some of the last 256 bytes that were read, and otherwise takes a restart.
+### The feed
+- The feed is read twice a second. Events apply in the file's order, whatever their times. A line counts once its newline is written, and until then it's ignored.
+- The last event is the last line that could be parsed, even if it names an unknown call or agent. After a restart or a replaced file it counts as newly read, so a dead feed whose last event is dated in the future gets up to 30 minutes more.
+- An event about an unknown call or agent is a bad line, but the rest of it applies: the agent who answered is busy, the caller who was answered stops waiting, and a transferred caller starts waiting.
+- A file that's cut or rewritten counts as replaced, so the board and its figures start again from its first line. An edit in place is noticed only if it changes, moves or removes some of the last 256 bytes that were read, and otherwise takes a restart.

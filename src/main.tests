@@ -28,6 +28,31 @@ test "the board follows the feed until q is pressed" with scenarios {
   })
 }
 
+test "the example in README.md goes from a shortage to a break" with scenarios {
+  scenarios.run(main, autostart: false, () => {
+    var feed = feed_text(Clock.now(), """
+      0 sign_in Ana Spanish Somali
+      0 sign_in Ben English
+      0 call 1 Somali
+      0 call 2 Spanish
+      """)
+    write_file("feed", feed)
+    program = start_command("feed", has_terminal: true)
+    expect comes_to_show(program, "2 agents free, but 1 caller uncovered: Spanish 1")
+    program.type_text("b")
+    expect comes_to_show(program, "1 Ana 15m no cover")
+
+    feed.add(feed_text(Clock.now(), "0 sign_in Cy Somali\n0 sign_in Dee Spanish"))
+    write_file("feed", feed)
+    expect comes_to_show(program, "1 Ana 15m GO NOW")
+    program.type_text("s")
+    expect comes_to_show(program, "1 Ana 15m sent")
+
+    write_file("feed", feed + feed_text(Clock.now(), "0 break Ana"))
+    expect comes_to_show(program, "Select an agent") and comes_to_show(program, "Ana back 09:")
+  })
+}
+
 test "a wait grows while the feed is silent" with scenarios {
   scenarios.run(main, autostart: false, () => {
     write_file("feed", feed_text(Clock.now(), "0 call a Somali"))
