@@ -64,8 +64,6 @@ pub fn Forecast.new(agents: [Agent], minimums: Minimums) -> Forecast {
     invariant is_in_range(speakers, roles) and roles.size == agents.size
 
     for _ in 0..minimums.wanted(language) {
-      invariant is_in_range(speakers, roles) and roles.size == agents.size
-
       var searched = List.filled(speakers.size, false)
       if not fill_one_more(speakers, edit roles, number, edit searched) { break }
     }
