@@ -6,7 +6,7 @@ import ./agent_rules
 import ./break_queue { BreakQueue, Request }
 import ./call_rules
 import ./calls { Calls }
-import ./events { CallId, Event, Language, Name }
+import ./events { CallId, Change, Event, Language, Name }
 import ./plan { Outage, Plan }
 import ./roster { Agent, Roster }
 import ./settings { Settings }

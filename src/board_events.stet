@@ -40,7 +40,7 @@ pub fn Board.apply(edit self, event: Event, read_at: Moment) {
 
   // An absence may have begun since the feed was last read, and it takes the agent's request before
   // this event ends it. It has to have begun by our clock too, in case the event's date is ahead.
-  if event.change.agent_name() is some(name) { @note_if_absent(name, min(at, read_at)) }
+  if named_agent(event.change) is some(name) { @note_if_absent(name, min(at, read_at)) }
 
   match event.change {
     :sign_in(change) => @roster.sign_in(change.agent, change.languages, at)
@@ -80,6 +80,16 @@ pub fn Board.apply(edit self, event: Event, read_at: Moment) {
       @roster.release_call(change.call)
       @calls.hang_up(change.call, at)
     }
+  }
+}
+
+// The claims have their own `Change.agent_name`, so that a slip here can't change them too.
+fn named_agent(change: Change) -> read Name? {
+  match change {
+    :sign_in(report) => report.agent
+    :answer(report) => report.agent
+    :ready(report) | :wrap_up(report) | :start_break(report) | :sign_out(report) => report.agent
+    :call(_) | :transfer(_) | :hang_up(_) => none
   }
 }
 

@@ -44,7 +44,7 @@ pub spec fn Change.call_id(self) -> CallId? {
   }
 }
 
-pub fn Change.agent_name(self) -> read Name? {
+pub spec fn Change.agent_name(self) -> Name? {
   match self {
     :sign_in(change) => change.agent
     :answer(change) => change.agent
