@@ -53,11 +53,18 @@ pub spec fn only_sign_in_sets_languages(before: Roster, event: Event, after: Ros
 }
 
 // An event that names an agent brings them back, and starts the time until they're absent again.
-pub spec fn news_puts_off_absence(before: Roster, event: Event, after: Roster) -> Bool {
+pub spec fn news_puts_off_absence(event: Event, after: Roster) -> Bool {
   every name: Name {
     if event.change.agent_name() == name {
       after.get(name) is none or (after.is_present(name) and after.last_named.get(name) == event.at)
-    } else {
+    }
+  }
+}
+
+// It brings nobody else back, and doesn't change when they'll be absent.
+pub spec fn other_absences_are_unchanged(before: Roster, event: Event, after: Roster) -> Bool {
+  every name: Name {
+    if event.change.agent_name() != name {
       after.is_present(name) == before.is_present(name)
         and after.last_named.get(name) == before.last_named.get(name)
     }

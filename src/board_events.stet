@@ -16,7 +16,8 @@ pub fn Board.apply(edit self, event: Event, read_at: Moment) {
   claim agent_rules.agents_keep_their_calls(old @roster, event, @roster)
   claim agent_rules.new_caller_has_no_agent(old @calls, event, @roster)
   claim agent_rules.only_sign_in_sets_languages(old @roster, event, @roster)
-  claim agent_rules.news_puts_off_absence(old @roster, event, @roster)
+  claim agent_rules.news_puts_off_absence(event, @roster)
+  claim agent_rules.other_absences_are_unchanged(old @roster, event, @roster)
   claim agent_rules.new_shift_begins_ready(old @roster, event, @roster)
   claim agent_rules.nobody_else_becomes_ready(old @roster, event, @roster)
   claim agent_rules.those_who_go_stay_off_duty(old @roster, event, @roster)
@@ -120,6 +121,10 @@ pub fn Board.note_absences(edit self, now: Moment) {
 }
 
 fn Board.note_if_absent(edit self, name: Name, time: Moment) {
+  claim every other: Name {
+    other == name or @roster.is_present(other) == (old @roster).is_present(other)
+  }
+
   if not @roster.is_absent_by(name, time) { return }
   @note_off_duty(name)
   @roster.mark_absent(name)

@@ -74,9 +74,10 @@ pub spec fn callers_stay_until_hang_up(before: Calls, event: Event, after: Calls
 
 pub spec fn other_calls_are_unchanged(before: Calls, event: Event, after: Calls) -> Bool {
   every id: CallId {
-    event.change.call_id() == id
-      or (after.live.get(id) == before.live.get(id)
-        and after.last_heard.get(id) == before.last_heard.get(id))
+    if event.change.call_id() != id {
+      after.live.get(id) == before.live.get(id)
+        and after.last_heard.get(id) == before.last_heard.get(id)
+    }
   }
 }
 

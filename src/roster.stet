@@ -90,6 +90,9 @@ pub fn Roster.mark_absent(edit self, name: Name) {
 
 fn Roster.hear_from(edit self, name: Name, at: Moment) {
   proved require @by_name.has(name)
+  claim every other: Name {
+    other == name or @absent.has(other) == (old @absent).has(other)
+  }
 
   @last_named[name] = at
   @absent.swap_remove(name)
