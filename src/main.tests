@@ -1,6 +1,7 @@
 // These tests run the real main on a simulated machine, where waiting takes no time.
 import extra/tui
 import server/scenarios { HostProcess, becomes_true, run_command, start_command, write_file }
+import /test/keystrokes { down }
 import ./helpers { feed_text }
 
 fn screen(program: HostProcess) -> Text {
@@ -73,7 +74,7 @@ test "--break sets the length of a request, even after the feed is replaced" wit
 
     write_file("feed", feed_text(Clock.now(), "0 sign_in Cy Hmong\n0 sign_in Dee Hmong"))
     expect comes_to_show(program, "The feed was replaced") and not screen(program).contains("Ana")
-    program.type_text("\x1b[Bb")
+    program.type_text("{down}b")
     expect comes_to_show(program, "1 Cy {length} GO NOW")
   })
 }
