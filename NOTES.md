@@ -3,7 +3,7 @@
 ## Rules that must always hold
 1. An agent never covers two callers at once or fills two places, and does neither in a language that they don't speak.
 2. A caller is shown as uncovered only if the free agents can't cover them as well as those who have waited longer.
-3. A caller keeps the wait that they've built up, and their call counts once in the figures, however often it's transferred or set aside.
+3. Transferring a call, or setting it aside, never counts it twice in the figures, or shortens the wait that its caller has built up.
 4. If everyone who's sent or told to go leaves at once, no GO NOW has left a staffed language without a speaker, a waiting caller uncovered, or a language with fewer places filled. A colleague who's absent or on a break never counts toward that, and README.md's two minutes make no exception.
 5. Nobody is told to go while the feed can't be read, or once 30 minutes have passed since its last event's date or since the board read that event.
 6. Each request in the queue is from a different agent, who's on duty.
